@@ -1,0 +1,44 @@
+fn average_of(angles: [Angle]) -> Angle? {
+  var average = Average()
+  for angle in angles { average.add(angle) }
+  average.angle()
+}
+
+test average_of {
+  [350, 10]      => 0
+  [340, 350, 0]  => 350
+  [355, 25]      => 10
+  [80, 100]      => 90
+  [170, 190]     => 180
+  [260, 280]     => 270
+  []             => none
+  [90, 270]      => none
+  [0, 120, 240]  => none
+  [80, 100, 265] => none
+}
+
+test "one angle is its own average" {
+  for angle in 0..360 { expect average_of([angle]) == angle }
+}
+
+test "two nearby angles average to the one between them, wherever they are" {
+  for angle in 0..360 {
+    expect average_of([(angle + 320) % 360, (angle + 40) % 360]) == angle
+  }
+}
+
+test "a wind has to outnumber its opposite by more than three to one" {
+  for angle in 0..360 {
+    opposite = (angle + 180) % 360
+    expect average_of([angle, angle, angle, opposite]) is none
+    expect average_of([angle, angle, angle, angle, opposite]) == angle
+  }
+}
+
+test "a weight counts as that many angles" {
+  var average = Average()
+  average.add(0, weight: 3)
+  average.add(90, weight: 4)
+  expect average.angle() == 53
+  expect average.agreement().is_near(5.0 / 7.0, 1e-9)
+}

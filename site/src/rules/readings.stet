@@ -1,0 +1,121 @@
+// What the station logs, and what can fairly be read from it.
+import ./average { Angle }
+
+// The vane needs this many km/h to turn. In less, it points wherever it was left.
+pub const calm_below = 3
+
+// Sunlight of this many W/m² warms the thermometer's shield, unless there's wind to cool it.
+pub const sunny_from = 400
+
+// One line of the log, which covers one hour. The hours of an outage have no line.
+pub data Entry {
+  hour: Size,  // Since the record began.
+  vane: Angle = 0,
+  speed: Size = 0,       // In km/h.
+  temperature: Int = 0,  // In tenths of a degree.
+  sunlight: Size = 0,    // In W/m².
+  counter: Size = 0,     // The rain bucket's tips since the counter was last at zero.
+  // The airfield down the road is in the open, so it shows what the garden does to the readings.
+  airfield_speed: Size = 0,
+  airfield_temperature: Int = 0,
+}
+
+pub type Reading {
+  pub readonly hour: Size,
+  // How many hours of outage came just before this one.
+  pub readonly missed: Size,
+  pub readonly direction: Angle?,
+  pub readonly speed: Size,
+  pub readonly temperature: Int,
+  pub readonly sunlight: Size,
+  pub readonly counter: Size,
+  // The tips since the reading before. The counter goes on through an outage, so after one these
+  // may have fallen in any of the missed hours.
+  pub readonly tips: Size,
+  pub readonly was_reset: Bool,
+  pub readonly airfield_speed: Size,
+  pub readonly airfield_temperature: Int,
+}
+  // Calm readings have no direction, and all others have one.
+  claim (@direction is none) == (@speed < calm_below)
+
+pub fn Reading.is_calm(self) -> Bool { @direction is none }
+
+// Whether the thermometer probably reads high. This goes by the station's own instruments.
+pub fn Reading.is_suspect(self) -> Bool {
+  claim result == (@speed < calm_below and @sunlight >= sunny_from)
+
+  @is_calm() and @sunlight >= sunny_from
+}
+
+// How far the thermometer is above the airfield's, in tenths of a degree.
+pub fn Reading.excess_heat(self) -> Int { @temperature - @airfield_temperature }
+
+// The tips that fell in this very hour, which nobody knows just after an outage.
+pub fn Reading.timed_tips(self) -> Size? {
+  if @missed == 0 { @tips } else { none }
+}
+
+// A counter that has fallen must have been reset, so all that it now shows is new.
+pub fn tips_between(before: Size, after: Size) -> Int {
+  claim result >= 0
+  claim result == if after >= before { after - before } else { after }
+
+  if after < before { after } else { after - before }
+}
+
+// Wherever in the hour a reset comes, no rain is counted that didn't fall.
+pub proof fn a_reset_invents_no_rain(
+  counter: Size,
+  tips_before_reset: Size,
+  tips_after_reset: Size,
+) {
+  claim 0 <= tips_between(counter, tips_after_reset) <= tips_before_reset + tips_after_reset
+}
+
+// The counter is at zero when the record begins.
+spec fn counter_before(log: [Entry], at: Int) -> Size {
+  require 0 <= at <= log.size
+
+  if at == 0 { 0 } else { log[at - 1].counter }
+}
+
+// Reads a log whose entries are in order of time.
+pub fn read_log(log: [Entry]) -> List<Reading> {
+  claim result.size == log.size
+  claim every at in 0..log.size {
+    result[at].hour == log[at].hour
+      and result[at].tips == tips_between(counter_before(log, at), log[at].counter)
+      and result[at].direction == if log[at].speed < calm_below { none } else { some(log[at].vane) }
+  }
+
+  // Unless there's a reset, the tips add up to just what the counter ends on.
+  claim if result.all(reading => not reading.was_reset) {
+    result.sum(reading => reading.tips) == counter_before(log, log.size)
+  }
+
+  var readings = List<Reading>(), next_hour: Size = 0, counter: Size = 0
+  for entry in log {
+    readings.push(read_entry(entry, next_hour, counter))
+    next_hour = entry.hour + 1
+    counter = entry.counter
+  }
+
+  readings
+}
+
+fn read_entry(entry: Entry, expected_hour: Size, last_counter: Size) -> Reading {
+  Reading {
+    hour: entry.hour,
+    missed: entry.hour - expected_hour,
+    direction: if entry.speed < calm_below { none } else { entry.vane },
+    speed: entry.speed,
+    temperature: entry.temperature,
+    sunlight: entry.sunlight,
+    counter: entry.counter,
+    tips: tips_between(last_counter, entry.counter),
+    was_reset: entry.counter < last_counter,
+    airfield_speed: entry.airfield_speed,
+    airfield_temperature: entry.airfield_temperature,
+  }
+}

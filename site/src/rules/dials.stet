@@ -1,0 +1,40 @@
+// The three dials, and where a reading falls on each.
+import ./arc { Arc, SlotCount }
+import ./average { Angle }
+import ./calendar
+import ./readings { Reading }
+
+// `lead` is how many degrees before the top the first slot begins, which centres a slot on north.
+// The season's slots are thirds of months.
+pub table Dial | slots: SlotCount | slot_degrees: Int | lead: Int {
+  direction    | 36               | 10                | 5
+  hour         | 24               | 15                | 0
+  season       | 36               | 10                | 0
+}
+
+// Where a reading is on the dial. A calm one has no place on the wind rose.
+pub fn Dial.angle_of(self, reading: Reading) -> Angle? {
+  match self {
+    :direction => reading.direction
+    :hour => reading.hour % 24 * 15
+    :season => calendar.season_angle(calendar.date_at(reading.hour))
+  }
+}
+
+pub fn Dial.slot_at(self, angle: Angle) -> Int {
+  claim 0 <= result < @slots
+  claim 0 <= (angle - @start_of(result)).floor_mod(360) < @slot_degrees
+
+  match self {
+    :direction => (angle + 5) % 360 / 10
+    :hour => angle / 15
+    :season => angle / 10
+  }
+}
+
+pub fn Dial.slot_of(self, reading: Reading) -> Int? { @slot_at(try @angle_of(reading)) }
+
+// The angle at which a slot begins, which is negative for the slot round north.
+pub fn Dial.start_of(self, slot: Int) -> Int { slot * @slot_degrees - @lead }
+
+pub fn Dial.arc(self, first: Int, last: Int) -> Arc { Arc.between(first, last, @slots) }

@@ -7,11 +7,14 @@ pub const year_count = 3
 pub const record_days = 366 + 365 + 365
 pub const record_hours = record_days * 24
 
+// An hour of the record, counted from its first.
+pub type Hour = Int where 0 <= it < record_hours
+
 const dates: List<Date> = List.filled_by(record_days, day => {
   Date { year: first_year, month: 1, day: 1 }.plus_days(day) else panic("the record is too long")
 })
 
-pub fn date_at(hour: Int) -> Date { dates[hour / 24] }
+pub fn date_at(hour: Hour) -> Date { dates[hour / 24] }
 
 // On the season dial, every month is 30° wide. So a date is in the same place in a leap year as in
 // any other, at the cost of the 31st sharing a degree with the 30th.

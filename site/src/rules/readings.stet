@@ -1,5 +1,6 @@
 // What the station logs, and what can fairly be read from it.
 import ./average { Angle }
+import ./calendar { Hour }
 
 // The vane needs this many km/h to turn. In less, it points wherever it was left.
 pub const calm_below = 3
@@ -9,7 +10,7 @@ pub const sunny_from = 400
 
 // One line of the log, which covers one hour. The hours of an outage have no line.
 pub data Entry {
-  hour: Size,  // Since the record began.
+  hour: Hour,
   vane: Angle = 0,
   speed: Size = 0,       // In km/h.
   temperature: Int = 0,  // In tenths of a degree.
@@ -21,7 +22,7 @@ pub data Entry {
 }
 
 pub type Reading {
-  pub readonly hour: Size,
+  pub readonly hour: Hour,
   // How many hours of outage came just before this one.
   pub readonly missed: Size,
   pub readonly direction: Angle?,

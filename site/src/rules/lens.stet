@@ -1,0 +1,61 @@
+// A lens is what the petals of the dials measure.
+import ./readings { Reading }
+
+pub type Lens = chance | rainfall | wind | shelter | heat
+
+// A petal is drawn in bands, from the mildest hours at its tip to the most severe at its root.
+pub const band_count = 4
+pub type Band = Int where 0 <= it < band_count
+
+// The thermometer counts as high from this many tenths of a degree above the airfield's.
+const high_from = 10
+
+// A share of fewer hours than this is mostly luck, so it isn't drawn.
+pub const fewest_hours = 10
+
+// What one reading adds to a petal. For a lens that shows a share, `base` is what it's a share of.
+pub data Sample { amount: Size, base: Size = 0, band: Band = 0 }
+
+pub fn Lens.is_share(self) -> Bool { self is :chance | :shelter | :heat }
+
+pub fn Lens.sample(self, reading: Reading) -> Sample {
+  // Rain from an outage is never credited to the wind or the hour that came after it.
+  claim if reading.missed > 0 and self is :chance | :rainfall { result == Sample { amount: 0 } }
+
+  match self {
+    :chance => {
+      tips = reading.timed_tips() else return Sample { amount: 0 }
+      Sample { amount: min(tips, 1), base: 1, band: rain_band(tips) }
+    }
+    :rainfall => {
+      tips = reading.timed_tips() else return Sample { amount: 0 }
+      Sample { amount: tips, band: rain_band(tips) }
+    }
+    :wind => Sample { amount: 1, band: wind_band(reading) }
+    :shelter => Sample { amount: reading.speed, base: reading.airfield_speed, band: 1 }
+    :heat => {
+      excess = reading.excess_heat()
+      Sample { amount: if excess >= high_from { 1 } else { 0 }, base: 1, band: heat_band(excess) }
+    }
+  }
+}
+
+pub fn rain_band(tips: Size) -> Band {
+  if tips >= 10 { 3 } else if tips >= 5 { 2 } else { 1 }
+}
+
+fn wind_band(reading: Reading) -> Band {
+  if reading.is_calm() {
+    0
+  } else if reading.speed < 12 {
+    1
+  } else if reading.speed < 20 {
+    2
+  } else {
+    3
+  }
+}
+
+fn heat_band(excess: Int) -> Band {
+  if excess >= 30 { 3 } else if excess >= 20 { 2 } else { 1 }
+}

@@ -1,0 +1,42 @@
+// A slow, plain account of the first record, for page tests to compare the page with. It's worked
+// out from the raw log, and shares no code with the rules.
+import time { Date }
+import ./invent/logger
+import ./rules/readings { Entry }
+
+pub data PlainHour { entry: Entry, date: Date, clock: Int, tips: Int, follows_outage: Bool }
+
+pub fn plain_hours(seed: Int = 1) -> List<PlainHour> {
+  var hours = List<PlainHour>(), last_counter = 0, last_hour = -1
+  for entry in logger.invent_log(seed) {
+    hours.push(PlainHour {
+      entry,
+      date: Date { year: 2024, month: 1, day: 1 }.plus_days(entry.hour / 24) else panic("no date"),
+      clock: entry.hour % 24,
+      tips: entry.counter - if entry.counter < last_counter { 0 } else { last_counter },
+      follows_outage: entry.hour != last_hour + 1,
+    })
+
+    (last_counter, last_hour) = (entry.counter, entry.hour)
+  }
+
+  hours
+}
+
+pub fn PlainHour.is_calm(self) -> Bool { @entry.speed < 3 }
+
+// Whether the wind is from `low` up to `high`, going clockwise.
+pub fn PlainHour.is_from(self, low: Int, high: Int) -> Bool {
+  not @is_calm() and (@entry.vane - low).floor_mod(360) < (high - low).floor_mod(360)
+}
+
+pub fn percent(part: Int, whole: Int) -> F64 { 100.0 * F64(part) / F64(whole) }
+
+pub fn wet_percent(hours: [PlainHour]) -> F64 {
+  known = hours.filter(hour => not hour.follows_outage)
+  percent(known.count(hour => hour.tips > 0), known.size)
+}
+
+pub fn timed_tips(hours: [PlainHour]) -> Int {
+  hours.sum(hour => if hour.follows_outage { 0 } else { hour.tips })
+}

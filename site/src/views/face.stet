@@ -1,0 +1,69 @@
+// The parts of a dial that only show things: its labels, its scale and its petals.
+import time
+import ../rules/dials { Dial }
+import ../rules/lens { Lens, band_count }
+import ../rules/petals { Petal }
+import ./lenses
+import ./shapes
+
+// A dial is drawn in a square of twice this size, with these rings.
+pub const half_size = 200.0
+pub const hub_radius = 38.0
+pub const petal_radius = 152.0
+pub const rim_radius = 166.0
+const label_radius = 188.0
+
+pub fn start_of(dial: Dial, slot: Int) -> F64 { F64(dial.start_of(slot)) }
+
+fn labels(dial: Dial) -> List<(F64, Text)> {
+  match dial {
+    :direction =>
+      List.filled_by(8, i => (F64(i * 45), Text(["N", "NE", "E", "SE", "S", "SW", "W", "NW"][i])))
+    :hour => List.filled_by(8, i => (F64(i * 45), (i * 3).zero_pad(2)))
+    :season => List.filled_by(12, i => (F64(i * 30 + 15), Text(time.month_names[i].first_bytes(3))))
+  }
+}
+
+pub view Rim(dial: Dial) {
+  live ticks = List.filled_by(dial.slots, slot => {
+    shapes.spoke(start_of(dial, slot), rim_radius - 4.0, rim_radius + 4.0)
+  })
+
+  <circle class="rim" r={rim_radius}/>
+  <path class="ticks" d={@ticks.join(" ")}/>
+  for (degrees, label) in labels(dial) key label {
+    place = shapes.point(degrees, label_radius)
+    <text class="label" x={place.x} y={place.y}>{label}</text>
+  }
+}
+
+// How far from the centre a value is drawn, on a scale that ends at `most`.
+pub fn radius_of(value: F64, most: F64) -> F64 {
+  hub_radius + (petal_radius - hub_radius) * value / most
+}
+
+pub view Rings() {
+  <circle class="ring" r={radius_of(0.5, 1.0)}/>
+  <circle class="ring" r={petal_radius}/>
+}
+
+pub view Scale(lens: Lens, most: F64) {
+  for i, value in [most / 2.0, most] key i {
+    <text class="scale" y={9.0 - radius_of(value, most)}>{lenses.with_unit(lens, value)}</text>
+  }
+}
+
+// Each band is a wedge from the centre, which the next band and the hub cover in part. It's drawn
+// at full size and scaled down, so that the style sheet can animate it.
+pub view PetalShape(dial: Dial, slot: Int, petal: Petal, lens: Lens, most: F64) {
+  live wedge =
+    shapes.wedge(start_of(dial, slot) + 0.5, start_of(dial, slot + 1) - 0.5, petal_radius)
+
+  <g class="petal" data-slot={slot}>
+    for band in 0..band_count {
+      value = lenses.measure(lens, petal, lowest: band) else 0.0
+      size = (radius_of(value, most) / petal_radius).round_to(4)
+      <path class="band-{band}" d={@wedge} transform="scale({size})"/>
+    }
+  </g>
+}

@@ -19,7 +19,7 @@
   --heat-3: light-dark(#a5321c, #ffd0a0);
 }
 
-body { background: var(--paper); color: var(--ink) }
+html, body { background: var(--paper); color: var(--ink) }
 
 main {
   display: grid;
@@ -58,7 +58,8 @@ main {
 .band-2 { fill: var(--band-2, var(--band-1)); background: var(--band-2) }
 .band-3 { fill: var(--band-3, var(--band-1)); background: var(--band-3) }
 
-.legend { display: flex; flex-wrap: wrap; gap: 0.25rem 1.5rem; justify-content: space-between; color: var(--faint); font-size: 0.82rem }
+.legend { display: flex; align-items: center; flex-wrap: wrap; gap: 0.25rem 1.5rem; justify-content: space-between; color: var(--faint); font-size: 0.82rem }
+.legend p { margin: 0 }
 .legend ul { display: flex; flex-wrap: wrap; gap: 0.25rem 1rem; margin: 0; padding: 0; list-style: none }
 .legend li { display: flex; gap: 0.35rem; align-items: center; margin: 0 }
 .legend i { width: 0.75rem; height: 0.75rem; border-radius: 3px }
@@ -81,8 +82,24 @@ main {
 .dial-direction { grid-area: direction; --dial-text: 12px }
 .dial-hour { grid-area: hour }
 .dial-season { grid-area: season }
-.dial h2 { font-size: 1.15rem }
-.dial > svg { display: block; width: 100%; max-width: 26rem; margin-inline: auto; overflow: visible }
+.dial header { display: flex; flex-wrap: wrap; gap: 0 0.45rem; align-items: center; justify-content: center; min-height: 1.9rem }
+.dial h2 { font: 700 1.15rem var(--font-heading) }
+
+.choice { display: inline-flex; gap: 0.2rem; align-items: center; color: var(--faint); font-variant-numeric: tabular-nums }
+.choice.chosen { padding: 0.1rem 0.3rem 0.1rem 0.65rem; border-radius: 1rem; background: color-mix(in srgb, var(--brass) 22%, transparent); color: var(--ink) }
+.choice button { display: grid; place-items: center; width: 1.4rem; height: 1.4rem; border-radius: 50% }
+
+.dial > svg {
+  display: block;
+  width: 100%;
+  max-width: 25rem;
+  margin-inline: auto;
+  overflow: visible;
+  border-radius: 50%;
+  cursor: crosshair;
+  touch-action: none;
+  user-select: none;
+}
 
 .dial text { fill: var(--faint); font-size: var(--dial-text); text-anchor: middle; dominant-baseline: central }
 .dial .label { font-weight: 600 }
@@ -90,7 +107,21 @@ main {
 .rim { fill: none; stroke: var(--track); stroke-width: 16 }
 .ticks { stroke: var(--faint); stroke-opacity: 0.4 }
 .ring { fill: none; stroke: var(--line) }
-.hub { fill: var(--panel); stroke: var(--line) }
+
+.hub { cursor: pointer }
+.hub circle { fill: var(--panel); stroke: var(--line) }
+.hub:hover circle { stroke: var(--brass) }
+.hub.chosen circle { stroke: var(--brass); stroke-width: 5 }
+.hub .hub-value { fill: var(--ink); font-size: calc(var(--dial-text) * 1.15); font-weight: 700 }
+
+.petal { pointer-events: none }
+.petal.left-out { opacity: 0.3 }
+.brush { cursor: grab }
+.beam { fill: var(--brass); fill-opacity: 0.11 }
+.arc { fill: none; stroke: var(--brass); stroke-width: 12 }
+.handle { fill: var(--panel); stroke: var(--brass); stroke-width: 3.5; cursor: pointer }
+
+.help { margin-top: 0.3rem; color: var(--faint); font-size: 0.82rem }
 
 @media (prefers-reduced-motion: no-preference) {
   .petal path { transition: transform 0.22s ease-out, fill 0.22s }

@@ -6,7 +6,7 @@ import ./views/dial { DialPanel }
 import ./views/lenses
 
 view Page() {
-  <main>
+  <main on.keydown.escape={station.cancel_drag()}>
     <header class="masthead">
       <hgroup>
         <h1>"Backyard Wind and Rain"</h1>
@@ -33,6 +33,9 @@ view Instruments() {
         for dial in Dial.all { <DialPanel dial={dial}/> }
       </div>
       <Legend lens={station.lens}/>
+      <p id="dial-help" class="help">
+        "Drag round a dial to sweep an arc, then drag its middle or its ends. With the keys, ← and → turn it, ↑ and ↓ stretch it, Esc clears it, and C picks the calm hours."
+      </p>
     </tabs.Panel>
   </div>
 }

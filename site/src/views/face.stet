@@ -1,26 +1,18 @@
 // The parts of a dial that only show things: its labels, its scale and its petals.
-import time
+import ../rules/arc { Arc }
 import ../rules/dials { Dial }
 import ../rules/lens { Lens, band_count }
 import ../rules/petals { Petal }
+import ./layout { hub_radius, label_radius, petal_radius, rim_radius, start_of }
 import ./lenses
 import ./shapes
-
-// A dial is drawn in a square of twice this size, with these rings.
-pub const half_size = 200.0
-pub const hub_radius = 38.0
-pub const petal_radius = 152.0
-pub const rim_radius = 166.0
-const label_radius = 188.0
-
-pub fn start_of(dial: Dial, slot: Int) -> F64 { F64(dial.start_of(slot)) }
+import ./words
 
 fn labels(dial: Dial) -> List<(F64, Text)> {
   match dial {
-    :direction =>
-      List.filled_by(8, i => (F64(i * 45), Text(["N", "NE", "E", "SE", "S", "SW", "W", "NW"][i])))
+    :direction => List.filled_by(8, i => (F64(i * 45), words.compass_point(i * 45)))
     :hour => List.filled_by(8, i => (F64(i * 45), (i * 3).zero_pad(2)))
-    :season => List.filled_by(12, i => (F64(i * 30 + 15), Text(time.month_names[i].first_bytes(3))))
+    :season => List.filled_by(12, i => (F64(i * 30 + 15), words.month(i + 1)))
   }
 }
 
@@ -55,15 +47,30 @@ pub view Scale(lens: Lens, most: F64) {
 
 // Each band is a wedge from the centre, which the next band and the hub cover in part. It's drawn
 // at full size and scaled down, so that the style sheet can animate it.
-pub view PetalShape(dial: Dial, slot: Int, petal: Petal, lens: Lens, most: F64) {
+pub view PetalShape(dial: Dial, slot: Int, petal: Petal, lens: Lens, most: F64, is_left_out: Bool) {
   live wedge =
     shapes.wedge(start_of(dial, slot) + 0.5, start_of(dial, slot + 1) - 0.5, petal_radius)
 
-  <g class="petal" data-slot={slot}>
+  <g class="petal" class.left-out={is_left_out} data-slot={slot}>
     for band in 0..band_count {
       value = lenses.measure(lens, petal, lowest: band) else 0.0
       size = (radius_of(value, most) / petal_radius).round_to(4)
       <path class="band-{band}" d={@wedge} transform="scale({size})"/>
+    }
+  </g>
+}
+
+// The chosen arc, with a handle at each end.
+pub view Brush(dial: Dial, arc: Arc) {
+  live from = start_of(dial, arc.first)
+  live to = start_of(dial, arc.first + arc.length)
+
+  <g class="brush">
+    <path class="beam" d={shapes.wedge(@from, @to, rim_radius)}/>
+    <path class="arc" d={shapes.curve(@from, @to, rim_radius)}/>
+    for i, degrees in [@from, @to] key i {
+      place = shapes.point(degrees, rim_radius)
+      <circle class="handle" cx={place.x} cy={place.y} r="9"/>
     }
   </g>
 }

@@ -42,3 +42,7 @@ pub fn with_unit(lens: Lens, value: F64) -> Text {
     :wind => "{whole} h"
   }
 }
+
+pub fn reading(lens: Lens, petal: Petal) -> Text {
+  with_unit(lens, measure(lens, petal) else return "–")
+}

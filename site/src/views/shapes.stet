@@ -9,6 +9,10 @@ pub fn point(degrees: F64, radius: F64) -> Point {
   }
 }
 
+pub fn Point.degrees(self) -> F64 { @x.atan2(-@y).to_degrees() }
+pub fn Point.radius(self) -> F64 { @x.hypot(@y) }
+pub fn Point.distance_to(self, other: Point) -> F64 { (@x - other.x).hypot(@y - other.y) }
+
 fn at(degrees: F64, radius: F64) -> Text {
   place = point(degrees, radius)
   "{place.x} {place.y}"

@@ -1,0 +1,63 @@
+// How directions, times and dates are written.
+import time
+import ../rules/arc { Arc }
+import ../rules/average { Angle }
+import ../rules/dials { Dial }
+import ../rules/selection { Selection }
+
+const compass_points: List<Text> =
+  "N NNE NE ENE E ESE SE SSE S SSW SW WSW W WNW NW NNW".split(' ').map(name => Text(name))
+
+pub fn compass_point(angle: Angle) -> Text { compass_points[(angle * 16 + 180) / 360 % 16] }
+
+pub fn month(number: Int) -> Text { time.month_names[number - 1].first_bytes(3) }
+
+pub fn clock(hour: Int) -> Text { "{(hour % 24).zero_pad(2)}:00" }
+
+pub fn arc_name(dial: Dial, arc: Arc) -> Text {
+  if arc.length == arc.slots { return whole_circle(dial) }
+  match dial {
+    :direction => "{dial.start_of(arc.first).floor_mod(360)}° to {dial.start_of(arc.last() + 1)}°"
+    :hour => "{clock(arc.first)} to {clock(arc.last() + 1)}"
+    :season => "{first_day(arc.first)} to {last_day(arc.last())}"
+  }
+}
+
+table whole_circle(dial: Dial) -> Str {
+  :direction => "any direction, but not calm"
+  :hour      => "all day"
+  :season    => "all year"
+}
+
+fn first_day(slot: Int) -> Text { "{slot % 3 * 10 + 1} {month(slot / 3 + 1)}" }
+
+fn last_day(slot: Int) -> Text {
+  number = slot / 3 + 1
+  if slot % 3 < 2 { return "{slot % 3 * 10 + 10} {month(number)}" }
+  if number == 2 { "end of Feb" } else { "{time.days_in_month(2025, number)} {month(number)}" }
+}
+
+// What a selection asks of one dial.
+pub fn choice(selection: Selection, dial: Dial) -> Text {
+  if selection.arc(dial) is some(arc) { return arc_name(dial, arc) }
+  if dial != :direction { return whole_circle(dial) }
+  if selection.wind == :calm { "calm only" } else { "anywhere" }
+}
+
+test arc_name {
+  :direction, Dial.direction.arc(0, 0)  => "355° to 5°"
+  :direction, Dial.direction.arc(5, 35) => "45° to 355°"
+  :hour, Dial.hour.arc(22, 23)          => "22:00 to 00:00"
+  :hour, Dial.hour.arc(5, 4)            => "all day"
+  :season, Dial.season.arc(33, 5)       => "1 Dec to end of Feb"
+  :season, Dial.season.arc(10, 35)      => "11 Apr to 31 Dec"
+  :season, Dial.season.arc(35, 0)       => "21 Dec to 10 Jan"
+}
+
+test compass_point {
+  11  => "N"
+  12  => "NNE"
+  90  => "E"
+  348 => "NNW"
+  349 => "N"
+}

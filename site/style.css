@@ -11,6 +11,7 @@
   --line: light-dark(#ddd6c4, #2c3b44);
   --track: light-dark(#eee8d8, #202e36);
   --brass: light-dark(#b9811c, #e3b04f);
+  --needle: light-dark(#b3263c, #ff8c96);
   --rain-1: light-dark(#86bcd8, #2f7096);
   --rain-2: light-dark(#3585b5, #55a9d6);
   --rain-3: light-dark(#144673, #bfe6fa);
@@ -116,6 +117,14 @@ main {
 
 .petal { pointer-events: none }
 .petal.left-out { opacity: 0.3 }
+.petal.hovered { opacity: 1; stroke: var(--ink) }
+.petal path { vector-effect: non-scaling-stroke }
+.usual { fill: none; stroke: var(--ink); stroke-opacity: 0.6; stroke-dasharray: 3 3; stroke-linejoin: round; pointer-events: none }
+.needle { fill: var(--needle); stroke: var(--needle); stroke-width: 1.5; pointer-events: none }
+.legend .key-needle { width: 1rem; height: 2px; background: var(--needle) }
+.legend .key-usual { width: 1rem; height: 0; border-top: 1px dashed var(--ink); border-radius: 0 }
+.caption { min-height: 1.5em; margin: 0.2rem 0 0; color: var(--faint); font-size: 0.88rem }
+.caption b { color: var(--ink) }
 .brush { cursor: grab }
 .beam { fill: var(--brass); fill-opacity: 0.11 }
 .arc { fill: none; stroke: var(--brass); stroke-width: 12 }

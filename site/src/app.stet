@@ -47,6 +47,11 @@ view Legend(lens: Lens) {
       for (band, name) in lenses.bands(lens) key band {
         <li><i class="band-{band}"></i>{name}</li>
       }
+      <li><i class="key-needle"></i>"Average"</li>
+      <li>
+        <i class="key-usual"></i>
+        if lens.is_share() { "Whole record" } else { "Whole record, shrunk to fit" }
+      </li>
     </ul>
   </div>
 }

@@ -1,12 +1,13 @@
 // One of the three dials, and what the pointer and the keys do on it.
 import icons { Icon }
+import ../rules/average { Average }
 import ../rules/dials { Dial }
-import ../rules/petals
+import ../rules/petals { Petal }
 import ../rules/selection { Selection }
 import ../station
-import ./face
+import ./drawing { Drawing }
 import ./grip { Grip }
-import ./layout { half_size, hub_radius }
+import ./layout { half_size, hub_radius, rim_radius, slot_toward }
 import ./lenses
 import ./shapes { Point }
 import ./words
@@ -71,7 +72,20 @@ fn adjust(dial: Dial, turn: Int = 0, stretch: Int = 0) {
   station.select(station.selection.with_arc(dial, arc))
 }
 
+fn petal_at(dial: Dial, event: PointerEvent) -> Int? {
+  place = place_of(event)
+  if event.touch or not (hub_radius < place.radius() < rim_radius) { return none }
+  slot_toward(dial, place.degrees())
+}
+
 pub view DialPanel(dial: Dial) {
+  var pointed_at: Int? = none
+
+  live hovered = if station.held is none { @pointed_at } else { none }
+  live others = station.selection.without(dial)
+  live shown = petals.petals(station.readings, @others, dial, station.lens)
+  live average = petals.needle(station.readings, station.selection, dial, station.lens)
+
   <section class="dial dial-{dial.name}">
     <header>
       <h2>{title(dial)}</h2>
@@ -93,50 +107,40 @@ pub view DialPanel(dial: Dial) {
       aria-valuenow={station.selection.arc(dial)?.first else 0}
       aria-valuetext={words.choice(station.selection, dial)}
       on.pointerdown={press(dial, event)}
-      on.pointermove={station.drag_to(event.id, place_of(event))}
-      on.pointerup={station.release(event.id)}
+      on.pointermove={
+        station.drag_to(event.id, place_of(event))
+        @pointed_at = petal_at(dial, event)
+      }
+      on.pointerleave={@pointed_at = none}
+      on.pointerup={
+        station.release(event.id)
+        @pointed_at = none
+      }
       on.pointercancel={station.lose_pointer(event.id)}
       on.keydown={press_key(dial, event)}
     >
-      <Drawing dial={dial}/>
+      <Drawing dial={dial} shown={@shown} average={@average} hovered={@hovered}/>
     </svg>
+    <Caption dial={dial} shown={@shown} average={@average} hovered={@hovered}/>
   </section>
 }
 
-view Drawing(dial: Dial) {
-  live lens = station.lens
-  live arc = station.selection.arc(dial)
-  live is_calm_only = dial == :direction and station.selection.wind == :calm
-  live others = station.selection.without(dial)
-  live shown = petals.petals(station.readings, @others, dial, @lens)
-  live most =
-    shapes.round_up(@shown.filter_map(petal => lenses.measure(@lens, petal)).max() else 0.0)
-  live in_hub = petals.total(
-    station.readings,
-    if dial == :direction { Selection { ..@others, wind: :calm } } else { @others },
-    @lens,
-  )
+// Says what the petal under the pointer reads, or else where the needle points.
+view Caption(dial: Dial, shown: List<Petal>, average: Average, hovered: Int?) {
+  live subject = lenses.subject(station.lens)
 
-  <face.Rim dial={dial}/>
-  <face.Rings/>
-  if @arc is some(arc) { <face.Brush dial={dial} arc={arc}/> }
-  for slot, petal in @shown key slot {
-    is_left_out = @is_calm_only or @arc?.has(slot) == false
-    <face.PetalShape
-      dial={dial}
-      slot={slot}
-      petal={petal}
-      lens={@lens}
-      most={@most}
-      is_left_out={is_left_out}
-    />
-  }
-  <face.Scale lens={@lens} most={@most}/>
-  <g class="hub" class.chosen={@is_calm_only}>
-    <circle r={hub_radius}/>
-    <text class="hub-value" y="-7">{lenses.reading(@lens, @in_hub)}</text>
-    <text y="13">
-      if dial == :direction { "calm" } else { {words.choice(@others, dial)} }
-    </text>
-  </g>
+  <p class="caption">
+    if hovered is some(slot) {
+      <b>{words.arc_name(dial, dial.arc(slot, slot))}</b>
+      ": {lenses.describe(station.lens, shown[slot])}"
+    } else if average.angle() is some(angle) {
+      "Average of {@subject}: " <b>{words.angle_name(dial, angle)}</b>
+    } else if dial == :direction and station.selection.wind == :calm {
+      "Calm hours have no direction"
+    } else if average.weight == 0 {
+      "Nothing to average"
+    } else {
+      "No confident average of {@subject}"
+    }
+  </p>
 }

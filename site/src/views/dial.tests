@@ -1,5 +1,5 @@
 import test_tabs { BrowserTab, css, open_tab }
-import ../app { drawn_value }
+import ../app { drawn_value, number_in }
 import ../model { plain_hours, wet_percent }
 
 with test_tabs
@@ -109,4 +109,53 @@ test "the keys make, turn, stretch and clear an arc" {
   tab.press("escape")
   tab.press_in("The wind rose", "c")
   expect choices(tab) == ["calm only", "all day", "all year"]
+}
+
+fn captions(tab: BrowserTab) -> List<Text> { tab.texts(css(".caption")) }
+
+test "the needles average across north, midnight and New Year" {
+  (tab, hours) = (open_tab("/"), plain_hours())
+  tab.click("Wind")
+  sweep(tab, "hour", [335.0, 25.0])
+  sweep(tab, "season", [335.0, 25.0])
+  expect captions(tab)[1] == "Average of the hours: 00:00"
+  expect captions(tab)[2] is "Average of the hours: 30 Dec" | "Average of the hours: 1 Jan"
+
+  tab.click("Clear the hour dial")
+  tab.click("Clear the season dial")
+  sweep(tab, "direction", [350.0, 30.0])
+  northerly = hours.filter(hour => hour.is_from(345, 35))
+  mean = F64(northerly.sum(hour => (hour.entry.vane + 180) % 360 - 180)) / F64(northerly.size)
+  expect number_in(captions(tab)[0]).is_near(mean, 0.6)
+  expect number_in(tab.attribute(css(".needle"), "transform") else "").is_near(mean, 0.6)
+}
+
+test "winds that oppose each other, and calms, get no needle" {
+  tab = open_tab("/")
+  tab.click("Wind")
+  sweep(tab, "direction", [340.0, 70.0, 190.0])
+  expect captions(tab)[0] == "No confident average of the hours"
+  tab.press("c")
+  expect captions(tab)[0] == "Calm hours have no direction"
+  expect tab.count(css(".dial-direction .needle")) == 0
+}
+
+test "pointing at a petal reads it out" {
+  (tab, east) = (open_tab("/"), plain_hours().filter(hour => hour.is_from(85, 95)))
+  point(tab, "direction", 90.0)
+  expect captions(tab)[0]
+    == "85° to 95°: wet in {wet_percent(east).to_fixed(0)}% of {east.size} hours"
+  tab.hover(css("h1"))
+  expect not captions(tab)[0].starts_with("85°")
+}
+
+test "the dashed outline is the whole record's shape" {
+  (tab, hours) = (open_tab("/"), plain_hours())
+  sweep(tab, "direction", [50.0, 130.0])
+  expect tab.count(css(".usual")) == 2
+  (first, _) = (tab.attribute(css(".dial-hour .usual"), "points") else "").cut(' ')
+  (x, y) = first.cut(',')
+  most = number_in(tab.texts(css(".dial-hour .scale"))[1])
+  drawn = most * (number_in(x).hypot(number_in(y else "")) - 38.0) / 114.0
+  expect drawn.is_near(wet_percent(hours.filter(hour => hour.clock == 0)), 0.02)
 }

@@ -1,5 +1,6 @@
 // The parts of a dial that only show things: its labels, its scale and its petals.
 import ../rules/arc { Arc }
+import ../rules/average { Angle }
 import ../rules/dials { Dial }
 import ../rules/lens { Lens, band_count }
 import ../rules/petals { Petal }
@@ -47,11 +48,11 @@ pub view Scale(lens: Lens, most: F64) {
 
 // Each band is a wedge from the centre, which the next band and the hub cover in part. It's drawn
 // at full size and scaled down, so that the style sheet can animate it.
-pub view PetalShape(dial: Dial, slot: Int, petal: Petal, lens: Lens, most: F64, is_left_out: Bool) {
+pub view PetalShape(dial: Dial, slot: Int, petal: Petal, lens: Lens, most: F64, ...g) {
   live wedge =
     shapes.wedge(start_of(dial, slot) + 0.5, start_of(dial, slot + 1) - 0.5, petal_radius)
 
-  <g class="petal" class.left-out={is_left_out} data-slot={slot}>
+  <g class="petal" data-slot={slot} ...>
     for band in 0..band_count {
       value = lenses.measure(lens, petal, lowest: band) else 0.0
       size = (radius_of(value, most) / petal_radius).round_to(4)
@@ -72,5 +73,25 @@ pub view Brush(dial: Dial, arc: Arc) {
       place = shapes.point(degrees, rim_radius)
       <circle class="handle" cx={place.x} cy={place.y} r="9"/>
     }
+  </g>
+}
+
+// A line through a value for the middle of each slot.
+pub view Outline(dial: Dial, values: List<F64>, most: F64) {
+  live corners = List.filled_by(values.size, slot => {
+    place = shapes.point(layout.middle_of(dial, slot), radius_of(values[slot], most))
+    "{place.x},{place.y}"
+  })
+
+  <polygon class="usual" points={@corners.join(" ")}/>
+}
+
+pub view Needle(dial: Dial, angle: Angle) {
+  // An hour's angle is where it begins, but its reading covers all of it.
+  live degrees = F64(angle) + if dial == :hour { 7.5 } else { 0.0 }
+
+  <g class="needle" transform="rotate({@degrees})">
+    <line y1={-hub_radius} y2={-petal_radius}/>
+    <path d="M 0 {-rim_radius + 5.0} l 5 13 h -10 Z"/>
   </g>
 }

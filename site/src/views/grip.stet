@@ -2,7 +2,7 @@
 import ../rules/arc { Arc }
 import ../rules/dials { Dial }
 import ../rules/drag { Drag }
-import ./layout { hub_radius, rim_radius, slot_toward, start_of }
+import ./layout { hub_radius, middle_of, rim_radius, slot_toward, start_of }
 import ./shapes { Point }
 
 const handle_reach = 20.0
@@ -26,8 +26,7 @@ pub fn Grip.new(dial: Dial, pointer: Int, place: Point, current: Arc?) -> Grip {
       (Drag.by_last_end(arc), arc.last())
     }
 
-    middle = start_of(dial, end) + F64(dial.slot_degrees) / 2.0
-    return Grip { dial, pointer, drag, nudge: middle - place.degrees() }
+    return Grip { dial, pointer, drag, nudge: middle_of(dial, end) - place.degrees() }
   }
 
   // Turning a whole circle would do nothing.

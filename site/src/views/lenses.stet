@@ -1,6 +1,7 @@
 // What each lens is called, and how its numbers read.
 import ../rules/lens { Band, Lens }
 import ../rules/petals { Petal }
+import ./words
 
 pub table title(lens: Lens) -> Str {
   :chance   => "Chance of rain"
@@ -16,6 +17,15 @@ pub table explanation(lens: Lens) -> Str {
   :wind     => "A petal is its number of hours, by wind speed."
   :shelter  => "A petal is the garden’s wind as a share of the nearby airfield’s. Dents are obstacles."
   :heat     => "A petal is the share of its hours that read 1 °C or more above the nearby airfield."
+}
+
+// What the needles average.
+pub table subject(lens: Lens) -> Str {
+  :chance   => "the wet hours"
+  :rainfall => "the rain"
+  :wind     => "the hours"
+  :shelter  => "the wind"
+  :heat     => "the high readings"
 }
 
 // The bands that a lens uses, with their names.
@@ -45,4 +55,16 @@ pub fn with_unit(lens: Lens, value: F64) -> Text {
 
 pub fn reading(lens: Lens, petal: Petal) -> Text {
   with_unit(lens, measure(lens, petal) else return "–")
+}
+
+pub fn describe(lens: Lens, petal: Petal) -> Text {
+  hours = words.count(petal.hours, "hour")
+  if measure(lens, petal) is none { return "{hours}, too little to tell" }
+  match lens {
+    :chance => "wet in {reading(lens, petal)} of {hours}"
+    :rainfall => "{words.millimetres(petal.amount())} in {hours}"
+    :wind => hours
+    :shelter => "{reading(lens, petal)} of the airfield’s wind"
+    :heat => "high in {reading(lens, petal)} of {hours}"
+  }
 }

@@ -14,6 +14,32 @@ pub fn month(number: Int) -> Text { time.month_names[number - 1].first_bytes(3) 
 
 pub fn clock(hour: Int) -> Text { "{(hour % 24).zero_pad(2)}:00" }
 
+pub fn count(number: Int, noun: Str) -> Text {
+  "{number.with_commas()} {noun}{if number == 1 { "" } else { "s" }}"
+}
+
+pub fn tenths(number: Int) -> Text {
+  "{if number < 0 { "−" } else { "" }}{(number.abs() / 10).with_commas()}.{number.abs() % 10}"
+}
+
+// A tip is exactly 0.2 mm, so nothing is rounded here.
+pub fn millimetres(tips: Int) -> Text { "{tenths(2 * tips)} mm" }
+
+// Names an average. An hour's reading counts as half past, and the time is to ten minutes.
+pub fn angle_name(dial: Dial, angle: Angle) -> Text {
+  match dial {
+    :direction => "{angle}° {compass_point(angle)}"
+    :hour => {
+      minutes = (angle * 4 + 35) / 10 * 10
+      "{(minutes / 60 % 24).zero_pad(2)}:{(minutes % 60).zero_pad(2)}"
+    }
+    :season => {
+      number = angle / 30 + 1
+      "{min(angle % 30 + 1, time.days_in_month(2025, number))} {month(number)}"
+    }
+  }
+}
+
 pub fn arc_name(dial: Dial, arc: Arc) -> Text {
   if arc.length == arc.slots { return whole_circle(dial) }
   match dial {
@@ -61,3 +87,15 @@ test compass_point {
   348 => "NNW"
   349 => "N"
 }
+
+test angle_name {
+  :direction, 358 => "358° N"
+  :hour, 0        => "00:30"
+  :hour, 352      => "00:00"
+  :season, 0      => "1 Jan"
+  :season, 59     => "28 Feb"
+  :season, 359    => "30 Dec"
+}
+
+expect [0, 7, 5001].map(millimetres) == ["0.0 mm", "1.4 mm", "1,000.2 mm"]
+expect tenths(-4) == "−0.4"

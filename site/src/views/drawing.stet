@@ -1,0 +1,69 @@
+// A dial's picture, for the readings that are selected.
+import ../rules/average { Average }
+import ../rules/dials { Dial }
+import ../rules/lens { Lens }
+import ../rules/petals { Petal }
+import ../rules/selection { Selection }
+import ../station
+import ./face
+import ./layout { hub_radius }
+import ./lenses
+import ./shapes
+import ./words
+
+// The whole record's shape, to compare a selection with. A total is shrunk until it adds up to the
+// same as the petals do, since otherwise it would dwarf them.
+fn usual_shape(lens: Lens, whole: [Petal], shown: [Petal]) -> List<F64> {
+  shrink = if lens.is_share() {
+    1.0
+  } else {
+    F64(shown.sum(petal => petal.amount())) / F64(max(whole.sum(petal => petal.amount()), 1))
+  }
+
+  whole.map(petal => shrink * (lenses.measure(lens, petal) else 0.0))
+}
+
+pub view Drawing(dial: Dial, shown: List<Petal>, average: Average, hovered: Int?) {
+  live lens = station.lens
+  live arc = station.selection.arc(dial)
+  live is_calm_only = dial == :direction and station.selection.wind == :calm
+  live others = station.selection.without(dial)
+  live whole = petals.petals(station.readings, Selection {}, dial, @lens)
+  live usual = usual_shape(@lens, @whole, shown)
+  live values = shown.filter_map(petal => lenses.measure(@lens, petal))
+  live most = shapes.round_up((@values + @usual).max() else 0.0)
+
+  <face.Rim dial={dial}/>
+  <face.Rings/>
+  if @arc is some(arc) { <face.Brush dial={dial} arc={arc}/> }
+  for slot, petal in shown key slot {
+    <face.PetalShape
+      dial={dial}
+      slot={slot}
+      petal={petal}
+      lens={@lens}
+      most={@most}
+      class.left-out={@is_calm_only or @arc?.has(slot) == false}
+      class.hovered={hovered == slot}
+    />
+  }
+  if not @others.is_everything() {
+    <face.Outline dial={dial} values={@usual} most={@most}/>
+  }
+  if average.angle() is some(angle) { <face.Needle dial={dial} angle={angle}/> }
+  <face.Scale lens={@lens} most={@most}/>
+  <Hub dial={dial} others={@others} is_chosen={@is_calm_only}/>
+}
+
+view Hub(dial: Dial, others: Selection, is_chosen: Bool) {
+  live inside = if dial == :direction { Selection { ..others, wind: :calm } } else { others }
+  live total = petals.total(station.readings, @inside, station.lens)
+
+  <g class="hub" class.chosen={is_chosen}>
+    <circle r={hub_radius}/>
+    <text class="hub-value" y="-7">{lenses.reading(station.lens, @total)}</text>
+    <text y="13">
+      if dial == :direction { "calm" } else { {words.choice(others, dial)} }
+    </text>
+  </g>
+}

@@ -135,3 +135,11 @@ main {
 @media (prefers-reduced-motion: no-preference) {
   .petal path { transition: transform 0.22s ease-out, fill 0.22s }
 }
+
+/* The figures */
+
+.figures { display: grid; grid-template-columns: repeat(6, 1fr); gap: 1rem 1.5rem; margin: 0 }
+.figures dt, .note { color: var(--faint); font-size: 0.82rem }
+.figures dd { margin: 0 }
+.figures .note { min-height: 2.7em; line-height: 1.35 }
+.figure { font: 700 1.65rem/1.3 var(--font-heading); font-variant-numeric: lining-nums tabular-nums; white-space: nowrap }

@@ -3,6 +3,7 @@ import ./rules/dials { Dial }
 import ./rules/lens { Lens }
 import ./station
 import ./views/dial { DialPanel }
+import ./views/figures { Figures }
 import ./views/lenses
 
 view Page() {
@@ -14,6 +15,7 @@ view Page() {
       </hgroup>
     </header>
     <Instruments/>
+    <Figures/>
   </main>
 }
 

@@ -1,5 +1,5 @@
 import test_tabs { BrowserTab, css, open_tab }
-import ./model { percent, plain_hours, timed_tips, wet_percent }
+import ./model { share, plain_hours, timed_tips, wet_percent }
 
 with test_tabs
 
@@ -37,10 +37,10 @@ test "each lens measures what it says" {
   expect drawn_value(tab, "hour", 12, band: 3).is_near(F64(windy), 0.3)
 
   tab.click("Shelter")
-  reached = percent(noon.sum(hour => hour.entry.speed), noon.sum(hour => hour.entry.airfield_speed))
+  reached = share(noon.sum(hour => hour.entry.speed), noon.sum(hour => hour.entry.airfield_speed))
   expect drawn_value(tab, "hour", 12).is_near(reached, 0.02)
 
   tab.click("False heat")
   high = noon.count(hour => hour.entry.temperature >= hour.entry.airfield_temperature + 10)
-  expect drawn_value(tab, "hour", 12).is_near(percent(high, noon.size), 0.02)
+  expect drawn_value(tab, "hour", 12).is_near(share(high, noon.size), 0.02)
 }

@@ -30,13 +30,19 @@ pub fn PlainHour.is_from(self, low: Int, high: Int) -> Bool {
   not @is_calm() and (@entry.vane - low).floor_mod(360) < (high - low).floor_mod(360)
 }
 
-pub fn percent(part: Int, whole: Int) -> F64 { 100.0 * F64(part) / F64(whole) }
+pub fn share(part: Int, whole: Int) -> F64 { 100.0 * F64(part) / F64(whole) }
 
 pub fn wet_percent(hours: [PlainHour]) -> F64 {
   known = hours.filter(hour => not hour.follows_outage)
-  percent(known.count(hour => hour.tips > 0), known.size)
+  share(known.count(hour => hour.tips > 0), known.size)
 }
 
 pub fn timed_tips(hours: [PlainHour]) -> Int {
   hours.sum(hour => if hour.follows_outage { 0 } else { hour.tips })
+}
+
+pub fn millimetres(tips: Int) -> Text { "{(tips / 5).with_commas()}.{tips % 5 * 2} mm" }
+
+pub fn partition(hours: [PlainHour], is_first: fn(PlainHour) -> Bool) -> (List<PlainHour>, List<PlainHour>) {
+  (hours.filter(hour => is_first(hour)), hours.filter(hour => not is_first(hour)))
 }

@@ -18,6 +18,8 @@ pub fn count(number: Int, noun: Str) -> Text {
   "{number.with_commas()} {noun}{if number == 1 { "" } else { "s" }}"
 }
 
+pub fn percent(number: Int?) -> Text { "{number else return "–"}%" }
+
 pub fn tenths(number: Int) -> Text {
   "{if number < 0 { "−" } else { "" }}{(number.abs() / 10).with_commas()}.{number.abs() % 10}"
 }

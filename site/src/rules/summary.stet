@@ -1,0 +1,74 @@
+// The figures for a group of readings.
+import ./readings { Reading }
+import ./selection { Selection }
+
+// Everything here is a count or a sum. `gauged_hours` are those whose own rain is known.
+pub data Summary {
+  hours: Int = 0,
+  calm_hours: Int = 0,
+  gauged_hours: Int = 0,
+  wet_hours: Int = 0,
+  tips: Int = 0,
+  speed: Int = 0,
+  airfield_speed: Int = 0,
+  temperature: Int = 0,
+  suspect_hours: Int = 0,
+  suspect_temperature: Int = 0,
+  suspect_excess: Int = 0,
+}
+
+fn Summary.add(edit self, reading: Reading) {
+  @hours += 1
+  @speed += reading.speed
+  @airfield_speed += reading.airfield_speed
+  @temperature += reading.temperature
+  if reading.is_calm() { @calm_hours += 1 }
+  if reading.timed_tips() is some(tips) {
+    @gauged_hours += 1
+    @wet_hours += min(tips, 1)
+    @tips += tips
+  }
+
+  if reading.is_suspect() {
+    @suspect_hours += 1
+    @suspect_temperature += reading.temperature
+    @suspect_excess += reading.excess_heat()
+  }
+}
+
+// The record in three parts: what's selected, what isn't, and rain that can't be said to be either.
+pub data Split { selected: Summary = Summary {}, rest: Summary = Summary {}, outage_tips: Int = 0 }
+
+pub fn split(readings: [Reading], selection: Selection) -> Split {
+  claim result.selected.hours == readings.count(reading => selection.has(reading))
+  claim result.selected.hours + result.rest.hours == readings.size
+
+  // Every tip is in just one of the three parts.
+  claim result.selected.tips + result.rest.tips + result.outage_tips
+    == readings.sum(reading => reading.tips)
+
+  var parts = Split {}
+  for reading in readings {
+    if selection.has(reading) { parts.selected.add(reading) } else { parts.rest.add(reading) }
+    if reading.missed > 0 { parts.outage_tips += reading.tips }
+  }
+
+  parts
+}
+
+// The mean to the nearest whole number, or none if there's nothing to take the mean of.
+pub fn mean(total: Int, count: Int) -> Int? {
+  claim (result is none) == (count <= 0)
+  claim if result is some(rounded) { 2 * (rounded * count - total).abs() <= count }
+
+  if count <= 0 { none } else { (2 * total + count).floor_div(2 * count) }
+}
+
+pub fn percent(part: Int, whole: Int) -> Int? { mean(100 * part, whole) }
+
+pub fn Summary.wet_percent(self) -> Int? { percent(@wet_hours, @gauged_hours) }
+
+// The mean temperature in tenths of a degree, leaving out the hours that probably read high.
+pub fn Summary.trusted_temperature(self) -> Int? {
+  mean(@temperature - @suspect_temperature, @hours - @suspect_hours)
+}

@@ -1,0 +1,68 @@
+// The figures for the selected hours.
+import ../rules/lens { fewest_hours }
+import ../rules/summary { Summary, mean, percent }
+import ../station
+import ./words
+
+fn degrees(tenths: Int?) -> Text { "{words.tenths(tenths else return "–")} °C" }
+
+// As on the dials, a few hours aren't enough to give a chance.
+fn chance_of_rain(hours: Summary) -> Text {
+  if hours.hours < fewest_hours { "–" } else { words.percent(hours.wet_percent()) }
+}
+
+pub view Figures() {
+  live parts = summary.split(station.readings, station.selection)
+  live selected = @parts.selected
+  live all_tips = @selected.tips + @parts.rest.tips + @parts.outage_tips
+
+  <dl class="figures panel">
+    <Figure name="Hours selected" value={@selected.hours.with_commas()}>
+      "of {station.readings.size.with_commas()} logged, and {@selected.calm_hours.with_commas()} of them calm"
+    </Figure>
+    <Figure name="Chance of rain" value={chance_of_rain(@selected)}>
+      if @parts.rest.hours == 0 {
+        "in any one hour"
+      } else {
+        "against {chance_of_rain(@parts.rest)} in all other hours"
+      }
+    </Figure>
+    <Figure name="Rainfall" value={words.millimetres(@selected.tips)}>
+      "of {words.millimetres(@all_tips)}, of which {words.millimetres(@parts.outage_tips)} fell in outages"
+    </Figure>
+    <Figure
+      name="Wind speed"
+      value={
+        if mean(10 * @selected.speed, @selected.hours) is some(speed) {
+          "{words.tenths(speed)} km/h"
+        } else {
+          "–"
+        }
+      }
+    >
+      if percent(@selected.speed, @selected.airfield_speed) is some(share) {
+        "{share}% of the airfield’s"
+      }
+    </Figure>
+    <Figure name="Temperature" value={degrees(mean(@selected.temperature, @selected.hours))}>
+      if @selected.trusted_temperature() is some(trusted) {
+        "{degrees(trusted)} without the calm, sunny hours"
+      }
+    </Figure>
+    <Figure name="Calm, sunny hours" value={@selected.suspect_hours.with_commas()}>
+      if mean(@selected.suspect_excess, @selected.suspect_hours) is some(excess) {
+        "reading {degrees(excess)} above the airfield on average"
+      } else {
+        "so no reading here is in doubt"
+      }
+    </Figure>
+  </dl>
+}
+
+view Figure(name: Str, value: Str, children: view()) {
+  <div>
+    <dt>{name}</dt>
+    <dd class="figure">{value}</dd>
+    <dd class="note">children()</dd>
+  </div>
+}

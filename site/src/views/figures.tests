@@ -1,0 +1,44 @@
+import test_tabs { css, open_tab }
+import ../model { millimetres, partition, share, plain_hours, timed_tips, wet_percent }
+import ./dial { sweep }
+
+with test_tabs
+
+fn mean_text(total: Int, count: Int) -> Text { (F64(total) / F64(count)).to_fixed(1) }
+
+test "the figures are those of the selected hours" {
+  (tab, all) = (open_tab("/"), plain_hours())
+  sweep(tab, "hour", [140.0, 220.0])
+  sweep(tab, "season", [155.0, 235.0])
+  (picked, rest) = partition(all, hour => 9 <= hour.clock < 15 and 6 <= hour.date.month <= 8)
+  (suspect, trusted) = partition(picked, hour => hour.is_calm() and hour.entry.sunlight >= 400)
+  speed = picked.sum(hour => hour.entry.speed)
+  tips = all.sum(hour => hour.tips)
+  excess = suspect.sum(hour => hour.entry.temperature - hour.entry.airfield_temperature)
+
+  expect tab.texts(css(".figure")) == [
+    picked.size.with_commas(),
+    "{wet_percent(picked).to_fixed(0)}%",
+    millimetres(timed_tips(picked)),
+    "{mean_text(speed, picked.size)} km/h",
+    "{mean_text(picked.sum(hour => hour.entry.temperature), 10 * picked.size)} °C",
+    "{suspect.size}",
+  ]
+  expect tab.texts(css(".figures .note")) == [
+    "of {all.size.with_commas()} logged, and {picked.count(hour => hour.is_calm())} of them calm",
+    "against {wet_percent(rest).to_fixed(0)}% in all other hours",
+    "of {millimetres(tips)}, of which {millimetres(tips - timed_tips(all))} fell in outages",
+    "{share(speed, picked.sum(hour => hour.entry.airfield_speed)).to_fixed(0)}% of the airfield’s",
+    "{mean_text(trusted.sum(hour => hour.entry.temperature), 10 * trusted.size)} °C without the calm, sunny hours",
+    "reading {mean_text(excess, 10 * suspect.size)} °C above the airfield on average",
+  ]
+}
+
+test "a selection with no hours in it shows no made-up figures" {
+  tab = open_tab("/")
+  sweep(tab, "direction", [20.0])
+  sweep(tab, "hour", [5.0])
+  sweep(tab, "season", [5.0])
+  expect tab.texts(css(".figure")) == ["0", "–", "0.0 mm", "–", "–", "0"]
+  expect tab.texts(css(".caption")) == List.filled(3, Text("Nothing to average"))
+}

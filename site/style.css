@@ -24,12 +24,14 @@ html, body { background: var(--paper); color: var(--ink) }
 
 main {
   display: grid;
-  grid-template-columns: minmax(0, 1fr);
-  gap: 1rem;
+  grid-template-columns: minmax(0, 1fr) minmax(0, 30rem);
+  gap: 0.8rem 1.5rem;
   max-width: 80rem;
   margin-inline: auto;
   padding: 1.1rem 1.5rem 3rem;
 }
+
+main > * { grid-column: 1 / -1 }
 
 .panel {
   padding: 1rem 1.25rem;
@@ -38,9 +40,14 @@ main {
   background: var(--panel);
 }
 
-.masthead { display: flex; flex-wrap: wrap; gap: 0.5rem 1rem; align-items: center; justify-content: space-between }
+.masthead { grid-column: 1; align-self: center }
 .masthead h1 { font-size: 2rem; line-height: 1.1; letter-spacing: -0.01em }
 .masthead p { margin-top: 0.15rem; color: var(--faint) }
+
+/* Its height is fixed, so that the dials never move while they're being dragged. */
+.verdict { grid-column: 2; height: 4rem; padding-left: 0.9rem; border-left: 3px solid var(--brass) }
+.verdict p { margin: 0 }
+.verdict p:first-child { font: 1.08rem/1.45 var(--font-heading) }
 
 /* Each lens gives the petals' bands their colours. */
 

@@ -5,15 +5,15 @@ import ./station
 import ./views/dial { DialPanel }
 import ./views/figures { Figures }
 import ./views/lenses
+import ./views/verdict { HunchVerdict }
 
 view Page() {
   <main on.keydown.escape={station.cancel_drag()}>
-    <header class="masthead">
-      <hgroup>
-        <h1>"Backyard Wind and Rain"</h1>
-        <p>"Three years of hourly readings from an invented garden"</p>
-      </hgroup>
-    </header>
+    <hgroup class="masthead">
+      <h1>"Backyard Wind and Rain"</h1>
+      <p>"Three years of hourly readings from an invented garden"</p>
+    </hgroup>
+    <HunchVerdict/>
     <Instruments/>
     <Figures/>
   </main>

@@ -43,6 +43,9 @@ pub fn timed_tips(hours: [PlainHour]) -> Int {
 
 pub fn millimetres(tips: Int) -> Text { "{(tips / 5).with_commas()}.{tips % 5 * 2} mm" }
 
-pub fn partition(hours: [PlainHour], is_first: fn(PlainHour) -> Bool) -> (List<PlainHour>, List<PlainHour>) {
+pub fn partition(
+  hours: [PlainHour],
+  is_first: fn(PlainHour) -> Bool,
+) -> (List<PlainHour>, List<PlainHour>) {
   (hours.filter(hour => is_first(hour)), hours.filter(hour => not is_first(hour)))
 }

@@ -1,0 +1,68 @@
+// Tests the owner's hunch that east winds bring rain.
+import ./arc { Arc }
+import ./dials { Dial }
+import ./petals { Petal }
+
+// A quarter of the compass, by its first and last slots on the wind rose.
+pub table Quarter | first: Int | last: Int {
+  north           | 32         | 4
+  east            | 5          | 13
+  south           | 14         | 22
+  west            | 23         | 31
+}
+
+pub fn Quarter.arc(self) -> Arc { Dial.direction.arc(@first, @last) }
+
+// Every wind belongs to just one quarter.
+claim every slot in 0..36 { Quarter.all.count(quarter => quarter.arc().has(slot)) == 1 }
+
+// Rain comes in runs of hours, so it takes a good many before a difference means much.
+const fewest_hours = 50
+const fewest_wet_hours = 20
+
+pub data Chance { wet: Int = 0, hours: Int = 0 }
+
+pub type Verdict = too_few_hours | holds | unclear | contradicted
+
+pub data Evidence { east: Chance, others: Chance }
+
+// `rose` has the wind rose's petals for the chance of rain, so calm hours count on neither side.
+pub fn weigh(rose: [Petal]) -> Evidence {
+  var east = Chance {}, others = Chance {}
+  for slot, petal in rose {
+    edit side = if Quarter.east.arc().has(slot) { east } else { others }
+    side.wet += petal.amount()
+    side.hours += petal.base
+  }
+
+  Evidence { east, others }
+}
+
+// Whether rain is at least half as likely again.
+fn Chance.is_well_above(self, other: Chance) -> Bool {
+  2 * @wet * other.hours >= 3 * other.wet * @hours
+}
+
+pub fn Evidence.verdict(self) -> Verdict {
+  if min(@east.hours, @others.hours) < fewest_hours or @east.wet + @others.wet < fewest_wet_hours {
+    return :too_few_hours
+  }
+
+  if @east.is_well_above(@others) { return :holds }
+  if @others.is_well_above(@east) { :contradicted } else { :unclear }
+}
+
+// The quarter whose winds brought the most rain, given the rose's petals for rainfall.
+pub fn wettest_quarter(rose: [Petal]) -> Quarter? {
+  wettest = try Quarter.all.max_by(quarter => rain_from(rose, quarter))
+  if rain_from(rose, wettest) > 0 { wettest } else { none }
+}
+
+pub fn rain_from(rose: [Petal], quarter: Quarter) -> Int {
+  var tips = 0
+  for slot, petal in rose {
+    if quarter.arc().has(slot) { tips += petal.amount() }
+  }
+
+  tips
+}

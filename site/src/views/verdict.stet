@@ -1,0 +1,40 @@
+// What the record says about the owner's hunch, in the hours and the season that are selected.
+import ../rules/hunch { Chance, Verdict }
+import ../rules/petals
+import ../rules/summary
+import ../station
+import ./words
+
+table headline(verdict: Verdict) -> Str {
+  :holds         => "The hunch holds"
+  :unclear       => "No clear sign of it"
+  :contradicted  => "The hunch is wrong"
+  :too_few_hours => "Too few hours to tell"
+}
+
+fn share(chance: Chance) -> Text { words.percent(summary.percent(chance.wet, chance.hours)) }
+
+pub view HunchVerdict() {
+  live when = station.selection.without(:direction)
+  live evidence = hunch.weigh(petals.petals(station.readings, @when, :direction, :chance))
+  live rainfall = petals.petals(station.readings, @when, :direction, :rainfall)
+
+  <aside class="verdict" aria-label="The hunch">
+    <p>
+      "Do east winds bring rain? "
+      <strong>
+        "{headline(@evidence.verdict())}{if @when.is_everything() { "" } else { " at these times" }}."
+      </strong>
+    </p>
+    <p class="note">
+      if @evidence.verdict() == :too_few_hours {
+        "There’s too little wind or rain here to judge. Try a wider arc of hours or of the year."
+      } else {
+        "It rains in {share(@evidence.east)} of the hours with an east wind, and in {share(@evidence.others)} with any other. "
+        if hunch.wettest_quarter(@rainfall) is some(quarter) {
+          "The most rain in all, {words.millimetres(hunch.rain_from(@rainfall, quarter))}, comes from the {quarter.name}."
+        }
+      }
+    </p>
+  </aside>
+}

@@ -1,0 +1,32 @@
+import test_tabs { css, open_tab }
+import ../model { PlainHour, millimetres, partition, plain_hours, timed_tips, wet_percent }
+import ./dial { sweep }
+
+with test_tabs
+
+pub fn expected_evidence(hours: [PlainHour]) -> Text {
+  (east, others) =
+    partition(hours.filter(hour => not hour.is_calm()), hour => hour.is_from(45, 135))
+  quarters = [("north", 315), ("east", 45), ("south", 135), ("west", 225)].map(((name, from)) => {
+    (timed_tips(hours.filter(hour => hour.is_from(from, from + 90))), Text(name))
+  })
+
+  (tips, wettest) = quarters.max() else panic("there are no quarters")
+  "It rains in {wet_percent(east).to_fixed(0)}% of the hours with an east wind, "
+    + "and in {wet_percent(others).to_fixed(0)}% with any other. "
+    + "The most rain in all, {millimetres(tips)}, comes from the {wettest}."
+}
+
+test "the verdict follows the season, and pays no heed to the rose's own arc" {
+  (tab, hours) = (open_tab("/"), plain_hours())
+  sweep(tab, "direction", [200.0, 250.0])
+  expect tab.texts(css(".verdict strong")) == ["The hunch holds."]
+  expect tab.texts(css(".verdict .note")) == [expected_evidence(hours)]
+
+  sweep(tab, "season", [155.0, 235.0])
+  summer = hours.filter(hour => 6 <= hour.date.month <= 8)
+  expect tab.texts(css(".verdict .note")) == [expected_evidence(summer)]
+
+  sweep(tab, "hour", [5.0])
+  expect tab.texts(css(".verdict strong")) == ["Too few hours to tell at these times."]
+}

@@ -49,6 +49,11 @@ main > * { grid-column: 1 / -1 }
 .verdict p { margin: 0 }
 .verdict p:first-child { font: 1.08rem/1.45 var(--font-heading) }
 
+.questions { display: flex; gap: 0.4rem; overflow-x: auto; padding: 3px; margin: -3px; scrollbar-width: none }
+.questions button { flex: none; min-height: 1.9rem; height: auto; border-color: var(--line); border-radius: 1rem; background: var(--panel); font-weight: 400; box-shadow: none }
+.questions button:hover { border-color: var(--brass) }
+.questions [aria-pressed=true] { border-color: var(--ink); background: var(--ink); color: var(--panel) }
+
 /* Each lens gives the petals' bands their colours. */
 
 .lens-chance, .lens-rainfall { --band-1: var(--rain-1); --band-2: var(--rain-2); --band-3: var(--rain-3) }
@@ -74,7 +79,8 @@ main > * { grid-column: 1 / -1 }
 
 /* The dials */
 
-.instruments { padding-top: 0.4rem }
+.instruments { position: relative; padding-block: 0.3rem 0.8rem }
+.tools { position: absolute; top: 0.55rem; right: 1rem; display: flex }
 .instruments [role=tabpanel] { padding: 0 }
 .instruments .legend { padding-top: 0.7rem; border-top: 1px solid var(--line) }
 

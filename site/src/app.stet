@@ -1,19 +1,23 @@
+import icons { Icon }
 import widgets/tabs
 import ./rules/dials { Dial }
 import ./rules/lens { Lens }
+import ./rules/selection { Selection }
 import ./station
 import ./views/dial { DialPanel }
 import ./views/figures { Figures }
 import ./views/lenses
+import ./views/questions { Questions }
 import ./views/verdict { HunchVerdict }
 
 view Page() {
   <main on.keydown.escape={station.cancel_drag()}>
     <hgroup class="masthead">
       <h1>"Backyard Wind and Rain"</h1>
-      <p>"Three years of hourly readings from an invented garden"</p>
+      <p>"Three years of hourly readings from invented garden no. {station.record}"</p>
     </hgroup>
     <HunchVerdict/>
+    <Questions/>
     <Instruments/>
     <Figures/>
   </main>
@@ -30,6 +34,18 @@ view Instruments() {
     >
       view label(lens) { {lenses.title(lens)} }
     </tabs.Tabs>
+    <div class="tools">
+      <button
+        class="ghost small"
+        disabled={station.selection.is_everything()}
+        on.click={station.select(Selection {})}
+      >
+        <Icon name={icons.rotate_ccw}/>"Clear all"
+      </button>
+      <button class="ghost small" on.click={station.invent_another()}>
+        <Icon name={icons.dices}/>"Invent another record"
+      </button>
+    </div>
     <tabs.Panel id="lens">
       <div class="dials">
         for dial in Dial.all { <DialPanel dial={dial}/> }

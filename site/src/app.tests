@@ -3,6 +3,10 @@ import ./model { share, plain_hours, timed_tips, wet_percent }
 
 with test_tabs
 
+pub fn open_cleared() -> BrowserTab { open_tab("/?wind=all") }
+
+pub fn choices(tab: BrowserTab) -> List<Text> { tab.texts(css(".choice")) }
+
 // Reads a petal's value off the drawing, by its length and the label on the outer ring.
 pub fn drawn_value(tab: BrowserTab, dial: Str, slot: Int, band: Int = 0) -> F64 {
   shape = css(".dial-{dial} .petal[data-slot='{slot}'] .band-{band}")
@@ -16,7 +20,7 @@ pub fn number_in(text: Str) -> F64 {
 }
 
 test "each petal of the rose is as long as its chance of rain" {
-  (tab, hours) = (open_tab("/"), plain_hours())
+  (tab, hours) = (open_cleared(), plain_hours())
   for slot in 0..36 {
     expected = wet_percent(hours.filter(hour => hour.is_from(slot * 10 - 5, slot * 10 + 5)))
     expect drawn_value(tab, "direction", slot).is_near(expected, 0.02)
@@ -24,7 +28,7 @@ test "each petal of the rose is as long as its chance of rain" {
 }
 
 test "each lens measures what it says" {
-  (tab, hours) = (open_tab("/"), plain_hours())
+  (tab, hours) = (open_cleared(), plain_hours())
   noon = hours.filter(hour => hour.clock == 12)
 
   tab.click("Rainfall")
@@ -43,4 +47,44 @@ test "each lens measures what it says" {
   tab.click("False heat")
   high = noon.count(hour => hour.entry.temperature >= hour.entry.airfield_temperature + 10)
   expect drawn_value(tab, "hour", 12).is_near(share(high, noon.size), 0.02)
+}
+
+test "a first visit opens on east winds, and Clear all lets them go for good" {
+  tab = open_tab("/")
+  expect choices(tab) == ["45° to 135°", "all day", "all year"]
+  tab.click("Clear all")
+  tab.reload()
+  expect choices(tab) == ["anywhere", "all day", "all year"] and tab.is_disabled("Clear all")
+}
+
+test "a question sets the dials, its address can be shared, and Back undoes it" {
+  tab = open_tab("/")
+  tab.click("What brings rain on winter nights?")
+  tab.click("What brings rain on winter nights?")
+  friend = open_tab(tab.address(), browser: "friend")
+  expect choices(friend) == ["anywhere", "20:00 to 04:00", "1 Dec to end of Feb"]
+  expect friend.texts(css("#lens [aria-selected=true]")) == ["Rainfall"]
+  expect friend.texts(css(".questions [aria-pressed=true]"))
+    == ["What brings rain on winter nights?"]
+  tab.back()
+  expect choices(tab) == ["45° to 135°", "all day", "all year"]
+}
+
+test "the questions about the garden have answers on the dials" {
+  tab = open_tab("/")
+  tab.click("What blocks the wind?")
+  expect drawn_value(tab, "direction", 31) < 40.0 and drawn_value(tab, "direction", 9) > 80.0
+  tab.click("Is it the oak’s leaves?")
+  expect drawn_value(tab, "season", 19) < 50.0 and drawn_value(tab, "season", 1) > 65.0
+  tab.click("When does it read too warm?")
+  expect drawn_value(tab, "hour", 12) > 70.0 and drawn_value(tab, "hour", 0) < 1.0
+}
+
+test "another record has other weather, and keeps the selection" {
+  tab = open_tab("/")
+  tab.click("Invent another record")
+  expect choices(tab)[0] == "45° to 135°" and tab.has_text(css("hgroup"), "no. 2")
+  expected = wet_percent(plain_hours(seed: 2).filter(hour => hour.is_from(85, 95)))
+  expect drawn_value(tab, "direction", 9).is_near(expected, 0.02)
+  expect tab.texts(css(".verdict strong")) == ["The hunch is wrong."]
 }

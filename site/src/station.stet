@@ -1,18 +1,24 @@
 // The page's state: the record, and what the person has chosen to look at.
+import router
 import ./invent/logger
+import ./link { Look, RecordNumber }
 import ./rules/lens { Lens }
 import ./rules/readings { read_log }
 import ./rules/selection { Selection }
 import ./views/grip { Grip }
 import ./views/shapes { Point }
 
-pub var lens = Lens.chance
-var settled = Selection {}
+// The address is the only place where the choices are kept.
+live look = link.read(name => router.query(name))
+
+pub live record = @look.record
+pub live lens = @look.lens
+live settled = @look.selection
 
 // A drag only lies over the settled selection until it's let go, so canceling it undoes it.
 pub var held: Grip? = none
 
-pub live readings = read_log(logger.invent_log(1))
+pub live readings = read_log(logger.invent_log(@record))
 
 pub live selection = if @held is some(grip) {
   @settled.with_arc(grip.dial, grip.arc())
@@ -20,11 +26,25 @@ pub live selection = if @held is some(grip) {
   @settled
 }
 
-pub fn choose_lens(chosen: Lens) { @lens = chosen }
-
-pub fn select(chosen: Selection) {
+fn go_to(next: Look, step_name: Str = "") {
   @held = none
-  @settled = chosen
+  if next != @look { router.step(link.write(next), name: step_name) }
+}
+
+pub fn show(chosen_lens: Lens, chosen: Selection) {
+  go_to(Look { ..@look, lens: chosen_lens, selection: chosen })
+}
+
+pub fn choose_lens(chosen: Lens) { show(chosen, @settled) }
+pub fn select(chosen: Selection) { show(@lens, chosen) }
+
+// A run of key presses makes one step for Back to undo.
+pub fn adjust(chosen: Selection) {
+  go_to(Look { ..@look, selection: chosen }, step_name: "keys")
+}
+
+pub fn invent_another() {
+  go_to(Look { ..@look, record: RecordNumber.of(@record + 1) else 1 })
 }
 
 // There's one drag at a time, so a second finger is ignored.

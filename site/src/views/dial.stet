@@ -69,7 +69,7 @@ fn press_key(dial: Dial, event: KeyEvent) {
 fn adjust(dial: Dial, turn: Int = 0, stretch: Int = 0) {
   arc = station.selection.arc(dial)?.turned(turn).stretched(stretch)
     else dial.arc(dial.slots - 1, 1)
-  station.select(station.selection.with_arc(dial, arc))
+  station.adjust(station.selection.with_arc(dial, arc))
 }
 
 fn petal_at(dial: Dial, event: PointerEvent) -> Int? {

@@ -1,5 +1,5 @@
-import test_tabs { BrowserTab, css, open_tab }
-import ../app { drawn_value, number_in }
+import test_tabs { BrowserTab, css }
+import ../app { choices, drawn_value, number_in, open_cleared }
 import ../model { plain_hours, wet_percent }
 
 with test_tabs
@@ -21,10 +21,8 @@ pub fn sweep(tab: BrowserTab, dial: Str, path: [F64], radius: F64 = 120.0) {
   tab.pointer_up()
 }
 
-pub fn choices(tab: BrowserTab) -> List<Text> { tab.texts(css(".choice")) }
-
 test "arcs sweep across north, midnight and New Year, either way round" {
-  tab = open_tab("/")
+  tab = open_cleared()
   expect choices(tab) == ["anywhere", "all day", "all year"]
   sweep(tab, "direction", [330.0, 20.0])
   sweep(tab, "hour", [40.0, 335.0])
@@ -34,7 +32,7 @@ test "arcs sweep across north, midnight and New Year, either way round" {
 }
 
 test "an arc reshapes the other dials while it's still being swept" {
-  (tab, hours) = (open_tab("/"), plain_hours())
+  (tab, hours) = (open_cleared(), plain_hours())
   sweep(tab, "season", [335.0, 55.0])
   hold(tab, "direction", [50.0, 130.0])
   winter = hours.filter(hour => hour.date.month is 12 | 1 | 2)
@@ -47,7 +45,7 @@ test "an arc reshapes the other dials while it's still being swept" {
 }
 
 test "an arc turns by its middle and stretches by its ends" {
-  tab = open_tab("/")
+  tab = open_cleared()
   sweep(tab, "hour", [275.0, 325.0])
   sweep(tab, "hour", [305.0, 5.0])
   expect choices(tab)[1] == "22:00 to 02:00"
@@ -59,7 +57,7 @@ test "an arc turns by its middle and stretches by its ends" {
 }
 
 test "a click picks one petal, and the dial's button clears it" {
-  tab = open_tab("/")
+  tab = open_cleared()
   sweep(tab, "direction", [358.0])
   expect choices(tab)[0] == "355° to 5°"
   tab.click("Clear the wind rose")
@@ -67,7 +65,7 @@ test "a click picks one petal, and the dial's button clears it" {
 }
 
 test "the rose's hub shows and picks the calm hours" {
-  (tab, calm) = (open_tab("/"), plain_hours().filter(hour => hour.is_calm()))
+  (tab, calm) = (open_cleared(), plain_hours().filter(hour => hour.is_calm()))
   tab.click("Wind")
   expect tab.texts(css(".dial-direction .hub-value")) == ["{calm.size.with_commas()} h"]
   sweep(tab, "direction", [0.0], radius: 5.0)
@@ -78,7 +76,7 @@ test "the rose's hub shows and picks the calm hours" {
 }
 
 test "Escape in the middle of a sweep brings the old arc back" {
-  tab = open_tab("/")
+  tab = open_cleared()
   sweep(tab, "direction", [50.0, 130.0])
   hold(tab, "direction", [200.0, 250.0])
   expect choices(tab)[0] == "195° to 255°"
@@ -89,7 +87,7 @@ test "Escape in the middle of a sweep brings the old arc back" {
 }
 
 test "a second finger doesn't disturb a sweep, and an interrupted touch leaves no arc" {
-  (tab, rose, clock) = (open_tab("/"), css(".dial-direction > svg"), css(".dial-hour > svg"))
+  (tab, rose, clock) = (open_cleared(), css(".dial-direction > svg"), css(".dial-hour > svg"))
   tab.finger_down(rose, 0.0, -120.0)
   tab.finger_down(clock, 100.0, 10.0, finger: 2)
   tab.finger_move(clock, 10.0, 100.0, finger: 2)
@@ -101,7 +99,7 @@ test "a second finger doesn't disturb a sweep, and an interrupted touch leaves n
 }
 
 test "the keys make, turn, stretch and clear an arc" {
-  tab = open_tab("/")
+  tab = open_cleared()
   tab.press_in("The hour dial", "right")
   expect choices(tab)[1] == "23:00 to 02:00"
   for key in ["left", "left", "right", "up", "up", "down"] { tab.press(key) }
@@ -114,7 +112,7 @@ test "the keys make, turn, stretch and clear an arc" {
 fn captions(tab: BrowserTab) -> List<Text> { tab.texts(css(".caption")) }
 
 test "the needles average across north, midnight and New Year" {
-  (tab, hours) = (open_tab("/"), plain_hours())
+  (tab, hours) = (open_cleared(), plain_hours())
   tab.click("Wind")
   sweep(tab, "hour", [335.0, 25.0])
   sweep(tab, "season", [335.0, 25.0])
@@ -131,7 +129,7 @@ test "the needles average across north, midnight and New Year" {
 }
 
 test "winds that oppose each other, and calms, get no needle" {
-  tab = open_tab("/")
+  tab = open_cleared()
   tab.click("Wind")
   sweep(tab, "direction", [340.0, 70.0, 190.0])
   expect captions(tab)[0] == "No confident average of the hours"
@@ -141,7 +139,7 @@ test "winds that oppose each other, and calms, get no needle" {
 }
 
 test "pointing at a petal reads it out" {
-  (tab, east) = (open_tab("/"), plain_hours().filter(hour => hour.is_from(85, 95)))
+  (tab, east) = (open_cleared(), plain_hours().filter(hour => hour.is_from(85, 95)))
   point(tab, "direction", 90.0)
   expect captions(tab)[0]
     == "85° to 95°: wet in {wet_percent(east).to_fixed(0)}% of {east.size} hours"
@@ -150,7 +148,7 @@ test "pointing at a petal reads it out" {
 }
 
 test "the dashed outline is the whole record's shape" {
-  (tab, hours) = (open_tab("/"), plain_hours())
+  (tab, hours) = (open_cleared(), plain_hours())
   sweep(tab, "direction", [50.0, 130.0])
   expect tab.count(css(".usual")) == 2
   (first, _) = (tab.attribute(css(".dial-hour .usual"), "points") else "").cut(' ')

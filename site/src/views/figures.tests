@@ -1,4 +1,5 @@
-import test_tabs { css, open_tab }
+import test_tabs { css }
+import ../app { open_cleared }
 import ../model { millimetres, partition, share, plain_hours, timed_tips, wet_percent }
 import ./dial { sweep }
 
@@ -7,7 +8,7 @@ with test_tabs
 fn mean_text(total: Int, count: Int) -> Text { (F64(total) / F64(count)).to_fixed(1) }
 
 test "the figures are those of the selected hours" {
-  (tab, all) = (open_tab("/"), plain_hours())
+  (tab, all) = (open_cleared(), plain_hours())
   sweep(tab, "hour", [140.0, 220.0])
   sweep(tab, "season", [155.0, 235.0])
   (picked, rest) = partition(all, hour => 9 <= hour.clock < 15 and 6 <= hour.date.month <= 8)
@@ -35,7 +36,7 @@ test "the figures are those of the selected hours" {
 }
 
 test "a selection with no hours in it shows no made-up figures" {
-  tab = open_tab("/")
+  tab = open_cleared()
   sweep(tab, "direction", [20.0])
   sweep(tab, "hour", [5.0])
   sweep(tab, "season", [5.0])

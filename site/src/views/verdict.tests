@@ -1,4 +1,5 @@
-import test_tabs { css, open_tab }
+import test_tabs { css }
+import ../app { open_cleared }
 import ../model { PlainHour, millimetres, partition, plain_hours, timed_tips, wet_percent }
 import ./dial { sweep }
 
@@ -18,7 +19,7 @@ pub fn expected_evidence(hours: [PlainHour]) -> Text {
 }
 
 test "the verdict follows the season, and pays no heed to the rose's own arc" {
-  (tab, hours) = (open_tab("/"), plain_hours())
+  (tab, hours) = (open_cleared(), plain_hours())
   sweep(tab, "direction", [200.0, 250.0])
   expect tab.texts(css(".verdict strong")) == ["The hunch holds."]
   expect tab.texts(css(".verdict .note")) == [expected_evidence(hours)]

@@ -97,7 +97,7 @@ main > * { grid-column: 1 / -1 }
 .dial-hour { grid-area: hour }
 .dial-season { grid-area: season }
 .dial header { display: flex; flex-wrap: wrap; gap: 0 0.45rem; align-items: center; justify-content: center; min-height: 1.9rem }
-.dial h2 { font: 700 1.15rem var(--font-heading) }
+.dial h2 { margin: 0; font: 700 1.15rem var(--font-heading) }
 
 .choice { display: inline-flex; gap: 0.2rem; align-items: center; color: var(--faint); font-variant-numeric: tabular-nums }
 .choice.chosen { padding: 0.1rem 0.3rem 0.1rem 0.65rem; border-radius: 1rem; background: color-mix(in srgb, var(--brass) 22%, transparent); color: var(--ink) }
@@ -122,6 +122,13 @@ main > * { grid-column: 1 / -1 }
 .ticks { stroke: var(--faint); stroke-opacity: 0.4 }
 .ring { fill: none; stroke: var(--line) }
 
+.plan { opacity: 0.5; stroke-linejoin: round; pointer-events: none }
+.lens-shelter .plan { opacity: 1 }
+.plan text { fill: var(--ink); stroke: none; font-style: italic }
+.house { fill: light-dark(#f0d9c8, #5a3a2e); stroke: light-dark(#c08a6c, #96654f) }
+.house path { fill: none }
+.oak { fill: light-dark(#dbe8c8, #2d4527); stroke: light-dark(#8aa866, #5f8550) }
+
 .hub { cursor: pointer }
 .hub circle { fill: var(--panel); stroke: var(--line) }
 .hub:hover circle { stroke: var(--brass) }
@@ -129,7 +136,7 @@ main > * { grid-column: 1 / -1 }
 .hub .hub-value { fill: var(--ink); font-size: calc(var(--dial-text) * 1.15); font-weight: 700 }
 
 .petal { pointer-events: none }
-.petal.left-out { opacity: 0.3 }
+.petal.left-out { opacity: 0.36 }
 .petal.hovered { opacity: 1; stroke: var(--ink) }
 .petal path { vector-effect: non-scaling-stroke }
 .usual { fill: none; stroke: var(--ink); stroke-opacity: 0.6; stroke-dasharray: 3 3; stroke-linejoin: round; pointer-events: none }

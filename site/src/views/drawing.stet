@@ -8,6 +8,7 @@ import ../station
 import ./face
 import ./layout { hub_radius }
 import ./lenses
+import ./plan { GardenPlan }
 import ./shapes
 import ./words
 
@@ -31,10 +32,14 @@ pub view Drawing(dial: Dial, shown: List<Petal>, average: Average, hovered: Int?
   live whole = petals.petals(station.readings, Selection {}, dial, @lens)
   live usual = usual_shape(@lens, @whole, shown)
   live values = shown.filter_map(petal => lenses.measure(@lens, petal))
-  live most = shapes.round_up((@values + @usual).max() else 0.0)
+
+  // Shelter is always drawn against all of the airfield's wind, so that a dent is plain to see.
+  live least = if @lens == :shelter { 100.0 } else { 0.0 }
+  live most = shapes.round_up(max((@values + @usual).max() else 0.0, @least))
 
   <face.Rim dial={dial}/>
   <face.Rings/>
+  if dial == :direction { <GardenPlan/> }
   if @arc is some(arc) { <face.Brush dial={dial} arc={arc}/> }
   for slot, petal in shown key slot {
     <face.PetalShape

@@ -28,7 +28,7 @@ pub view Figures() {
       }
     </Figure>
     <Figure name="Rainfall" value={words.millimetres(@selected.tips)}>
-      "of {words.millimetres(@all_tips)}, of which {words.millimetres(@parts.outage_tips)} fell in outages"
+      "of {words.millimetres(@all_tips)} in all, counting {words.millimetres(@parts.outage_tips)} in outages"
     </Figure>
     <Figure
       name="Wind speed"
@@ -53,7 +53,7 @@ pub view Figures() {
       if mean(@selected.suspect_excess, @selected.suspect_hours) is some(excess) {
         "reading {degrees(excess)} above the airfield on average"
       } else {
-        "so no reading here is in doubt"
+        "when the thermometer probably reads high"
       }
     </Figure>
   </dl>

@@ -28,7 +28,7 @@ test "the figures are those of the selected hours" {
   expect tab.texts(css(".figures .note")) == [
     "of {all.size.with_commas()} logged, and {picked.count(hour => hour.is_calm())} of them calm",
     "against {wet_percent(rest).to_fixed(0)}% in all other hours",
-    "of {millimetres(tips)}, of which {millimetres(tips - timed_tips(all))} fell in outages",
+    "of {millimetres(tips)} in all, counting {millimetres(tips - timed_tips(all))} in outages",
     "{share(speed, picked.sum(hour => hour.entry.airfield_speed)).to_fixed(0)}% of the airfield’s",
     "{mean_text(trusted.sum(hour => hour.entry.temperature), 10 * trusted.size)} °C without the calm, sunny hours",
     "reading {mean_text(excess, 10 * suspect.size)} °C above the airfield on average",

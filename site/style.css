@@ -12,6 +12,7 @@
   --track: light-dark(#eee8d8, #202e36);
   --brass: light-dark(#b9811c, #e3b04f);
   --needle: light-dark(#b3263c, #ff8c96);
+  --gone: light-dark(#b9b8b2, #59646a);
   --rain-1: light-dark(#86bcd8, #2f7096);
   --rain-2: light-dark(#3585b5, #55a9d6);
   --rain-3: light-dark(#144673, #bfe6fa);
@@ -32,6 +33,8 @@ main {
 }
 
 main > * { grid-column: 1 / -1 }
+
+h2 { margin: 0; font: 700 1.15rem var(--font-heading) }
 
 .panel {
   padding: 1rem 1.25rem;
@@ -97,7 +100,6 @@ main > * { grid-column: 1 / -1 }
 .dial-hour { grid-area: hour }
 .dial-season { grid-area: season }
 .dial header { display: flex; flex-wrap: wrap; gap: 0 0.45rem; align-items: center; justify-content: center; min-height: 1.9rem }
-.dial h2 { margin: 0; font: 700 1.15rem var(--font-heading) }
 
 .choice { display: inline-flex; gap: 0.2rem; align-items: center; color: var(--faint); font-variant-numeric: tabular-nums }
 .choice.chosen { padding: 0.1rem 0.3rem 0.1rem 0.65rem; border-radius: 1rem; background: color-mix(in srgb, var(--brass) 22%, transparent); color: var(--ink) }
@@ -163,3 +165,24 @@ main > * { grid-column: 1 / -1 }
 .figures dd { margin: 0 }
 .figures .note { min-height: 2.7em; line-height: 1.35 }
 .figure { font: 700 1.65rem/1.3 var(--font-heading); font-variant-numeric: lining-nums tabular-nums; white-space: nowrap }
+
+/* The timeline */
+
+.rain-1 { fill: var(--rain-1) }
+.rain-2 { fill: var(--rain-2); background: var(--rain-2) }
+.rain-3 { fill: var(--rain-3) }
+.suspect { fill: var(--heat-2); background: var(--heat-2) }
+.outage { fill: var(--gone); background: var(--gone) }
+.reset { fill: var(--needle) }
+.legend .key-reset { height: 0.5rem; border-radius: 0; background: var(--needle); clip-path: polygon(0 0, 100% 0, 50% 100%) }
+
+.timeline > header { display: flex; flex-wrap: wrap; gap: 0 1rem; align-items: baseline; margin-bottom: 0.6rem }
+.timeline .note { margin: 0 }
+.timeline .legend { justify-content: end; margin-top: 0.6rem }
+.months { display: grid; grid-template-columns: repeat(12, 1fr); margin-left: 2.6rem; color: var(--faint); font-size: 0.78rem; text-align: center }
+.year { display: grid; grid-template-columns: 2.6rem minmax(0, 1fr); align-items: center; margin-top: 0.65rem; color: var(--faint); font-size: 0.82rem }
+.year svg { width: 100%; height: 72px; overflow: visible; shape-rendering: crispEdges }
+.year .reset { shape-rendering: auto }
+.ground { fill: light-dark(#f6f1e3, #1c2931) }
+.filtered .ground { fill: color-mix(in srgb, var(--brass) 26%, var(--panel)) }
+.veil { fill: light-dark(#fbf8ee, #162027); fill-opacity: 0.8 }

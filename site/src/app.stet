@@ -8,6 +8,7 @@ import ./views/dial { DialPanel }
 import ./views/figures { Figures }
 import ./views/lenses
 import ./views/questions { Questions }
+import ./views/timeline { Timeline }
 import ./views/verdict { HunchVerdict }
 
 view Page() {
@@ -20,6 +21,7 @@ view Page() {
     <Questions/>
     <Instruments/>
     <Figures/>
+    <Timeline/>
   </main>
 }
 

@@ -1,0 +1,59 @@
+// Stretches of the record's hours.
+import ./calendar { record_days }
+import ./readings { Reading }
+
+pub data Span { first: Int, hours: Int }
+
+pub fn Span.end(self) -> Int { @first + @hours }
+pub fn Span.has(self, hour: Int) -> Bool { @first <= hour < @end() }
+
+// The unbroken stretches of readings that pass a test. An outage breaks a stretch.
+pub fn spans_where(readings: [Reading], is_wanted: fn(Reading) -> Bool) -> List<Span> {
+  var spans = List<Span>()
+  for reading in readings {
+    if not is_wanted(reading) { continue }
+    if spans.last()?.end() == reading.hour {
+      spans[spans.size - 1].hours += 1
+    } else {
+      spans.push(Span { first: reading.hour, hours: 1 })
+    }
+  }
+
+  spans
+}
+
+// The outage that ended with this reading.
+pub fn outage_before(reading: Reading) -> Span? {
+  if reading.missed == 0 { return none }
+  Span { first: reading.hour - reading.missed, hours: reading.missed }
+}
+
+pub fn readings_in(readings: [Reading], span: Span) -> [Reading] {
+  from = readings.partition_point(reading => reading.hour < span.first)
+  readings[from..readings.partition_point(reading => reading.hour < span.end())]
+}
+
+// Cuts a span at each midnight.
+pub fn Span.by_day(self) -> List<Span> {
+  var pieces = List<Span>(), first = @first
+  while first < @end() {
+    hours = min(24 - first % 24, @end() - first)
+    pieces.push(Span { first, hours })
+    first += hours
+  }
+
+  pieces
+}
+
+const fewest_days = 3
+
+// Whole days of the record that have this span near their middle.
+pub fn Span.with_days_around(self) -> Span {
+  require 0 <= @first and 1 <= @hours and @end() <= record_days * 24
+  claim 0 <= result.first <= @first and @end() <= result.end() <= record_days * 24
+
+  needed = (@end() - 1) / 24 - @first / 24 + 1
+  days = max(needed, fewest_days)
+  first_day = (@first / 24 - (days - needed) / 2).clamp(0, record_days - days)
+  Span { first: first_day * 24, hours: days * 24 }
+}

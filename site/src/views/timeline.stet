@@ -1,0 +1,92 @@
+// Every hour of the record: a strip for each year, with days across and hours down.
+import ../rules/calendar { first_year, start_of_year, year_count }
+import ../rules/lens { rain_band }
+import ../rules/readings { Reading }
+import ../rules/spans { Span, outage_before, readings_in, spans_where }
+import ../station
+import ./words
+
+// Every strip has room for a leap year.
+const strip_days = 366
+
+// A path that fills the hours of these spans that are in `year`.
+fn cells(spans: [Span], year: Span) -> Text {
+  var path = ""
+  for span in spans {
+    for piece in span.by_day() {
+      if not year.has(piece.first) { continue }
+      path.add("M{(piece.first - year.first) / 24} {piece.first % 24}h1v{piece.hours}h-1z")
+    }
+  }
+
+  path
+}
+
+pub view Timeline() {
+  <section class="timeline panel">
+    <header>
+      <h2>"Every hour of the record"</h2>
+      <p class="note">"Days run across and hours run down. What isn’t selected is faded."</p>
+    </header>
+    <div class="months" aria-hidden="true">
+      for number in 1..=12 { <span>{words.month(number)}</span> }
+    </div>
+    for index in 0..year_count { <Year index={index}/> }
+    <div class="legend">
+      <ul>
+        <li><i class="rain-2"></i>"Rain"</li>
+        <li><i class="suspect"></i>"Calm and sunny"</li>
+        <li><i class="outage"></i>"Outage"</li>
+        <li><i class="key-reset"></i>"Counter reset"</li>
+      </ul>
+    </div>
+  </section>
+}
+
+view Year(index: Int) {
+  live year = Span {
+    first: start_of_year(index),
+    hours: start_of_year(index + 1) - start_of_year(index),
+  }
+
+  live readings: List<Reading> = readings_in(station.readings, @year)
+  live selection = station.selection
+  live left_out = spans_where(@readings, reading => not @selection.has(reading))
+
+  <div class="year" class.filtered={not @selection.is_everything()}>
+    <span>{first_year + index}</span>
+    <svg
+      viewBox="0 0 {strip_days} 24"
+      preserveAspectRatio="none"
+      role="img"
+      aria-label="The hours of {first_year + index}"
+    >
+      <rect class="ground" width={@year.hours / 24} height="24"/>
+      <Weather readings={@readings} year={@year}/>
+      <path class="veil" d={cells(@left_out, @year)}/>
+      <Faults year={@year}/>
+    </svg>
+  </div>
+}
+
+fn is_wet(reading: Reading, band: Int) -> Bool {
+  reading.timed_tips() is some(tips) and tips > 0 and rain_band(tips) == band
+}
+
+view Weather(readings: List<Reading>, year: Span) {
+  for band in 1..=3 {
+    <path
+      class="rain-{band}"
+      d={cells(spans_where(readings, reading => is_wet(reading, band)), year)}
+    />
+  }
+  <path class="suspect" d={cells(spans_where(readings, reading => reading.is_suspect()), year)}/>
+}
+
+view Faults(year: Span) {
+  <path class="outage" d={cells(station.readings.filter_map(outage_before), year)}/>
+  for reading in readings_in(station.readings, year).filter(reading => reading.was_reset)
+      key reading.hour {
+    <path class="reset" d="M{(reading.hour - year.first) / 24} 0 m-1 -2.2 h3 l-1.5 2.2 z"/>
+  }
+}

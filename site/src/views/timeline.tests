@@ -1,0 +1,34 @@
+import test_tabs { BrowserTab, css, open_tab }
+import ../model { plain_hours }
+
+with test_tabs
+
+// The hours of the record that one layer of the three strips fills.
+fn filled_hours(tab: BrowserTab, layer: Str) -> List<Int> {
+  var hours = List<Int>()
+  for (year, first_day) in [(2024, 0), (2025, 366), (2026, 731)] {
+    path = tab.attribute(css("[aria-label='The hours of {year}'] .{layer}"), "d") else ""
+    for cell in path.replace("h1v", " ").replace("h-1z", "").split('M') {
+      [day, hour, length] = cell.words().filter_map(word => word.to_int()) else continue
+      for offset in 0..length { hours.push((first_day + day) * 24 + hour + offset) }
+    }
+  }
+
+  hours
+}
+
+test "the strips show the rain, the doubtful hours, the outages and the selection" {
+  (tab, hours) = (open_tab("/?wind=32-4&season=33-2"), plain_hours())
+  wet = filled_hours(tab, "rain-1") + filled_hours(tab, "rain-2") + filled_hours(tab, "rain-3")
+  expect wet.sorted()
+    == hours.filter(hour => hour.tips > 0 and not hour.follows_outage).map(hour => hour.entry.hour)
+
+  suspect = hours.filter(hour => hour.is_calm() and hour.entry.sunlight >= 400)
+  expect filled_hours(tab, "suspect") == suspect.map(hour => hour.entry.hour)
+
+  left_out = hours.filter(hour => not (hour.is_from(315, 45) and hour.date.month is 12 | 1))
+  expect filled_hours(tab, "veil") == left_out.map(hour => hour.entry.hour)
+
+  logged_or_not = hours.map(hour => Int(hour.entry.hour)) + filled_hours(tab, "outage")
+  expect logged_or_not.sorted() == List.filled_by(26_304, hour => Int(hour))
+}

@@ -186,3 +186,10 @@ h2 { margin: 0; font: 700 1.15rem var(--font-heading) }
 .ground { fill: light-dark(#f6f1e3, #1c2931) }
 .filtered .ground { fill: color-mix(in srgb, var(--brass) 26%, var(--panel)) }
 .veil { fill: light-dark(#fbf8ee, #162027); fill-opacity: 0.8 }
+
+/* The logbook */
+
+.details { display: grid; grid-template-columns: repeat(auto-fit, minmax(min(34rem, 100%), 1fr)); gap: 0.8rem }
+.logbook { min-width: 0; padding-top: 0.3rem }
+.logbook [role=tabpanel] { display: grid; grid-template-columns: minmax(0, 1fr); gap: 0.6rem; padding: 0.6rem 0 0 }
+.logbook .note { margin: 0 }

@@ -7,6 +7,7 @@ import ./station
 import ./views/dial { DialPanel }
 import ./views/figures { Figures }
 import ./views/lenses
+import ./views/logbook { Logbook }
 import ./views/questions { Questions }
 import ./views/timeline { Timeline }
 import ./views/verdict { HunchVerdict }
@@ -22,6 +23,9 @@ view Page() {
     <Instruments/>
     <Figures/>
     <Timeline/>
+    <div class="details">
+      <Logbook/>
+    </div>
   </main>
 }
 

@@ -49,3 +49,19 @@ pub fn partition(
 ) -> (List<PlainHour>, List<PlainHour>) {
   (hours.filter(hour => is_first(hour)), hours.filter(hour => not is_first(hour)))
 }
+
+// The wet readings of each storm. An outage that had rain in it isn't counted as dry.
+pub fn plain_storms(hours: [PlainHour]) -> List<List<PlainHour>> {
+  var storms = List<List<PlainHour>>(), last_wet = -100, last_logged = -1
+  for hour in hours {
+    if hour.tips > 0 {
+      if last_logged - last_wet >= 6 { storms.push([]) }
+      storms[storms.size - 1].push(hour)
+      last_wet = hour.entry.hour
+    }
+
+    last_logged = hour.entry.hour
+  }
+
+  storms
+}

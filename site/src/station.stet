@@ -2,9 +2,11 @@
 import router
 import ./invent/logger
 import ./link { Look, RecordNumber }
+import ./rules/events
 import ./rules/lens { Lens }
 import ./rules/readings { read_log }
 import ./rules/selection { Selection }
+import ./rules/storms { find_storms }
 import ./views/grip { Grip }
 import ./views/shapes { Point }
 
@@ -25,6 +27,9 @@ pub live selection = if @held is some(grip) {
 } else {
   @settled
 }
+
+live storms = find_storms(@readings)
+pub live selected_storms = events.storm_events(@readings, @storms, @selection)
 
 fn go_to(next: Look, step_name: Str = "") {
   @held = none

@@ -2,6 +2,7 @@
 import time
 import ../rules/arc { Arc }
 import ../rules/average { Angle }
+import ../rules/calendar { date_at }
 import ../rules/dials { Dial }
 import ../rules/selection { Selection }
 
@@ -13,6 +14,9 @@ pub fn compass_point(angle: Angle) -> Text { compass_points[(angle * 16 + 180) /
 pub fn month(number: Int) -> Text { time.month_names[number - 1].first_bytes(3) }
 
 pub fn clock(hour: Int) -> Text { "{(hour % 24).zero_pad(2)}:00" }
+
+pub fn day(hour: Int) -> Text { "{date_at(hour).day} {month(date_at(hour).month)}" }
+pub fn date(hour: Int) -> Text { "{day(hour)} {date_at(hour).year}" }
 
 pub fn count(number: Int, noun: Str) -> Text {
   "{number.with_commas()} {noun}{if number == 1 { "" } else { "s" }}"

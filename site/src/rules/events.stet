@@ -1,0 +1,84 @@
+// The things that happened in a record, as the logbook lists them. `began` is an hour of the
+// record.
+import fields { Fields }
+import ./average { Angle }
+import ./petals
+import ./readings { Reading }
+import ./selection { Selection }
+import ./spans { Span, outage_before, readings_in, spans_where }
+import ./storms { Storm }
+
+pub data StormEvent {
+  began: Int,
+  hours: Int,
+  tips: Int,
+  selected_tips: Int,
+  // Where its rain came from on average, if that can be said.
+  wind: Angle?,
+  has_outage: Bool,
+  has_reset: Bool,
+}
+
+pub StormEvent is Fields
+
+// The storms that rained in a selected hour. Each keeps its whole total, however little of it is
+// selected. A storm that fell unseen in an outage is only listed while nothing is left out.
+pub fn storm_events(
+  readings: [Reading],
+  storms: [Storm],
+  selection: Selection,
+) -> List<StormEvent> {
+  storms
+    .map(storm => storm_event(readings, storm, selection))
+    .filter(event => event.selected_tips > 0 or selection.is_everything())
+}
+
+fn storm_event(readings: [Reading], storm: Storm, selection: Selection) -> StormEvent {
+  claim result.tips == storm.tips
+
+  during = readings[storm.first..storm.last + 1]
+  StormEvent {
+    began: storm.first_hour(readings),
+    hours: storm.hours(readings),
+    tips: storm.tips,
+    selected_tips: petals.total(during, selection, :rainfall).amount(),
+    wind: petals.needle(during, Selection {}, :direction, :rainfall).angle(),
+    has_outage: during.any(reading => reading.missed > 0),
+    has_reset: during.any(reading => reading.was_reset),
+  }
+}
+
+// A run of calm, sunny hours. `peak` is its highest temperature, and `excess` is the most by which
+// it was above the airfield's.
+pub data HotSpell { began: Int, hours: Int, peak: Int, excess: Int }
+pub HotSpell is Fields
+
+pub fn hot_spells(readings: [Reading], selection: Selection) -> List<HotSpell> {
+  spans_where(readings, reading => reading.is_suspect() and selection.has(reading)).map(span => {
+    during = readings_in(readings, span)
+    HotSpell {
+      began: span.first,
+      hours: span.hours,
+      peak: during.map(reading => reading.temperature).max() else panic("a spell is empty"),
+      excess: during.map(reading => reading.excess_heat()).max() else panic("a spell is empty"),
+    }
+  })
+}
+
+pub type FaultKind = outage | reset | outage_and_reset
+
+// `tips` is the rain that the first reading after the fault brought with it.
+pub data Fault { began: Int, hours: Int, kind: FaultKind, tips: Int }
+pub Fault is Fields
+
+pub fn faults(readings: [Reading]) -> List<Fault> { readings.filter_map(fault_before) }
+
+fn fault_before(reading: Reading) -> Fault? {
+  if outage_before(reading) is some(Span { first, hours }) {
+    kind: FaultKind = if reading.was_reset { :outage_and_reset } else { :outage }
+    return Fault { began: first, hours, kind, tips: reading.tips }
+  }
+
+  if not reading.was_reset { return none }
+  Fault { began: reading.hour, hours: 1, kind: :reset, tips: reading.tips }
+}

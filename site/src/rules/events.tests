@@ -1,0 +1,48 @@
+import ./dials { Dial }
+import ./readings { Entry, counted, read_log }
+import ./storms { find_storms }
+
+// A storm whose wind swings right round, one that's reset, and one that falls in an outage.
+fn listed(selection: Selection) -> List<StormEvent> {
+  readings = read_log([
+    Entry { hour: 0, vane: 90, speed: 9, counter: 4 },
+    Entry { hour: 1, vane: 270, speed: 9, counter: 8 },
+    Entry { hour: 19, counter: 8 },
+    Entry { hour: 20, vane: 350, speed: 9, counter: 11 },
+    Entry { hour: 21, vane: 10, speed: 9, counter: 3 },
+    Entry { hour: 40, counter: 3 },
+    Entry { hour: 45, vane: 90, speed: 9, counter: 5 },
+  ])
+  storm_events(readings, find_storms(readings), selection)
+}
+
+test "a storm has a wind only if its rain came from one side" {
+  expect listed(Selection {}).map(storm => (storm.began, storm.tips, storm.wind))
+    == [(0, 8, none), (20, 6, some(0)), (41, 2, none)]
+  expect listed(Selection {}).map(storm => (storm.has_outage, storm.has_reset))
+    == [(false, false), (false, true), (true, false)]
+}
+
+test "a selection picks storms, and never changes their totals" {
+  easterly = listed(Selection { wind: :from(Dial.direction.arc(5, 13)) })
+  expect easterly.map(storm => (storm.tips, storm.selected_tips)) == [(8, 4)]
+}
+
+test "a hot spell lasts while it's both calm and sunny" {
+  readings = read_log([
+    Entry { hour: 10, sunlight: 500, temperature: 240, airfield_temperature: 210 },
+    Entry { hour: 11, sunlight: 500, temperature: 250, airfield_temperature: 230 },
+    Entry { hour: 12, sunlight: 500, temperature: 260, speed: 3 },
+  ])
+  expect hot_spells(readings, Selection {})
+    == [HotSpell { began: 10, hours: 2, peak: 250, excess: 30 }]
+  expect hot_spells(readings, Selection { hours: Dial.hour.arc(12, 9) }).is_empty()
+}
+
+test "each outage and reset is one fault" {
+  expect faults(counted([(0, 5), (3, 7), (4, 1), (5, 9), (9, 2)])) == [
+    Fault { began: 1, hours: 2, kind: :outage, tips: 2 },
+    Fault { began: 4, hours: 1, kind: :reset, tips: 1 },
+    Fault { began: 6, hours: 3, kind: :outage_and_reset, tips: 2 },
+  ]
+}

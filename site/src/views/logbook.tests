@@ -1,0 +1,63 @@
+import test_tabs { BrowserTab, css, open_tab }
+import ../app { open_cleared }
+import ../model { PlainHour, millimetres, plain_hours, plain_storms, timed_tips }
+
+with test_tabs
+
+fn cells(tab: BrowserTab, column_number: Int) -> List<Text> {
+  tab.texts(css(".logbook tbody td:nth-child({column_number})"))
+}
+
+fn all_tips(hours: [PlainHour]) -> Int { hours.sum(hour => hour.tips) }
+
+test "the storms hold every tip that the bucket recorded" {
+  (tab, hours) = (open_cleared(), plain_hours())
+  tips = all_tips(hours)
+  expect tab.texts(css(".logbook .note"))[0].starts_with(
+    "{plain_storms(hours).size} storms, with {tips.with_commas()} tips of the bucket or {millimetres(tips)}."
+  )
+}
+
+test "the largest easterly storms are listed with their whole totals and their easterly parts" {
+  tab = open_tab("/")
+  storms = plain_storms(plain_hours())
+    .map(storm => (all_tips(storm), timed_tips(storm.filter(hour => hour.is_from(45, 135)))))
+    .filter(((_, easterly)) => easterly > 0)
+    .sorted_by(((tips, _)) => -tips)
+  expect tab.texts(css(".logbook .note"))[0].starts_with("{storms.size} storms")
+  expect tab.texts(css(".logbook .total")) == storms[..8].map(((tips, _)) => millimetres(tips))
+  expect cells(tab, 4) == storms[..8].map(((_, easterly)) => millimetres(easterly))
+}
+
+test "a narrower selection never leaves the table on a page that's gone" {
+  tab = open_cleared()
+  for _ in 0..12 { tab.click("Next page") }
+  tab.press_in("The season dial", "right")
+  expect cells(tab, 1).size > 0
+}
+
+test "the worst calm, sunny spell comes first, and an arc on the rose explains why there are none" {
+  tab = open_tab("/")
+  tab.click("Calm, sunny spells")
+  expect tab.is_visible("Calm hours have no direction, so clear the wind rose to see them.")
+  tab.click("Clear the wind rose")
+  worst = plain_hours()
+      .filter(hour => hour.is_calm() and hour.entry.sunlight >= 400)
+      .map(hour => hour.entry.temperature - hour.entry.airfield_temperature)
+      .max()
+    else 0
+  expect cells(tab, 4)[0] == "{worst / 10}.{worst % 10} °C"
+}
+
+test "the faults are listed in order, with the rain that came back after each" {
+  (tab, hours) = (open_tab("/"), plain_hours())
+  tab.click("Outages and resets")
+  var expected = List<Text>()
+  for i in 1..hours.size {
+    if hours[i].follows_outage or hours[i].entry.counter < hours[i - 1].entry.counter {
+      expected.push(millimetres(hours[i].tips))
+    }
+  }
+
+  expect cells(tab, 4) == expected[..8]
+}

@@ -37,6 +37,7 @@ main > * { grid-column: 1 / -1 }
 h2 { margin: 0; font: 700 1.15rem var(--font-heading) }
 
 .panel {
+  --background: var(--panel);
   padding: 1rem 1.25rem;
   border: 1px solid var(--line);
   border-radius: 14px;
@@ -181,8 +182,9 @@ h2 { margin: 0; font: 700 1.15rem var(--font-heading) }
 .timeline .legend { justify-content: end; margin-top: 0.6rem }
 .months { display: grid; grid-template-columns: repeat(12, 1fr); margin-left: 2.6rem; color: var(--faint); font-size: 0.78rem; text-align: center }
 .year { display: grid; grid-template-columns: 2.6rem minmax(0, 1fr); align-items: center; margin-top: 0.65rem; color: var(--faint); font-size: 0.82rem }
-.year svg { width: 100%; height: 72px; overflow: visible; shape-rendering: crispEdges }
+.year svg { width: 100%; height: 72px; cursor: pointer; overflow: visible; shape-rendering: crispEdges }
 .year .reset { shape-rendering: auto }
+.marker { fill: none; stroke: var(--ink); stroke-width: 1.5; vector-effect: non-scaling-stroke }
 .ground { fill: light-dark(#f6f1e3, #1c2931) }
 .filtered .ground { fill: color-mix(in srgb, var(--brass) 26%, var(--panel)) }
 .veil { fill: light-dark(#fbf8ee, #162027); fill-opacity: 0.8 }
@@ -193,3 +195,27 @@ h2 { margin: 0; font: 700 1.15rem var(--font-heading) }
 .logbook { min-width: 0; padding-top: 0.3rem }
 .logbook [role=tabpanel] { display: grid; grid-template-columns: minmax(0, 1fr); gap: 0.6rem; padding: 0.6rem 0 0 }
 .logbook .note { margin: 0 }
+.logbook :is(th, td):first-child { text-align: start }
+.logbook tr:has([aria-current]) { --row-background: color-mix(in srgb, var(--brass) 16%, var(--panel)) }
+
+/* The close-up */
+
+.close-up { display: flex; flex-direction: column; min-width: 0; padding-top: 0.7rem }
+.close-up header { display: flex; align-items: center }
+.close-up h2 { flex: 1 }
+.close-up .note { min-height: 3em; margin: 0.1rem 0 0.2rem }
+.close-up > svg { width: 100% }
+.close-up .legend { margin-top: auto; padding-top: 0.6rem }
+.close-up text { fill: var(--faint); font-size: 11.5px }
+.close-up .row-title { fill: var(--ink); font-weight: 600 }
+.close-up .grid { fill: none; stroke: var(--line) }
+.close-up .in-focus { fill: var(--brass); fill-opacity: 0.1 }
+.close-up rect.outage { fill-opacity: 0.5 }
+.close-up rect.suspect { fill-opacity: 0.26 }
+.close-up .cursor { fill: var(--ink); fill-opacity: 0.1 }
+.arrow, .garden, .airfield, .counter { fill: none; stroke-linecap: round; stroke-linejoin: round }
+.arrow { stroke: var(--ink); stroke-width: 1.2 }
+.garden { stroke: var(--heat-2); stroke-width: 2 }
+.airfield { stroke: var(--ink); stroke-dasharray: 2 3 }
+.counter { stroke: var(--rain-2); stroke-width: 2 }
+.legend .key-garden { width: 1rem; height: 2px; background: var(--heat-2) }

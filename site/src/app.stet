@@ -4,6 +4,7 @@ import ./rules/dials { Dial }
 import ./rules/lens { Lens }
 import ./rules/selection { Selection }
 import ./station
+import ./views/close_up { CloseUp }
 import ./views/dial { DialPanel }
 import ./views/figures { Figures }
 import ./views/lenses
@@ -25,6 +26,7 @@ view Page() {
     <Timeline/>
     <div class="details">
       <Logbook/>
+      <CloseUp/>
     </div>
   </main>
 }

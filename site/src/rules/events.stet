@@ -71,6 +71,11 @@ pub type FaultKind = outage | reset | outage_and_reset
 pub data Fault { began: Int, hours: Int, kind: FaultKind, tips: Int }
 pub Fault is Fields
 
+// The fault's hours, up to and including the reading that shows what happened.
+pub fn Fault.hours_until_known(self) -> Int {
+  if @kind == :reset { 1 } else { @hours + 1 }
+}
+
 pub fn faults(readings: [Reading]) -> List<Fault> { readings.filter_map(fault_before) }
 
 fn fault_before(reading: Reading) -> Fault? {

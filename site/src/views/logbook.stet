@@ -1,7 +1,9 @@
 // The tables of storms, of hours that probably read high, and of the logger's faults.
 import extra/data_table { Query, column }
 import widgets/tabs
+import ../focus { Focus, Subject }
 import ../rules/events { FaultKind, StormEvent }
+import ../rules/spans { Span }
 import ../rules/storms { dry_gap }
 import ../station
 import ./words
@@ -69,7 +71,7 @@ view Storms() {
   >
     view cell(row, field) {
       match field {
-        "began" => <Began hour={row.began}/>
+        "began" => <Began subject={:storm} first={row.began} hours={row.hours}/>
         "hours" => "{row.hours} h"
         "tips" => {
           <Caveat storm={row}/>
@@ -122,7 +124,7 @@ view HotSpells() {
   <data_table.Table table={@table} label="Calm, sunny spells" empty={@if_empty} cards={false}>
     view cell(row, field) {
       match field {
-        "began" => <Began hour={row.began}/>
+        "began" => <Began subject={:hot_spell} first={row.began} hours={row.hours}/>
         "hours" => "{row.hours} h"
         "peak" => "{words.tenths(row.peak)} °C"
         else => "{words.tenths(row.excess)} °C"
@@ -168,7 +170,7 @@ view Faults() {
   >
     view cell(row, field) {
       match field {
-        "began" => <Began hour={row.began}/>
+        "began" => <Began subject={:fault} first={row.began} hours={row.hours_until_known()}/>
         "kind" => "{fault_name(row.kind)}"
         "hours" => if row.kind == :reset { "–" } else { "{row.hours} h" }
         else => "{words.millimetres(row.tips)}"
@@ -178,4 +180,15 @@ view Faults() {
   <data_table.Footer table={@table}/>
 }
 
-view Began(hour: Int) { "{words.date(hour)}, {words.clock(hour)}" }
+// A row's first cell, which opens it in the close-up.
+view Began(subject: Subject, first: Int, hours: Int) {
+  live own = Focus { subject, span: Span { first, hours } }
+
+  <button
+    class="plain row-link"
+    aria-current={if focus.current == @own { "true" }}
+    on.click={focus.open(@own)}
+  >
+    "{words.date(first)}, {words.clock(first)}"
+  </button>
+}

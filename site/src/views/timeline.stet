@@ -1,4 +1,5 @@
 // Every hour of the record: a strip for each year, with days across and hours down.
+import ../focus
 import ../rules/calendar { first_year, start_of_year, year_count }
 import ../rules/lens { rain_band }
 import ../rules/readings { Reading }
@@ -22,11 +23,27 @@ fn cells(spans: [Span], year: Span) -> Text {
   path
 }
 
+fn hour_under(event: PointerEvent, year: Span) -> Int {
+  day = (F64(strip_days) * event.x / event.width).floor().to_int_clamped(0, year.hours / 24 - 1)
+  year.first + 24 * day
+}
+
+// The day of a year that the close-up is on, or the nearest to it.
+fn day_in(year: Span) -> Int {
+  (focus.current.span.first - year.first).clamp(0, year.hours - 1) / 24
+}
+
+fn step_through(year: Span, days: Int) {
+  focus.look_at(focus.day_of(year.first + 24 * (day_in(year) + days).clamp(0, year.hours / 24 - 1)))
+}
+
 pub view Timeline() {
   <section class="timeline panel">
     <header>
       <h2>"Every hour of the record"</h2>
-      <p class="note">"Days run across and hours run down. What isn’t selected is faded."</p>
+      <p class="note">
+        "Days run across and hours run down. What isn’t selected is faded. Click a day to see it close up."
+      </p>
     </header>
     <div class="months" aria-hidden="true">
       for number in 1..=12 { <span>{words.month(number)}</span> }
@@ -58,13 +75,21 @@ view Year(index: Int) {
     <svg
       viewBox="0 0 {strip_days} 24"
       preserveAspectRatio="none"
-      role="img"
+      role="slider"
+      tabindex="0"
       aria-label="The hours of {first_year + index}"
+      aria-valuemax={@year.hours / 24 - 1}
+      aria-valuenow={day_in(@year)}
+      aria-valuetext={words.date(@year.first + 24 * day_in(@year))}
+      on.click={focus.open(focus.day_of(hour_under(event, @year)))}
+      on.keydown.left.prevent={step_through(@year, -1)}
+      on.keydown.right.prevent={step_through(@year, 1)}
     >
       <rect class="ground" width={@year.hours / 24} height="24"/>
       <Weather readings={@readings} year={@year}/>
       <path class="veil" d={cells(@left_out, @year)}/>
       <Faults year={@year}/>
+      <Marker days={focus.days} year={@year}/>
     </svg>
   </div>
 }
@@ -88,5 +113,15 @@ view Faults(year: Span) {
   for reading in readings_in(station.readings, year).filter(reading => reading.was_reset)
       key reading.hour {
     <path class="reset" d="M{(reading.hour - year.first) / 24} 0 m-1 -2.2 h3 l-1.5 2.2 z"/>
+  }
+}
+
+// Frames the days that the close-up shows.
+view Marker(days: Span, year: Span) {
+  live from = (max(days.first, year.first) - year.first) / 24
+  live to = (min(days.end(), year.end()) - year.first) / 24
+
+  if @from < @to {
+    <rect class="marker" x={@from} width={@to - @from} height="24"/>
   }
 }

@@ -1,0 +1,123 @@
+// A few days of the record, hour by hour.
+import icons { Icon }
+import ../focus { Focus, Subject }
+import ../rules/calendar { record_hours }
+import ../rules/readings { Reading }
+import ../rules/spans { Span, outage_before, readings_in, spans_where }
+import ../station
+import ./traces { Shade }
+import ./words
+
+table heading(subject: Subject) -> Str {
+  :day       => "The day of"
+  :storm     => "The storm of"
+  :hot_spell => "The calm, sunny spell of"
+  :fault     => "The fault of"
+}
+
+// Rain from an outage is in the reading that ends it, so a storm's span always has all its tips.
+fn account(current: Focus) -> Text {
+  during = readings_in(station.readings, current.span)
+  if during.is_empty() { return "Nothing was logged, since the station was out." }
+  tips = during.sum(reading => reading.tips)
+  unseen = during.sum(reading => if reading.missed > 0 { reading.tips } else { 0 })
+  suspect = during.count(reading => reading.is_suspect())
+
+  var text = "The bucket recorded {words.count(tips, "tip")}, or {words.millimetres(tips)}."
+  if tips == 0 { text = "No rain was recorded." }
+  if unseen > 0 {
+    text.add(" Of that, {words.millimetres(unseen)} fell in an outage.")
+  }
+
+  if during.any(reading => reading.was_reset) { text.add(" Its counter was reset.") }
+  if suspect > 0 {
+    text.add(" The thermometer probably read high for {words.count(suspect, "hour")}.")
+  }
+
+  text
+}
+
+fn readout(hour: Int) -> Text {
+  when = "{words.day(hour)}, {words.clock(hour)}"
+  [reading] =
+    readings_in(station.readings, Span { first: hour, hours: 1 }) else return "{when}: an outage"
+  wind = if reading.direction is some(from) {
+    "{reading.speed} km/h from the {words.compass_point(from)}"
+  } else {
+    "calm"
+  }
+
+  since = if reading.missed > 0 { " since the outage began" } else { "" }
+  "{when}: {wind}, {words.tenths(reading.temperature)} °C (airfield {words.tenths(reading.airfield_temperature)}), {words.millimetres(reading.tips)}{since}"
+}
+
+pub view CloseUp() {
+  // How far across the plot the pointer is, from 0 to 1.
+  var across: F64? = none
+
+  live span = focus.current.span
+  live days = focus.days
+  live shown: List<Reading> = readings_in(station.readings, @days)
+  live pointed_at = if @across is some(share) and 0.0 <= share < 1.0 {
+    @days.first + (share * F64(@days.hours)).to_int_clamped(0, @days.hours - 1)
+  } else {
+    none
+  }
+
+  <section id="close-up" class="close-up panel">
+    <header>
+      <h2>"{heading(focus.current.subject)} {words.date(@span.first)}"</h2>
+      <button
+        class="ghost icon small"
+        aria-label="The day before"
+        disabled={@span.first < 24}
+        on.click={focus.step_days(-1)}
+      >
+        <Icon name={icons.chevron_left}/>
+      </button>
+      <button
+        class="ghost icon small"
+        aria-label="The day after"
+        disabled={@span.first >= record_hours - 24}
+        on.click={focus.step_days(1)}
+      >
+        <Icon name={icons.chevron_right}/>
+      </button>
+    </header>
+    <p class="note">
+      if @pointed_at is some(hour) { {readout(hour)} } else { {account(focus.current)} }
+    </p>
+    <svg
+      viewBox="0 0 {traces.width} {traces.height}"
+      role="img"
+      aria-label="Wind, temperature and rain from {words.date(@days.first)} to {words.date(@days.end() - 1)}"
+      on.pointermove={@across = event.x / event.width * traces.width / traces.plot_width}
+      on.pointerleave={@across = none}
+    >
+      <Shade class="in-focus" span={@span} days={@days}/>
+      for outage in station.readings.filter_map(outage_before) key outage.first {
+        <Shade class="outage" span={outage} days={@days}/>
+      }
+      for spell in spans_where(@shown, reading => reading.is_suspect()) key spell.first {
+        <Shade class="suspect" span={spell} days={@days}/>
+      }
+      if @pointed_at is some(first) {
+        <Shade class="cursor" span={Span { first, hours: 1 }} days={@days}/>
+      }
+      <traces.DayLines days={@days}/>
+      <traces.WindArrows readings={@shown} days={@days}/>
+      <traces.Temperatures readings={@shown} days={@days}/>
+      <traces.RainBars readings={@shown} days={@days}/>
+      <traces.Counter readings={@shown} days={@days}/>
+    </svg>
+    <div class="legend">
+      <ul>
+        <li><i class="key-garden"></i>"Garden"</li>
+        <li><i class="key-usual"></i>"Airfield"</li>
+        <li><i class="suspect"></i>"Calm and sunny"</li>
+        <li><i class="outage"></i>"Outage"</li>
+        <li><i class="key-reset"></i>"Counter reset"</li>
+      </ul>
+    </div>
+  </section>
+}

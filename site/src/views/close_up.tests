@@ -1,0 +1,104 @@
+import test_tabs { BrowserTab, css, open_tab }
+import ../app { number_in, open_cleared }
+import ../model { millimetres, plain_hours, plain_storms }
+
+with test_tabs
+
+fn title(tab: BrowserTab) -> Text { tab.texts(css(".close-up h2")).join("") }
+fn note(tab: BrowserTab) -> Text { tab.texts(css(".close-up .note")).join("") }
+
+fn open_row(tab: BrowserTab, row: Int) {
+  tab.click(css(".row-link", text: tab.texts(css(".row-link"))[row]))
+}
+
+fn click_day(tab: BrowserTab, year: Int, day: Int) {
+  tab.point_at("The hours of {year}", F64(day) + 0.5, 12.0)
+  tab.pointer_down()
+  tab.pointer_up()
+}
+
+test "the close-up starts on the largest storm, and a row opens its own" {
+  tab = open_cleared()
+  totals =
+    plain_storms(plain_hours()).map(storm => storm.sum(hour => hour.tips)).sorted().reversed()
+  expect note(tab).starts_with("The bucket recorded {totals[0]} tips, or {millimetres(totals[0])}.")
+  open_row(tab, 4)
+  expect note(tab).starts_with("The bucket recorded {totals[4]} tips, or {millimetres(totals[4])}.")
+  (date, _) = tab.texts(css(".row-link[aria-current]")).join("").cut(',')
+  expect title(tab) == "The storm of {date}"
+}
+
+test "a click on the timeline draws that day's rain, temperature and wind" {
+  tab = open_cleared()
+  click_day(tab, 2024, 70)
+  expect title(tab) == "The day of 11 Mar 2024"
+  shown = plain_hours().filter(hour => 69 * 24 <= hour.entry.hour < 72 * 24)
+  [warmest, coldest, wettest, _, last_count, first_count] =
+    tab.texts(css(".axis")).map(label => number_in(label)) else panic("there should be three rows")
+  expect (first_count, last_count) == (F64(shown[0].entry.counter), F64(shown[71].entry.counter))
+
+  wet = shown.filter(hour => hour.tips > 0)
+  expect tab.count(css(".bar")) == wet.size
+  for i, hour in wet {
+    bar = css("rect.bar:nth-child({i + 1} of .bar)")
+    drawn = wettest * number_in(tab.attribute(bar, "height") else "") / 78.0
+    expect drawn.is_near(0.2 * F64(hour.tips), 0.01)
+  }
+
+  corners = (tab.attribute(css(".garden"), "d") else "").words().map(word => number_in(word))
+  for i, hour in shown {
+    drawn = coldest + (warmest - coldest) * (160.0 - corners[2 * i + 1]) / 84.0
+    expect drawn.is_near(0.1 * F64(hour.entry.temperature), 0.01)
+  }
+
+  arrow = tab.attribute(css(".arrow:nth-child(1 of .arrow)"), "transform") else ""
+  expect arrow.contains("rotate({shown[0].entry.vane})")
+
+  tab.point_at(css(".close-up > svg"), 524.0 * 30.5 / 72.0, 100.0)
+  expect note(tab).starts_with("11 Mar, 06:00: {shown[30].entry.speed} km/h")
+}
+
+test "a reset and an outage are marked, and their rain is accounted for" {
+  tab = open_tab("/")
+  tab.click("Outages and resets")
+  kinds = tab.texts(css(".logbook td:nth-child(2)"))
+  open_row(tab, kinds.find("Counter reset") else panic("no reset is listed"))
+  expect note(tab).contains("Its counter was reset.") and tab.count(css(".close-up .reset")) == 1
+
+  tab.click("Rain recovered")
+  tab.click("Rain recovered")
+  open_row(tab, 0)
+  most = plain_hours().filter(hour => hour.follows_outage).map(hour => hour.tips).max() else 0
+  expect note(tab).contains("Of that, {millimetres(most)} fell in an outage.")
+  expect tab.count(css(".close-up rect.outage")) == 1
+}
+
+test "a day in the middle of an outage says so" {
+  (tab, hours) = (open_tab("/"), plain_hours())
+  day = (List
+      .filled_by(366, day => day)
+      .first_where(day => hours.all(hour => hour.entry.hour / 24 != day)))
+    else panic("no outage in 2024 lasts a whole day")
+  click_day(tab, 2024, day)
+  expect note(tab) == "Nothing was logged, since the station was out."
+}
+
+test "the days can be stepped through, as far as the ends of the record" {
+  tab = open_tab("/")
+  click_day(tab, 2026, 365)
+  expect title(tab) == "The day of 31 Dec 2026" and tab.is_disabled("The day after")
+  tab.press_in("The hours of 2024", "left")
+  expect title(tab) == "The day of 30 Dec 2024"
+  tab.click("The day after")
+  tab.click("The day after")
+  expect title(tab) == "The day of 1 Jan 2025"
+  click_day(tab, 2024, 0)
+  expect tab.is_disabled("The day before")
+}
+
+test "a storm that was opened in one record isn't carried into the next" {
+  tab = open_cleared()
+  open_row(tab, 3)
+  tab.click("Invent another record")
+  expect tab.texts(css(".row-link[aria-current]")) == tab.texts(css(".row-link"))[..1]
+}

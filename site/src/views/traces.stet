@@ -1,0 +1,130 @@
+// The close-up's chart: wind, temperature, rain and the raw counter, hour by hour.
+import ../rules/lens { rain_band }
+import ../rules/readings { Reading }
+import ../rules/spans { Span }
+import ./words
+
+pub const width = 560.0
+pub const height = 372.0
+pub const plot_width = 524.0
+const plot_height = 350.0
+
+// A row of the chart, which shows values from `low` to `high`.
+data Row { top: F64, bottom: F64, low: Int, high: Int }
+
+fn Row.y(self, value: Int) -> F64 {
+  (@bottom - (@bottom - @top) * F64(value - @low) / F64(@high - @low)).round_to(2)
+}
+
+// Where an hour begins.
+fn x_of(hour: Int, days: Span) -> F64 {
+  (plot_width * F64(hour - days.first) / F64(days.hours)).round_to(2)
+}
+
+fn middle_of(hour: Int, days: Span) -> F64 { (x_of(hour, days) + x_of(hour + 1, days)) / 2.0 }
+
+// A line through the readings, which breaks at each outage.
+fn line(readings: [Reading], days: Span, row: Row, value: fn(Reading) -> Int) -> Text {
+  var path = ""
+  for i, reading in readings {
+    pen = if i == 0 or reading.missed > 0 { "M" } else { "L" }
+    path.add("{pen}{middle_of(reading.hour, days)} {row.y(value(reading))} ")
+  }
+
+  path
+}
+
+// Shades the part of a span that's within the days shown.
+pub view Shade(span: Span, days: Span, ...rect) {
+  live from = x_of(max(span.first, days.first), days)
+  live to = x_of(min(span.end(), days.end()), days)
+
+  if @from < @to {
+    <rect x={@from} width={@to - @from} height={plot_height} .../>
+  }
+}
+
+pub view DayLines(days: Span) {
+  live pieces = days.by_day()
+
+  for i, day in @pieces key i {
+    <line class="grid" x1={x_of(day.first, days)} x2={x_of(day.first, days)} y2={height}/>
+    if i % @pieces.size.ceil_div(7) == 0 {
+      <text x={x_of(day.first, days) + 4.0} y={height - 5.0}>{words.day(day.first)}</text>
+    }
+  }
+}
+
+view Frame(title: Str, row: Row, low: Str, high: Str) {
+  <text class="row-title" x="4" y={row.top - 8.0}>{title}</text>
+  <path class="grid" d="M0 {row.top} H{plot_width} M0 {row.bottom} H{plot_width}"/>
+  <text class="axis" x={plot_width + 5.0} y={row.top + 4.0}>{high}</text>
+  <text class="axis" x={plot_width + 5.0} y={row.bottom + 4.0}>{low}</text>
+}
+
+// Each arrow flies with the wind, and a ring marks a calm.
+pub view WindArrows(readings: List<Reading>, days: Span) {
+  <text class="row-title" x="4" y="14">"Wind"</text>
+  for reading in readings.filter(reading => reading.hour % days.hours.ceil_div(36) == 0)
+      key reading.hour {
+    x = middle_of(reading.hour, days)
+    if reading.direction is some(from) {
+      size = 0.55 + F64(min(reading.speed, 36)) / 45.0
+      <path
+        class="arrow"
+        d="M0 -8 V8 M-3 4 L0 8 L3 4"
+        transform="translate({x} 35) rotate({from}) scale({size})"
+      />
+    } else {
+      <circle class="arrow" cx={x} cy="35" r="2.5"/>
+    }
+  }
+}
+
+pub view Temperatures(readings: List<Reading>, days: Span) {
+  live all = readings.flat_map(reading => [reading.temperature, reading.airfield_temperature])
+  live row = Row {
+    top: 76.0,
+    bottom: 160.0,
+    low: (@all.min() else 0).floor_div(10) * 10,
+    high: (@all.max() else 0).floor_div(10) * 10 + 10,
+  }
+
+  <Frame title="Temperature, °C" row={@row} low="{@row.low / 10}" high="{@row.high / 10}"/>
+  <path class="airfield" d={line(readings, days, @row, reading => reading.airfield_temperature)}/>
+  <path class="garden" d={line(readings, days, @row, reading => reading.temperature)}/>
+}
+
+pub view RainBars(readings: List<Reading>, days: Span) {
+  live wet = readings.filter(reading => (reading.timed_tips() else 0) > 0)
+  live most = max((@wet.map(reading => reading.tips).max() else 0).ceil_div(5), 2)
+  live row = Row { top: 190.0, bottom: 268.0, low: 0, high: 5 * @most }
+
+  <Frame title="Rain, mm an hour" row={@row} low="0" high="{@most}"/>
+  for reading in @wet key reading.hour {
+    <rect
+      class="bar rain-{rain_band(reading.tips)}"
+      x={x_of(reading.hour, days)}
+      width={0.88 * plot_width / F64(days.hours)}
+      y={@row.y(reading.tips)}
+      height={@row.bottom - @row.y(reading.tips)}
+    />
+  }
+}
+
+pub view Counter(readings: List<Reading>, days: Span) {
+  live counts = readings.map(reading => Int(reading.counter))
+  live low = @counts.min() else 0
+  live row = Row {
+    top: 298.0,
+    bottom: 344.0,
+    low: @low,
+    high: max(@counts.max() else 0, @low + 10),
+  }
+
+  <Frame title="The bucket’s counter, in tips" row={@row} low="{@row.low}" high="{@row.high}"/>
+  <path class="counter" d={line(readings, days, @row, reading => reading.counter)}/>
+  for reading in readings.filter(reading => reading.was_reset) key reading.hour {
+    <path class="reset" d="M{middle_of(reading.hour, days)} {@row.top + 5.0} l-5 -8 h10 z"/>
+  }
+}

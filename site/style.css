@@ -1,6 +1,6 @@
 @import "stet/look";
 
-@palette { color: #1f6f8b; gray: warm }
+@palette { color: #1f6f8b }
 
 :root {
   --font-heading: "Iowan Old Style", "Palatino Linotype", Palatino, Georgia, "Liberation Serif", serif;
@@ -37,7 +37,6 @@ main > * { grid-column: 1 / -1 }
 h2 { margin: 0; font: 700 1.15rem var(--font-heading) }
 
 .panel {
-  --background: var(--panel);
   padding: 1rem 1.25rem;
   border: 1px solid var(--line);
   border-radius: 14px;
@@ -53,7 +52,7 @@ h2 { margin: 0; font: 700 1.15rem var(--font-heading) }
 .verdict p { margin: 0 }
 .verdict p:first-child { font: 1.08rem/1.45 var(--font-heading) }
 
-.questions { display: flex; gap: 0.4rem; overflow-x: auto; padding: 3px; margin: -3px; scrollbar-width: none }
+.questions { display: flex; flex-wrap: wrap; gap: 0.4rem }
 .questions button { flex: none; min-height: 1.9rem; height: auto; border-color: var(--line); border-radius: 1rem; background: var(--panel); font-weight: 400; box-shadow: none }
 .questions button:hover { border-color: var(--brass) }
 .questions [aria-pressed=true] { border-color: var(--ink); background: var(--ink); color: var(--panel) }
@@ -136,7 +135,7 @@ h2 { margin: 0; font: 700 1.15rem var(--font-heading) }
 .hub circle { fill: var(--panel); stroke: var(--line) }
 .hub:hover circle { stroke: var(--brass) }
 .hub.chosen circle { stroke: var(--brass); stroke-width: 5 }
-.hub .hub-value { fill: var(--ink); font-size: calc(var(--dial-text) * 1.15); font-weight: 700 }
+.hub .hub-value { fill: var(--ink); font-size: 15.5px; font-weight: 700 }
 
 .petal { pointer-events: none }
 .petal.left-out { opacity: 0.36 }
@@ -195,7 +194,10 @@ h2 { margin: 0; font: 700 1.15rem var(--font-heading) }
 .logbook { min-width: 0; padding-top: 0.3rem }
 .logbook [role=tabpanel] { display: grid; grid-template-columns: minmax(0, 1fr); gap: 0.6rem; padding: 0.6rem 0 0 }
 .logbook .note { margin: 0 }
+.logbook nav { justify-content: center }
 .logbook :is(th, td):first-child { text-align: start }
+.logbook th:first-child button { flex-direction: row }
+.logbook tr { --row-background: var(--panel) }
 .logbook tr:has([aria-current]) { --row-background: color-mix(in srgb, var(--brass) 16%, var(--panel)) }
 
 /* The close-up */
@@ -204,13 +206,13 @@ h2 { margin: 0; font: 700 1.15rem var(--font-heading) }
 .close-up header { display: flex; align-items: center }
 .close-up h2 { flex: 1 }
 .close-up .note { min-height: 3em; margin: 0.1rem 0 0.2rem }
-.close-up > svg { width: 100% }
+.close-up > svg { width: 100%; overflow: visible }
 .close-up .legend { margin-top: auto; padding-top: 0.6rem }
 .close-up text { fill: var(--faint); font-size: 11.5px }
 .close-up .row-title { fill: var(--ink); font-weight: 600 }
 .close-up .grid { fill: none; stroke: var(--line) }
 .close-up .in-focus { fill: var(--brass); fill-opacity: 0.1 }
-.close-up rect.outage { fill-opacity: 0.5 }
+.close-up rect.outage { fill-opacity: 0.35 }
 .close-up rect.suspect { fill-opacity: 0.26 }
 .close-up .cursor { fill: var(--ink); fill-opacity: 0.1 }
 .arrow, .garden, .airfield, .counter { fill: none; stroke-linecap: round; stroke-linejoin: round }
@@ -219,3 +221,46 @@ h2 { margin: 0; font: 700 1.15rem var(--font-heading) }
 .airfield { stroke: var(--ink); stroke-dasharray: 2 3 }
 .counter { stroke: var(--rain-2); stroke-width: 2 }
 .legend .key-garden { width: 1rem; height: 2px; background: var(--heat-2) }
+
+/* On narrower screens, the verdict goes below the dials, where it's free to grow. */
+
+@media (max-width: 62rem) {
+  main { grid-template-columns: minmax(0, 1fr) }
+  .verdict { grid-area: 4 / 1; height: auto }
+  .dials { align-items: start; gap: 0.75rem }
+  .dial header { flex-flow: column; justify-content: start; height: 3.4rem }
+  .dial { --dial-text: 17px }
+  .dial-direction { --dial-text: 14px }
+  .figures { grid-template-columns: repeat(3, 1fr) }
+}
+
+@media (max-width: 46rem) {
+  main { padding: 0.9rem 0.6rem 2rem }
+  .panel { padding-inline: 0.75rem }
+  .masthead h1 { font-size: 1.6rem }
+  .questions { flex-wrap: nowrap; overflow-x: auto; margin: -3px -0.6rem; padding: 3px 0.6rem; scrollbar-width: none }
+  [role=tablist] { gap: 0 0.8rem; font-size: 0.85rem }
+  .tools { position: static; justify-content: space-between; margin-top: 0.3rem }
+  .dials { grid-template: "direction direction" "hour season" / 1fr 1fr; padding-top: 0 }
+  .dial { --dial-text: 21px }
+  .dial-direction { --dial-text: 15px }
+  .dial-direction header { flex-flow: row; justify-content: center; height: 2rem }
+  .dial-direction > svg { max-width: 18.5rem }
+  .dial:not(.dial-direction) :is(.choice, .caption) { font-size: 0.78rem }
+  .dial:not(.dial-direction) .caption { min-height: 3em }
+  .dial:not(.dial-direction) .hub-label { display: none }
+  .dial:not(.dial-direction) .hub-value { translate: 0 7px; font-size: 17px }
+  .figures { grid-template-columns: 1fr 1fr }
+  .months { font-size: 0.6rem }
+  .year svg { height: 48px; shape-rendering: auto }
+  .logbook table { font-size: 0.8rem }
+  .logbook :is(th, td) { padding-inline: 0.2rem }
+  .logbook th { white-space: normal }
+  .logbook .row-link { min-width: 5.2rem }
+  .logbook .badge { display: block; width: fit-content; margin-left: auto }
+  .close-up text { font-size: 15px }
+}
+
+@media (hover: none) {
+  .key-help { display: none }
+}

@@ -60,7 +60,8 @@ view Instruments() {
       </div>
       <Legend lens={station.lens}/>
       <p id="dial-help" class="help">
-        "Drag round a dial to sweep an arc, then drag its middle or its ends. With the keys, ← and → turn it, ↑ and ↓ stretch it, Esc clears it, and C picks the calm hours."
+        "Drag round a dial to sweep an arc, then drag its middle or its ends. The rose’s hub picks the calm hours. "
+        <span class="key-help">"Keys: ← → turn, ↑ ↓ stretch, Esc clears, and C picks calm."</span>
       </p>
     </tabs.Panel>
   </div>

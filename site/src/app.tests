@@ -88,3 +88,14 @@ test "another record has other weather, and keeps the selection" {
   expect drawn_value(tab, "direction", 9).is_near(expected, 0.02)
   expect tab.texts(css(".verdict strong")) == ["The hunch is wrong."]
 }
+
+test "the page fits a phone, and its dials stay put under a finger" {
+  tab = open_cleared()
+  tab.resize(each(360, 800, 1020), 740)
+  before = tab.bounding_boxes(css(".dial > svg"))
+  tab.click("What brings rain on winter nights?")
+  tab.press_in("The wind rose", "right")
+  expect not tab.overflows_horizontally(css("html"))
+  after = tab.bounding_boxes(css(".dial > svg"))
+  expect after.map(box => box.y - after[0].y) == before.map(box => box.y - before[0].y)
+}

@@ -67,7 +67,7 @@ view Hub(dial: Dial, others: Selection, is_chosen: Bool) {
   <g class="hub" class.chosen={is_chosen}>
     <circle r={hub_radius}/>
     <text class="hub-value" y="-7">{lenses.reading(station.lens, @total)}</text>
-    <text y="13">
+    <text class="hub-label" y="13">
       if dial == :direction { "calm" } else { {words.choice(others, dial)} }
     </text>
   </g>

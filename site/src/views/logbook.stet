@@ -1,5 +1,6 @@
 // The tables of storms, of hours that probably read high, and of the logger's faults.
 import extra/data_table { Query, column }
+import extra/data_table/pagination { Pagination }
 import widgets/tabs
 import ../focus { Focus, Subject }
 import ../rules/events { FaultKind, StormEvent }
@@ -44,7 +45,7 @@ view Storms() {
 
   live rows = station.selected_storms
   live columns = [
-    column("began", "Began", numeric: false),
+    column("began", "Began"),
     column("hours", "Lasted"),
     column("tips", "Rain"),
     column("selected_tips", "Selected"),
@@ -61,7 +62,8 @@ view Storms() {
   live tips = @rows.sum(row => row.tips)
 
   <p class="note">
-    "{words.count(@rows.size, "storm")}, with {words.count(@tips, "tip")} of the bucket or {words.millimetres(@tips)}. A storm ends after {dry_gap} dry hours."
+    "{words.count(@rows.size, "storm")} in or partly in the selection, with {words.count(@tips, "tip")} of the bucket "
+    "or {words.millimetres(@tips)} in all. A storm ends after {dry_gap} dry hours."
   </p>
   <data_table.Table
     table={@table}
@@ -86,7 +88,7 @@ view Storms() {
       }
     }
   </data_table.Table>
-  <data_table.Footer table={@table}/>
+  <Pager page={@table.page_number} count={@table.page_count} query={edit @query}/>
 }
 
 view Caveat(storm: StormEvent) {
@@ -99,7 +101,7 @@ view HotSpells() {
 
   live rows = events.hot_spells(station.readings, station.selection)
   live columns = [
-    column("began", "Began", numeric: false),
+    column("began", "Began"),
     column("hours", "Lasted"),
     column("peak", "Highest reading"),
     column("excess", "Above the airfield"),
@@ -131,7 +133,7 @@ view HotSpells() {
       }
     }
   </data_table.Table>
-  <data_table.Footer table={@table}/>
+  <Pager page={@table.page_number} count={@table.page_count} query={edit @query}/>
 }
 
 pub table fault_name(kind: FaultKind) -> Str {
@@ -145,7 +147,7 @@ view Faults() {
 
   live rows = events.faults(station.readings)
   live columns = [
-    column("began", "Began", numeric: false),
+    column("began", "Began"),
     column("kind", "Fault"),
     column("hours", "Lasted"),
     column("tips", "Rain recovered"),
@@ -177,7 +179,7 @@ view Faults() {
       }
     }
   </data_table.Table>
-  <data_table.Footer table={@table}/>
+  <Pager page={@table.page_number} count={@table.page_count} query={edit @query}/>
 }
 
 // A row's first cell, which opens it in the close-up.
@@ -191,4 +193,10 @@ view Began(subject: Subject, first: Int, hours: Int) {
   >
     "{words.date(first)}, {words.clock(first)}"
   </button>
+}
+
+view Pager(page: Size, count: Size, edit query: Query) {
+  if count > 1 {
+    <Pagination page={page} page_count={count} on.change={@query = @query.with_page(value)}/>
+  }
 }

@@ -14,7 +14,8 @@ test "the storms hold every tip that the bucket recorded" {
   (tab, hours) = (open_cleared(), plain_hours())
   tips = all_tips(hours)
   expect tab.texts(css(".logbook .note"))[0].starts_with(
-    "{plain_storms(hours).size} storms, with {tips.with_commas()} tips of the bucket or {millimetres(tips)}."
+    "{plain_storms(hours).size} storms in or partly in the selection, "
+      + "with {tips.with_commas()} tips of the bucket or {millimetres(tips)} in all."
   )
 }
 

@@ -12,6 +12,7 @@
   --track: light-dark(#eee8d8, #202e36);
   --brass: light-dark(#b9811c, #e3b04f);
   --needle: light-dark(#b3263c, #ff8c96);
+  --tint: color-mix(in srgb, var(--brass) 26%, var(--panel));
   --gone: light-dark(#b9b8b2, #59646a);
   --rain-1: light-dark(#86bcd8, #2f7096);
   --rain-2: light-dark(#3585b5, #55a9d6);
@@ -102,7 +103,7 @@ h2 { margin: 0; font: 700 1.15rem var(--font-heading) }
 .dial header { display: flex; flex-wrap: wrap; gap: 0 0.45rem; align-items: center; justify-content: center; min-height: 1.9rem }
 
 .choice { display: inline-flex; gap: 0.2rem; align-items: center; color: var(--faint); font-variant-numeric: tabular-nums }
-.choice.chosen { padding: 0.1rem 0.3rem 0.1rem 0.65rem; border-radius: 1rem; background: color-mix(in srgb, var(--brass) 22%, transparent); color: var(--ink) }
+.choice.chosen { padding: 0.1rem 0.3rem 0.1rem 0.65rem; border-radius: 1rem; background: var(--tint); color: var(--ink) }
 .choice button { display: grid; place-items: center; width: 1.4rem; height: 1.4rem; border-radius: 50% }
 
 .dial > svg {
@@ -143,6 +144,8 @@ h2 { margin: 0; font: 700 1.15rem var(--font-heading) }
 .petal path { vector-effect: non-scaling-stroke }
 .usual { fill: none; stroke: var(--ink); stroke-opacity: 0.6; stroke-dasharray: 3 3; stroke-linejoin: round; pointer-events: none }
 .needle { fill: var(--needle); stroke: var(--needle); stroke-width: 1.5; pointer-events: none }
+.unknown { fill: var(--panel); stroke: var(--faint) }
+.legend .key-unknown { width: 0.45rem; height: 0.45rem; border: 1px solid var(--faint); border-radius: 50% }
 .legend .key-needle { width: 1rem; height: 2px; background: var(--needle) }
 .legend .key-usual { width: 1rem; height: 0; border-top: 1px dashed var(--ink); border-radius: 0 }
 .caption { min-height: 1.5em; margin: 0.2rem 0 0; color: var(--faint); font-size: 0.88rem }
@@ -185,7 +188,7 @@ h2 { margin: 0; font: 700 1.15rem var(--font-heading) }
 .year .reset { shape-rendering: auto }
 .marker { fill: none; stroke: var(--ink); stroke-width: 1.5; vector-effect: non-scaling-stroke }
 .ground { fill: light-dark(#f6f1e3, #1c2931) }
-.filtered .ground { fill: color-mix(in srgb, var(--brass) 26%, var(--panel)) }
+.filtered .ground, .key-selected { fill: var(--tint); background: var(--tint) }
 .veil { fill: light-dark(#fbf8ee, #162027); fill-opacity: 0.8 }
 
 /* The logbook */

@@ -99,3 +99,19 @@ test "the page fits a phone, and its dials stay put under a finger" {
   after = tab.bounding_boxes(css(".dial > svg"))
   expect after.map(box => box.y - after[0].y) == before.map(box => box.y - before[0].y)
 }
+
+test "a petal with too few hours for a share is marked, and isn't drawn as zero" {
+  tab = open_tab("/?wind=9-9&season=0-8")
+  east = plain_hours().filter(hour => hour.is_from(85, 95) and hour.date.month <= 3)
+  thin = List.filled_by(24, clock => east.count(hour => hour.clock == clock) < 10)
+  expect thin.has(true)
+  expect List.filled_by(24, slot => tab.count(css(".dial-hour [data-slot='{slot}'] .unknown")) == 1)
+    == thin
+  tab.click("Rainfall")
+  expect tab.count(css(".unknown")) == 0
+}
+
+test "the page stands up to random use" {
+  set_time_limit(120s)
+  open_tab("/").run_random_steps(40)
+}

@@ -58,6 +58,11 @@ pub view PetalShape(dial: Dial, slot: Int, petal: Petal, lens: Lens, most: F64, 
       size = (radius_of(value, most) / petal_radius).round_to(4)
       <path class="band-{band}" d={@wedge} transform="scale({size})"/>
     }
+    // A petal that's missing for want of hours mustn't be taken for one that reads zero.
+    if petal.value(lens) is none {
+      place = shapes.point(layout.middle_of(dial, slot), radius_of(0.5, 1.0))
+      <circle class="unknown" cx={place.x} cy={place.y} r="2.5"/>
+    }
   </g>
 }
 

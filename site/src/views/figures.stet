@@ -18,7 +18,8 @@ pub view Figures() {
 
   <dl class="figures panel">
     <Figure name="Hours selected" value={@selected.hours.with_commas()}>
-      "of {station.readings.size.with_commas()} logged, and {@selected.calm_hours.with_commas()} of them calm"
+      "of {station.readings.size.with_commas()} logged"
+      if @selected.calm_hours > 0 { ", and {@selected.calm_hours.with_commas()} of them calm" }
     </Figure>
     <Figure name="Chance of rain" value={chance_of_rain(@selected)}>
       if @parts.rest.hours == 0 {
@@ -45,7 +46,9 @@ pub view Figures() {
       }
     </Figure>
     <Figure name="Temperature" value={degrees(mean(@selected.temperature, @selected.hours))}>
-      if @selected.trusted_temperature() is some(trusted) {
+      if @selected.suspect_hours == 0 {
+        "on average"
+      } else if @selected.trusted_temperature() is some(trusted) {
         "{degrees(trusted)} without the calm, sunny hours"
       }
     </Figure>

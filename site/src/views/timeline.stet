@@ -51,6 +51,9 @@ pub view Timeline() {
     for index in 0..year_count { <Year index={index}/> }
     <div class="legend">
       <ul>
+        if not station.selection.is_everything() {
+          <li><i class="key-selected"></i>"Selected and dry"</li>
+        }
         <li><i class="rain-2"></i>"Rain"</li>
         <li><i class="suspect"></i>"Calm and sunny"</li>
         <li><i class="outage"></i>"Outage"</li>

@@ -148,7 +148,7 @@ h2 { margin: 0; font: 700 1.15rem var(--font-heading) }
 .legend .key-unknown { width: 0.45rem; height: 0.45rem; border: 1px solid var(--faint); border-radius: 50% }
 .legend .key-needle { width: 1rem; height: 2px; background: var(--needle) }
 .legend .key-usual { width: 1rem; height: 0; border-top: 1px dashed var(--ink); border-radius: 0 }
-.caption { min-height: 1.5em; margin: 0.2rem 0 0; color: var(--faint); font-size: 0.88rem }
+.caption { min-height: 1.5em; margin: 0.2rem 0 0; color: var(--faint); font-size: 0.88rem; white-space: nowrap }
 .caption b { color: var(--ink) }
 .brush { cursor: grab }
 .beam { fill: var(--brass); fill-opacity: 0.11 }
@@ -232,6 +232,7 @@ h2 { margin: 0; font: 700 1.15rem var(--font-heading) }
   .verdict { grid-area: 4 / 1; height: auto }
   .dials { align-items: start; gap: 0.75rem }
   .dial header { flex-flow: column; justify-content: start; height: 3.4rem }
+  .dial:not(.dial-direction) .caption { white-space: normal }
   .dial { --dial-text: 17px }
   .dial-direction { --dial-text: 14px }
   .figures { grid-template-columns: repeat(3, 1fr) }
@@ -249,7 +250,7 @@ h2 { margin: 0; font: 700 1.15rem var(--font-heading) }
   .dial-direction { --dial-text: 15px }
   .dial-direction header { flex-flow: row; justify-content: center; height: 2rem }
   .dial-direction > svg { max-width: 18.5rem }
-  .dial:not(.dial-direction) :is(.choice, .caption) { font-size: 0.78rem }
+  .choice, .caption { font-size: 0.78rem }
   .dial:not(.dial-direction) .caption { min-height: 3em }
   .dial:not(.dial-direction) .hub-label { display: none }
   .dial:not(.dial-direction) .hub-value { translate: 0 7px; font-size: 17px }

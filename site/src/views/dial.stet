@@ -24,6 +24,12 @@ table name(dial: Dial) -> Str {
   :season    => "season dial"
 }
 
+table quantity(dial: Dial) -> Str {
+  :direction => "direction"
+  :hour      => "time"
+  :season    => "date"
+}
+
 fn place_of(event: PointerEvent) -> Point {
   scale = 2.0 * half_size / event.width
   Point { x: event.x * scale - half_size, y: event.y * scale - half_size }
@@ -127,20 +133,19 @@ pub view DialPanel(dial: Dial) {
 
 // Says what the petal under the pointer reads, or else where the needle points.
 view Caption(dial: Dial, shown: List<Petal>, average: Average, hovered: Int?) {
-  live subject = lenses.subject(station.lens)
-
   <p class="caption">
     if hovered is some(slot) {
       <b>{words.arc_name(dial, dial.arc(slot, slot))}</b>
       ": {lenses.describe(station.lens, shown[slot])}"
     } else if average.angle() is some(angle) {
-      "Average of {@subject}: " <b>{words.angle_name(dial, angle)}</b>
+      "Average {quantity(dial)} of {lenses.subject(station.lens)}: "
+      <b>{words.angle_name(dial, angle)}</b>
     } else if dial == :direction and station.selection.wind == :calm {
       "Calm hours have no direction"
     } else if average.weight == 0 {
       "Nothing to average"
     } else {
-      "No confident average of {@subject}"
+      "No confident average {quantity(dial)}"
     }
   </p>
 }

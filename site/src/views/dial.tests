@@ -116,8 +116,8 @@ test "the needles average across north, midnight and New Year" {
   tab.click("Wind")
   sweep(tab, "hour", [335.0, 25.0])
   sweep(tab, "season", [335.0, 25.0])
-  expect captions(tab)[1] == "Average of the hours: 00:00"
-  expect captions(tab)[2] is "Average of the hours: 30 Dec" | "Average of the hours: 1 Jan"
+  expect captions(tab)[1] == "Average time of these hours: 00:00"
+  expect captions(tab)[2].strip_prefix("Average date of these hours: ") is some("30 Dec" | "1 Jan")
 
   tab.click("Clear the hour dial")
   tab.click("Clear the season dial")
@@ -132,7 +132,7 @@ test "winds that oppose each other, and calms, get no needle" {
   tab = open_cleared()
   tab.click("Wind")
   sweep(tab, "direction", [340.0, 70.0, 190.0])
-  expect captions(tab)[0] == "No confident average of the hours"
+  expect captions(tab)[0] == "No confident average direction"
   tab.press("c")
   expect captions(tab)[0] == "Calm hours have no direction"
   expect tab.count(css(".dial-direction .needle")) == 0

@@ -23,7 +23,7 @@ pub table explanation(lens: Lens) -> Str {
 pub table subject(lens: Lens) -> Str {
   :chance   => "the wet hours"
   :rainfall => "the rain"
-  :wind     => "the hours"
+  :wind     => "these hours"
   :shelter  => "the wind"
   :heat     => "the high readings"
 }

@@ -54,6 +54,7 @@ pub fn Average.angle(self) -> Angle? {
 
 // However many winds there are, there's no average if each is met by as much from the opposite
 // side.
+// The page never calls this. It's here so that the rule is proved of the code that the page uses.
 fn average_with_opposites(winds: [(Angle, Size)]) -> Angle? {
   claim result is none
 

@@ -23,22 +23,35 @@ spec fn is_exact(storm: Storm, readings: [Reading]) -> Bool {
     and storm.tips == readings[storm.first..storm.last + 1].sum(reading => reading.tips)
 }
 
+spec fn dry_hours(earlier: Reading, later: Reading) -> Int {
+  later.hour - later.missed - earlier.hour - 1
+}
+
 // One storm comes after another, with enough dry hours between them.
 spec fn follows(earlier: Storm, later: Storm, readings: [Reading]) -> Bool {
   earlier.last < later.first < readings.size
-    and readings[later.first].hour - readings[later.first].missed - readings[earlier.last].hour - 1
-      >= dry_gap
+    and dry_hours(readings[earlier.last], readings[later.first]) >= dry_gap
+}
+
+// Each wet reading of a storm, after its first, comes soon enough after an earlier one.
+spec fn is_unbroken(storm: Storm, readings: [Reading]) -> Bool {
+  every later in storm.first + 1..min(storm.last + 1, readings.size) {
+    readings[later].tips == 0 or any earlier in storm.first..later {
+      readings[earlier].tips > 0 and dry_hours(readings[earlier], readings[later]) < dry_gap
+    }
+  }
 }
 
 pub fn find_storms(readings: [Reading]) -> List<Storm> {
   // No tip is lost, and none is counted twice.
   claim result.sum(storm => storm.tips) == readings.sum(reading => reading.tips)
-  claim every storm in result { is_exact(storm, readings) }
+  claim every storm in result { is_exact(storm, readings) and is_unbroken(storm, readings) }
   claim every i in 1..result.size { follows(result[i - 1], result[i], readings) }
 
   var storms = List<Storm>()
   for at, reading in readings {
     invariant every storm in storms { is_exact(storm, readings) and storm.last < at }
+    invariant every storm in storms { is_unbroken(storm, readings) }
     invariant every i in 1..storms.size { follows(storms[i - 1], storms[i], readings) }
     invariant if storms.last() is some(storm) {
       storm.tips == readings[storm.first..at].sum(since => since.tips)

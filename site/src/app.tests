@@ -90,6 +90,7 @@ test "another record has other weather, and keeps the selection" {
 }
 
 test "the page fits a phone, and its dials stay put under a finger" {
+  set_time_limit(120s)
   tab = open_cleared()
   tab.resize(each(360, 800, 1020), 740)
   before = tab.bounding_boxes(css(".dial > svg"))

@@ -1,4 +1,4 @@
-import test_tabs { BrowserTab, css }
+import test_tabs { BrowserTab, css, open_tab }
 import ../app { choices, drawn_value, number_in, open_cleared }
 import ../model { plain_hours, wet_percent }
 
@@ -156,4 +156,23 @@ test "the dashed outline is the whole record's shape" {
   most = number_in(tab.texts(css(".dial-hour .scale"))[1])
   drawn = most * (number_in(x).hypot(number_in(y else "")) - 38.0) / 114.0
   expect drawn.is_near(wet_percent(hours.filter(hour => hour.clock == 0)), 0.02)
+}
+
+test "a hub totals its whole dial, under the other dials' arcs" {
+  tab = open_tab("/?show=wind&wind=5-13&hours=22-1")
+  east = plain_hours().filter(hour => hour.is_from(45, 135))
+  at_night = east.count(hour => hour.clock >= 22 or hour.clock <= 1)
+  expect tab.texts(css(".hub-value"))[1..] == ["{east.size.with_commas()} h", "{at_night} h"]
+}
+
+test "the right button sweeps nothing, and a sweep that's left for another tab is dropped" {
+  tab = open_cleared()
+  point(tab, "hour", 100.0)
+  tab.right_click(css(".dial-hour > svg"))
+  expect choices(tab)[1] == "all day"
+  hold(tab, "hour", [100.0, 130.0])
+  expect choices(tab)[1] == "06:00 to 09:00"
+  tab.hide()
+  tab.show()
+  expect choices(tab)[1] == "all day"
 }

@@ -62,3 +62,18 @@ test "the faults are listed in order, with the rain that came back after each" {
 
   expect cells(tab, 4) == expected[..8]
 }
+
+test "a storm's row says when it began, how long it lasted and where its rain came from" {
+  tab = open_cleared()
+  largest = plain_storms(plain_hours()).sorted_by(storm => -all_tips(storm))[..3]
+  for row, storm in largest {
+    (first, last) = (storm[0], storm[storm.size - 1])
+    expect cells(tab, 1)[row].starts_with("{first.date.day} ")
+    expect cells(tab, 1)[row].ends_with("{first.date.year}, {first.clock.zero_pad(2)}:00")
+    expect cells(tab, 2)[row] == "{last.entry.hour - first.entry.hour + 1} h"
+  }
+
+  // The wind swung from the south-west to the east in the first, and kept to the east in the
+  // second.
+  expect cells(tab, 5)[..2] == ["SSE", "E"]
+}

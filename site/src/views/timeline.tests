@@ -32,3 +32,17 @@ test "the strips show the rain, the doubtful hours, the outages and the selectio
   logged_or_not = hours.map(hour => Int(hour.entry.hour)) + filled_hours(tab, "outage")
   expect logged_or_not.sorted() == List.filled_by(26_304, hour => Int(hour))
 }
+
+test "each reset is marked over its day" {
+  (tab, hours) = (open_tab("/"), plain_hours())
+  var days = List<Int>()
+  for i in 1..hours.size {
+    if hours[i].date.year == 2025 and hours[i].entry.counter < hours[i - 1].entry.counter {
+      days.push(hours[i].date.day_of_year() - 1)
+    }
+  }
+
+  marks = "[aria-label='The hours of 2025'] .reset"
+  expect days.size > 0 and tab.count(css(marks)) == days.size
+  for day in days { expect tab.count(css("{marks}[d^='M{day} ']")) == 1 }
+}

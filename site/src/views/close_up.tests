@@ -45,10 +45,13 @@ test "a click on the timeline draws that day's rain, temperature and wind" {
     expect drawn.is_near(0.2 * F64(hour.tips), 0.01)
   }
 
-  corners = (tab.attribute(css(".garden"), "d") else "").words().map(word => number_in(word))
-  for i, hour in shown {
-    drawn = coldest + (warmest - coldest) * (160.0 - corners[2 * i + 1]) / 84.0
-    expect drawn.is_near(0.1 * F64(hour.entry.temperature), 0.01)
+  for (line, is_garden) in [(".garden", true), (".airfield", false)] {
+    corners = (tab.attribute(css(line), "d") else "").words().map(word => number_in(word))
+    for i, hour in shown {
+      drawn = coldest + (warmest - coldest) * (160.0 - corners[2 * i + 1]) / 84.0
+      logged = if is_garden { hour.entry.temperature } else { hour.entry.airfield_temperature }
+      expect drawn.is_near(0.1 * F64(logged), 0.01)
+    }
   }
 
   arrow = tab.attribute(css(".arrow:nth-child(1 of .arrow)"), "transform") else ""
@@ -71,6 +74,7 @@ test "a reset and an outage are marked, and their rain is accounted for" {
   most = plain_hours().filter(hour => hour.follows_outage).map(hour => hour.tips).max() else 0
   expect note(tab).contains("Of that, {millimetres(most)} fell in an outage.")
   expect tab.count(css(".close-up rect.outage")) == 1
+  expect (tab.attribute(css(".counter"), "d") else "").bytes.count(byte => byte == 'M') == 2
 }
 
 test "a day in the middle of an outage says so" {
@@ -101,4 +105,24 @@ test "a storm that was opened in one record isn't carried into the next" {
   open_row(tab, 3)
   tab.click("Invent another record")
   expect tab.texts(css(".row-link[aria-current]")) == tab.texts(css(".row-link"))[..1]
+}
+
+test "a calm, sunny spell is listed with its highest reading, and is shaded in the close-up" {
+  tab = open_cleared()
+  tab.click("Calm, sunny spells")
+  tab.click("Highest reading")
+  tab.click("Highest reading")
+  open_row(tab, 0)
+  suspect = plain_hours().filter(hour => hour.is_calm() and hour.entry.sunlight >= 400)
+  hottest = suspect.max_by(hour => hour.entry.temperature) else panic("no hour is suspect")
+  peak = number_in(tab.texts(css(".logbook td:nth-child(3)"))[0])
+  expect peak.is_near(0.1 * F64(hottest.entry.temperature), 0.001)
+
+  var shaded = 0.0
+  for i in 1..=tab.count(css("rect.suspect")) {
+    shaded += number_in(tab.attribute(css("rect:nth-child({i} of .suspect)"), "width") else "")
+  }
+
+  nearby = suspect.count(hour => (hour.entry.hour / 24 - hottest.entry.hour / 24).abs() <= 1)
+  expect (72.0 * shaded / 524.0).is_near(F64(nearby), 0.1)
 }

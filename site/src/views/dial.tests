@@ -117,6 +117,8 @@ test "the needles average across north, midnight and New Year" {
   sweep(tab, "hour", [335.0, 25.0])
   sweep(tab, "season", [335.0, 25.0])
   expect captions(tab)[1] == "Average time of these hours: 00:00"
+  needle = number_in(tab.attribute(css(".dial-hour .needle"), "transform") else "")
+  expect needle.is_near(360.0, 1.0)
   expect captions(tab)[2].strip_prefix("Average date of these hours: ") is some("30 Dec" | "1 Jan")
 
   tab.click("Clear the hour dial")
@@ -147,15 +149,22 @@ test "pointing at a petal reads it out" {
   expect not captions(tab)[0].starts_with("85°")
 }
 
-test "the dashed outline is the whole record's shape" {
-  (tab, hours) = (open_cleared(), plain_hours())
-  sweep(tab, "direction", [50.0, 130.0])
-  expect tab.count(css(".usual")) == 2
+fn outline_at_midnight(tab: BrowserTab) -> F64 {
   (first, _) = (tab.attribute(css(".dial-hour .usual"), "points") else "").cut(' ')
   (x, y) = first.cut(',')
   most = number_in(tab.texts(css(".dial-hour .scale"))[1])
-  drawn = most * (number_in(x).hypot(number_in(y else "")) - 38.0) / 114.0
-  expect drawn.is_near(wet_percent(hours.filter(hour => hour.clock == 0)), 0.02)
+  most * (number_in(x).hypot(number_in(y else "")) - 38.0) / 114.0
+}
+
+test "the dashed outline is the whole record's shape, which for a total is shrunk to fit" {
+  (tab, hours) = (open_tab("/"), plain_hours())
+  midnight = hours.filter(hour => hour.clock == 0)
+  expect tab.count(css(".usual")) == 2
+  expect outline_at_midnight(tab).is_near(wet_percent(midnight), 0.02)
+
+  tab.click("Wind")
+  easterly = hours.count(hour => hour.is_from(45, 135))
+  expect outline_at_midnight(tab).is_near(F64(midnight.size * easterly) / F64(hours.size), 0.05)
 }
 
 test "a hub totals its whole dial, under the other dials' arcs" {

@@ -23,6 +23,9 @@ test "the strips show the rain, the doubtful hours, the outages and the selectio
   expect wet.sorted()
     == hours.filter(hour => hour.tips > 0 and not hour.follows_outage).map(hour => hour.entry.hour)
 
+  heavy = hours.filter(hour => hour.tips >= 10 and not hour.follows_outage)
+  expect filled_hours(tab, "rain-3") == heavy.map(hour => hour.entry.hour)
+
   suspect = hours.filter(hour => hour.is_calm() and hour.entry.sunlight >= 400)
   expect filled_hours(tab, "suspect") == suspect.map(hour => hour.entry.hour)
 

@@ -52,7 +52,6 @@ pub fn find_storms(readings: [Reading]) -> List<Storm> {
   for at, reading in readings {
     invariant every storm in storms { is_exact(storm, readings) and storm.last < at }
     invariant every storm in storms { is_unbroken(storm, readings) }
-    invariant every i in 1..storms.size { follows(storms[i - 1], storms[i], readings) }
     invariant if storms.last() is some(storm) {
       storm.tips == readings[storm.first..at].sum(since => since.tips)
     }

@@ -1,7 +1,8 @@
 // A slow, plain account of the first record, for page tests to compare the page with. It's worked
-// out from the raw log, and shares no code with the rules.
+// out from the raw log, and takes nothing from the rules but the names of types.
 import time { Date }
 import ./invent/logger
+import ./rules/lens { Lens }
 import ./rules/readings { Entry }
 
 pub data PlainHour { entry: Entry, date: Date, clock: Int, tips: Int, follows_outage: Bool }
@@ -64,4 +65,55 @@ pub fn plain_storms(hours: [PlainHour]) -> List<List<PlainHour>> {
   }
 
   storms
+}
+
+// What an hour counts for on a tab.
+pub fn PlainHour.weight(self, lens: Lens) -> Int {
+  match lens {
+    :chance => if @tips > 0 and not @follows_outage { 1 } else { 0 }
+    :rainfall => if @follows_outage { 0 } else { @tips }
+    :wind => 1
+    :shelter => @entry.speed
+    :heat => if @entry.temperature >= @entry.airfield_temperature + 10 { 1 } else { 0 }
+  }
+}
+
+// The average of some angles in degrees, each with its weight, if they agree well enough.
+pub fn plain_average(angles: [(F64, Int)]) -> F64? {
+  var east = 0.0, north = 0.0, total = 0.0
+  for (degrees, weight) in angles {
+    east += F64(weight) * degrees.to_radians().sin()
+    north += F64(weight) * degrees.to_radians().cos()
+    total += F64(weight)
+  }
+
+  if east.hypot(north) <= total / 2.0 { return none }
+  east.atan2(north).to_degrees().floor_mod(360.0)
+}
+
+pub fn average_direction(hours: [PlainHour], lens: Lens) -> F64? {
+  windy = hours.filter(hour => not hour.is_calm())
+  plain_average(windy.map(hour => (F64(hour.entry.vane), hour.weight(lens))))
+}
+
+// How far apart two angles are, by the shorter way round.
+pub fn degrees_apart(one: F64, other: F64) -> F64 {
+  ((one - other + 180.0).floor_mod(360.0) - 180.0).abs()
+}
+
+// What a hub reads for these hours.
+pub fn plain_reading(hours: [PlainHour], lens: Lens) -> Text {
+  total = hours.sum(hour => hour.weight(lens))
+  match lens {
+    :chance => "{wet_percent(hours).to_fixed(0)}%"
+    :rainfall => "{((total + 2) / 5).with_commas()} mm"
+    :wind => "{total.with_commas()} h"
+    :shelter => "{share(total, hours.sum(hour => hour.entry.airfield_speed)).to_fixed(0)}%"
+    :heat => "{share(total, hours.size).to_fixed(0)}%"
+  }
+}
+
+pub fn compass_point(degrees: F64) -> Text {
+  names = "N NNE NE ENE E ESE SE SSE S SSW SW WSW W WNW NW NNW N".words().list()
+  names[(degrees / 22.5).round().to_int_clamped()]
 }

@@ -28,6 +28,11 @@ test "a selection picks storms, and never changes their totals" {
   expect easterly.map(storm => (storm.tips, storm.selected_tips)) == [(8, 4)]
 }
 
+test "a selection never changes where a storm came from" {
+  expect listed(Selection { wind: :from(Dial.direction.arc(5, 13)) })[0].wind is none
+  expect listed(Selection { hours: Dial.hour.arc(21, 21) }).map(storm => storm.wind) == [some(0)]
+}
+
 test "a hot spell lasts while it's both calm and sunny" {
   readings = read_log([
     Entry { hour: 10, sunlight: 500, temperature: 240, airfield_temperature: 210 },

@@ -1,6 +1,8 @@
 import test_tabs { BrowserTab, css, open_tab }
+import time
 import ../app { choices, drawn_value, number_in, open_cleared }
-import ../model { plain_hours, wet_percent }
+import ../model { PlainHour, degrees_apart, plain_average, plain_hours, wet_percent }
+import ../rules/lens { Lens }
 
 with test_tabs
 
@@ -128,6 +130,88 @@ test "the needles average across north, midnight and New Year" {
   mean = F64(northerly.sum(hour => (hour.entry.vane + 180) % 360 - 180)) / F64(northerly.size)
   expect number_in(captions(tab)[0]).is_near(mean, 0.6)
   expect number_in(tab.attribute(css(".needle"), "transform") else "").is_near(mean, 0.6)
+}
+
+// An address with an arc on every dial, and the hours that each arc lets through.
+const three_arcs = "wind=5-22&hours=8-18&season=12-26"
+
+fn is_southeasterly(hour: PlainHour) -> Bool { hour.is_from(45, 225) }
+fn is_daytime(hour: PlainHour) -> Bool { 8 <= hour.clock <= 18 }
+fn is_summer(hour: PlainHour) -> Bool { 5 <= hour.date.month <= 9 }
+
+fn needle_of(tab: BrowserTab, dial: Str) -> F64 {
+  number_in(tab.attribute(css(".dial-{dial} .needle"), "transform") else "")
+}
+
+table subject_of(lens: Lens) -> Str {
+  :chance   => "the wet hours"
+  :rainfall => "the rain"
+  :wind     => "these hours"
+  :shelter  => "the wind"
+  :heat     => "the high readings"
+}
+
+test "on every tab, the needles and their captions average what that tab measures" {
+  lens = each(Lens.chance, :rainfall, :wind, :shelter, :heat)
+  tab = open_tab("/?show={lens.name}&{three_arcs}")
+  hours = plain_hours().filter(hour => {
+    is_southeasterly(hour) and is_daytime(hour) and is_summer(hour)
+  })
+
+  // An hour's reading counts as half past, and a day is a degree.
+  [some(direction), some(time_of_day), some(date)] = [
+    model.average_direction(hours, lens),
+    plain_average(hours.map(hour => (15.0 * F64(hour.clock) + 7.5, hour.weight(lens)))),
+    plain_average(hours.map(hour => {
+      (F64(30 * (hour.date.month - 1) + min(hour.date.day, 30) - 1), hour.weight(lens))
+    })),
+  ] else panic("these hours should have all three averages")
+
+  // The page rounds to a whole degree.
+  for (dial, expected) in [("direction", direction), ("hour", time_of_day), ("season", date)] {
+    expect degrees_apart(needle_of(tab, dial), expected) < 0.55
+  }
+
+  degrees = needle_of(tab, "direction")
+  minutes = (4.0 * needle_of(tab, "hour") / 10.0).round().to_int_clamped() * 10
+  day = needle_of(tab, "season").to_int_clamped()
+  month = time.month_names[day / 30].first_bytes(3)
+  expect captions(tab) == [
+    "Average direction of {subject_of(lens)}: {degrees.to_fixed(0)}° {model.compass_point(degrees)}",
+    "Average time of {subject_of(lens)}: {(minutes / 60).zero_pad(2)}:{(minutes % 60).zero_pad(2)}",
+    "Average date of {subject_of(lens)}: {day % 30 + 1} {month}",
+  ]
+}
+
+test "on every tab, each hub totals its dial under both of the other arcs" {
+  lens = each(Lens.chance, :rainfall, :wind, :shelter, :heat)
+  (tab, hours) = (open_tab("/?show={lens.name}&{three_arcs}"), plain_hours())
+  expect tab.texts(css(".hub-value"))
+    == [
+      hours.filter(hour => hour.is_calm() and is_daytime(hour) and is_summer(hour)),
+      hours.filter(hour => is_southeasterly(hour) and is_summer(hour)),
+      hours.filter(hour => is_southeasterly(hour) and is_daytime(hour)),
+    ].map(inside => model.plain_reading(inside, lens))
+}
+
+test "a hub, a key or a dial's button changes its own dial and nothing else" {
+  tab = open_tab("/?record=2&show=heat&{three_arcs}")
+  [wind, hours, season] = ["45° to 225°", "08:00 to 19:00", "1 May to 30 Sep"]
+  expect choices(tab) == [wind, hours, season]
+
+  sweep(tab, "direction", [0.0], radius: 5.0)
+  expect choices(tab) == ["calm only", hours, season]
+  sweep(tab, "direction", [0.0], radius: 5.0)
+  expect choices(tab) == ["anywhere", hours, season]
+  tab.press_in("The wind rose", "c")
+  expect choices(tab) == ["calm only", hours, season]
+  sweep(tab, "hour", [0.0], radius: 5.0)
+  expect choices(tab) == ["calm only", "all day", season]
+  tab.press_in("The hour dial", "right")
+  expect choices(tab) == ["calm only", "23:00 to 02:00", season]
+  tab.click("Clear the season dial")
+  expect choices(tab) == ["calm only", "23:00 to 02:00", "all year"]
+  expect tab.address() == "/?record=2&show=heat&wind=calm&hours=23-1&season=all"
 }
 
 test "winds that oppose each other, and calms, get no needle" {

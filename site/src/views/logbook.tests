@@ -77,3 +77,15 @@ test "a storm's row says when it began, how long it lasted and where its rain ca
   // second.
   expect cells(tab, 5)[..2] == ["SSE", "E"]
 }
+
+test "a storm's From is where all of its rain came from, however little of it is selected" {
+  tab = open_tab("/?wind=20-27&hours=18-5")
+  storms = plain_storms(plain_hours())
+    .filter(storm => {
+      timed_tips(storm.filter(hour => hour.is_from(195, 275) and not (6 <= hour.clock < 18))) > 0
+    })
+    .sorted_by(storm => -all_tips(storm))
+  expect cells(tab, 5) == storms[..8].map(storm => {
+    model.compass_point((model.average_direction(storm, :rainfall) else return "unclear").round())
+  })
+}

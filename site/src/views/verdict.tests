@@ -1,4 +1,4 @@
-import test_tabs { css }
+import test_tabs { css, open_tab }
 import ../app { open_cleared }
 import ../model { PlainHour, millimetres, partition, plain_hours, timed_tips, wet_percent }
 import ./dial { sweep }
@@ -30,4 +30,14 @@ test "the verdict follows the season, and pays no heed to the rose's own arc" {
 
   sweep(tab, "hour", [5.0])
   expect tab.texts(css(".verdict strong")) == ["Too few hours to tell at these times."]
+}
+
+test "the verdict and the wettest quarter follow the hours and the season together" {
+  tab = open_tab("/?wind=calm&hours=20-3&season=33-5")
+  winter_nights = plain_hours().filter(hour => {
+    (hour.clock >= 20 or hour.clock <= 3) and hour.date.month is 12 | 1 | 2
+  })
+
+  expect tab.texts(css(".verdict strong")) == ["The hunch holds at these times."]
+  expect tab.texts(css(".verdict .note")) == [expected_evidence(winter_nights)]
 }

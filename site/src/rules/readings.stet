@@ -40,11 +40,15 @@ pub type Reading {
   // Calm readings have no direction, and all others have one.
   claim (@direction is none) == (@speed < calm_below)
 
-pub fn Reading.is_calm(self) -> Bool { @direction is none }
+pub fn Reading.is_calm(self) -> Bool {
+  claim result == (@speed < 3)
+
+  @direction is none
+}
 
 // Whether the thermometer probably reads high. This goes by the station's own instruments.
 pub fn Reading.is_suspect(self) -> Bool {
-  claim result == (@speed < calm_below and @sunlight >= sunny_from)
+  claim result == (@speed < 3 and @sunlight >= 400)
 
   @is_calm() and @sunlight >= sunny_from
 }
@@ -81,14 +85,41 @@ spec fn counter_before(log: [Entry], at: Int) -> Size {
   if at == 0 { 0 } else { log[at - 1].counter }
 }
 
+// The hour of the line before, as if there had been one just before the record began.
+spec fn hour_before(log: [Entry], at: Int) -> Int {
+  require 0 <= at <= log.size
+
+  if at == 0 { -1 } else { log[at - 1].hour }
+}
+
+// Everything that the instruments measured is passed on as it was logged.
+spec fn is_as_logged(reading: Reading, entry: Entry) -> Bool {
+  reading.hour == entry.hour
+    and reading.speed == entry.speed
+    and reading.temperature == entry.temperature
+    and reading.sunlight == entry.sunlight
+    and reading.counter == entry.counter
+    and reading.airfield_speed == entry.airfield_speed
+    and reading.airfield_temperature == entry.airfield_temperature
+}
+
 // Reads a log whose entries are in order of time.
 pub fn read_log(log: [Entry]) -> List<Reading> {
   claim result.size == log.size
+  claim every at in 0..log.size { is_as_logged(result[at], log[at]) }
   claim every at in 0..log.size {
-    result[at].hour == log[at].hour
-      and result[at].tips == tips_between(counter_before(log, at), log[at].counter)
+    result[at].tips == tips_between(counter_before(log, at), log[at].counter)
       and result[at].direction == if log[at].speed < calm_below { none } else { some(log[at].vane) }
   }
+
+  // An outage is just the hours that have no line, and a reset is just a fall in the counter.
+  claim every at in 0..log.size {
+    result[at].missed == log[at].hour - hour_before(log, at) - 1
+      and result[at].was_reset == (log[at].counter < counter_before(log, at))
+  }
+
+  // Each hour up to the last line is counted once, as a reading or as missed.
+  claim result.size + result.sum(reading => reading.missed) == hour_before(log, log.size) + 1
 
   // Unless there's a reset, the tips add up to just what the counter ends on.
   claim if result.all(reading => not reading.was_reset) {
@@ -103,6 +134,39 @@ pub fn read_log(log: [Entry]) -> List<Reading> {
   }
 
   readings
+}
+
+// The tips that truly came between two lines of the log. If the counter was reset in that time,
+// however often, `early` is those before the last reset and `late` is those after it.
+pub spec data Fall { is_reset: Bool, early: Size, late: Size }
+
+// Whether a counter that starts at zero would give this log in this rain.
+spec fn is_log_of(log: [Entry], falls: [Fall]) -> Bool {
+  log.size == falls.size and every at in 0..log.size {
+    log[at].counter
+      == falls[at].late
+        + if falls[at].is_reset { 0 } else { counter_before(log, at) + falls[at].early }
+  }
+}
+
+// However many resets there are, seen or unseen, no stretch of the record has more rain than fell.
+pub proof fn resets_invent_no_rain(log: [Entry], falls: [Fall], from: Int, to: Int) {
+  require is_log_of(log, falls), 0 <= from <= to <= log.size
+  claim if read_log(log) returns readings {
+    readings[from..to].sum(reading => reading.tips)
+      <= falls[from..to].sum(fall => fall.early + fall.late)
+  }
+
+  // A reset costs no rain outside its own reading, and one that's seen costs only what it wiped.
+  claim if read_log(log) returns readings {
+    every at in 0..log.size {
+      if not falls[at].is_reset {
+        readings[at].tips == falls[at].early + falls[at].late and not readings[at].was_reset
+      } else if readings[at].was_reset {
+        readings[at].tips == falls[at].late
+      }
+    }
+  }
 }
 
 fn read_entry(entry: Entry, expected_hour: Size, last_counter: Size) -> Reading {

@@ -1,4 +1,5 @@
 // The three dials, and where a reading falls on each.
+import time { Date }
 import ./arc { Arc, SlotCount }
 import ./average { Angle }
 import ./calendar
@@ -32,7 +33,24 @@ pub fn Dial.slot_at(self, angle: Angle) -> Int {
   }
 }
 
-pub fn Dial.slot_of(self, reading: Reading) -> Int? { @slot_at(try @angle_of(reading)) }
+// Which third of which month a date is in, from 0 for 1 to 10 January up to 35 for late December.
+pub spec fn third_of(date: Date) -> Int {
+  3 * (date.month - 1) + if date.day <= 10 { 0 } else if date.day <= 20 { 1 } else { 2 }
+}
+
+pub fn Dial.slot_of(self, reading: Reading) -> Int? {
+  claim match self {
+    :direction => if reading.direction is some(from) {
+      result is some(slot) and (from - (10 * slot - 5)).floor_mod(360) < 10
+    } else {
+      result is none
+    }
+    :hour => result == reading.hour % 24
+    :season => result == third_of(calendar.date_at(reading.hour))
+  }
+
+  @slot_at(try @angle_of(reading))
+}
 
 // The angle at which a slot begins, which is negative for the slot round north.
 pub fn Dial.start_of(self, slot: Int) -> Int { slot * @slot_degrees - @lead }

@@ -1,13 +1,18 @@
 // Which readings the person has picked out on the three dials.
 import ./arc { Arc }
-import ./dials { Dial }
+import ./calendar { date_at }
+import ./dials { Dial, third_of }
 import ./readings { Reading, calm_below }
 
 // Calm isn't a direction, so it's a choice of its own and can't be part of an arc.
 pub type Wind = any_wind | calm | from(Arc)
 
-// A dial that has no arc lets every reading through.
+// A dial that has no arc lets every reading through. Each arc is cut into its own dial's slots,
+// since otherwise it would stand for other angles than are drawn.
 pub data Selection { wind: Wind = :any_wind, hours: Arc? = none, season: Arc? = none }
+  where (if wind is :from(arc) { arc.slots } else { 36 }) == 36
+    and (hours?.slots else 24) == 24
+    and (season?.slots else 36) == 36
 
 pub fn Selection.arc(self, dial: Dial) -> Arc? {
   match dial {
@@ -21,6 +26,7 @@ pub fn Selection.arc(self, dial: Dial) -> Arc? {
 pub fn Selection.with_arc(self, dial: Dial, arc: Arc?) -> Selection {
   claim result.arc(dial) == arc
   claim every other: Dial { other == dial or result.arc(other) == @arc(other) }
+  claim (result.wind == :calm) == (@wind == :calm and dial != :direction)
 
   match dial {
     :direction => Selection {
@@ -38,7 +44,35 @@ pub fn Selection.uses(self, dial: Dial) -> Bool { @without(dial) != self }
 
 pub fn Selection.is_everything(self) -> Bool { self == Selection {} }
 
+// What each dial asks of a reading, in terms of its bearing, its clock and its date.
+spec fn is_wind_wanted(wind: Wind, reading: Reading) -> Bool {
+  match wind {
+    :any_wind => true
+    :calm => reading.speed < calm_below
+    :from(arc) => reading.direction is some(from)
+      and (from - (10 * arc.first - 5)).floor_mod(360) < 10 * arc.length
+  }
+}
+
+spec fn is_hour_wanted(hours: Arc?, reading: Reading) -> Bool {
+  arc = hours else return true
+  (reading.hour % 24 - arc.first).floor_mod(24) < arc.length
+}
+
+spec fn is_date_wanted(season: Arc?, reading: Reading) -> Bool {
+  arc = season else return true
+  (third_of(date_at(reading.hour)) - arc.first).floor_mod(36) < arc.length
+}
+
 pub fn Selection.has(self, reading: Reading) -> Bool {
+  claim never panics
+
+  // A reading is selected just when it passes all three dials.
+  claim result
+    == (is_wind_wanted(@wind, reading)
+      and is_hour_wanted(@hours, reading)
+      and is_date_wanted(@season, reading))
+
   // No arc of the rose ever takes in a calm reading, not even the whole circle.
   claim if @wind is :from(_) and reading.speed < calm_below { not result }
   claim if @is_everything() { result }
@@ -66,4 +100,19 @@ pub proof fn selects_across_midnight(first: Int, last: Int, reading: Reading) {
   require 0 <= last < first < 24
   claim Selection { hours: Dial.hour.arc(first, last) }.has(reading)
     == (reading.hour % 24 >= first or reading.hour % 24 <= last)
+}
+
+// An arc over New Year has just the dates from its first third of a month to its last, in any year.
+pub proof fn selects_across_new_year(first: Int, last: Int, reading: Reading) {
+  require 0 <= last < first < 36
+
+  spec date = date_at(reading.hour)
+  claim Selection { season: Dial.season.arc(first, last) }.has(reading)
+    == (third_of(date) >= first or third_of(date) <= last)
+}
+
+// Winter is December, January and February, with the 31st and the leap day, and nothing else.
+pub proof fn selects_the_winter(reading: Reading) {
+  claim Selection { season: Dial.season.arc(33, 5) }.has(reading)
+    == (date_at(reading.hour).month is 12 | 1 | 2)
 }

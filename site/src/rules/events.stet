@@ -30,7 +30,7 @@ pub fn storm_events(
 ) -> List<StormEvent> {
   storms
     .map(storm => storm_event(readings, storm, selection))
-    .filter(event => event.selected_tips > 0 or selection.is_everything())
+    .filter(event => event.selected_tips > 0 or selection.leaves_nothing_out())
 }
 
 fn storm_event(readings: [Reading], storm: Storm, selection: Selection) -> StormEvent {

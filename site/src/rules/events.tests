@@ -28,6 +28,17 @@ test "a selection picks storms, and never changes their totals" {
   expect easterly.map(storm => (storm.tips, storm.selected_tips)) == [(8, 4)]
 }
 
+test "an arc round the whole day or year leaves out no storm, not even one in an outage" {
+  (all_day, all_year) = (Dial.hour.arc(5, 4), Dial.season.arc(0, 35))
+  expect listed(Selection { hours: all_day }) == listed(Selection {})
+  expect listed(Selection { hours: all_day, season: all_year }) == listed(Selection {})
+
+  // The storm in the outage may have fallen in the missing hour, or in a calm.
+  expect listed(Selection { hours: Dial.hour.arc(5, 3), season: all_year }).size == 2
+  expect listed(Selection { hours: all_day, season: Dial.season.arc(0, 34) }).size == 2
+  expect listed(Selection { wind: :from(Dial.direction.arc(0, 35)) }).size == 2
+}
+
 test "a selection never changes where a storm came from" {
   expect listed(Selection { wind: :from(Dial.direction.arc(5, 13)) })[0].wind is none
   expect listed(Selection { hours: Dial.hour.arc(21, 21) }).map(storm => storm.wind) == [some(0)]

@@ -44,6 +44,24 @@ pub fn Selection.uses(self, dial: Dial) -> Bool { @without(dial) != self }
 
 pub fn Selection.is_everything(self) -> Bool { self == Selection {} }
 
+// Whether every hour is selected, whatever its weather. An arc right round the day or the year
+// leaves nothing out, but one right round the rose still leaves out the calms.
+pub fn Selection.leaves_nothing_out(self) -> Bool {
+  claim if result {
+    every reading: Reading { @has(reading) }
+  }
+
+  claim result
+    == (@wind == :any_wind and (@hours?.length else 24) == 24 and (@season?.length else 36) == 36)
+
+  @wind == :any_wind and is_all_round(@hours) and is_all_round(@season)
+}
+
+fn is_all_round(chosen: Arc?) -> Bool {
+  arc = chosen else return true
+  arc.length == arc.slots
+}
+
 // What each dial asks of a reading, in terms of its bearing, its clock and its date.
 spec fn is_wind_wanted(wind: Wind, reading: Reading) -> Bool {
   match wind {

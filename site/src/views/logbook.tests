@@ -11,7 +11,7 @@ fn cells(tab: BrowserTab, column_number: Int) -> List<Text> {
 fn all_tips(hours: [PlainHour]) -> Int { hours.sum(hour => hour.tips) }
 
 test "the storms hold every tip that the bucket recorded" {
-  (tab, hours) = (open_cleared(), plain_hours())
+  (tab, hours) = (open_tab(each("/?wind=all", "/?wind=all&hours=5-4&season=0-35")), plain_hours())
   tips = all_tips(hours)
   expect tab.texts(css(".logbook .note"))[0].starts_with(
     "{plain_storms(hours).size} storms in or partly in the selection, "

@@ -3,10 +3,10 @@
 import fields { Fields }
 import ./average { Angle }
 import ./petals
-import ./readings { Reading }
+import ./readings { Entry, Reading, read_log }
 import ./selection { Selection }
 import ./spans { Span, outage_before, readings_in, spans_where }
-import ./storms { Storm }
+import ./storms { Storm, find_storms }
 
 pub data StormEvent {
   began: Int,
@@ -21,6 +21,14 @@ pub data StormEvent {
 
 pub StormEvent is Fields
 
+// The tips of a storm that are known to have fallen in a selected hour.
+spec fn tips_selected(storm: Storm, readings: [Reading], selection: Selection) -> Int {
+  if not (storm.first <= storm.last < readings.size) { return 0 }
+  readings[storm.first..storm.last + 1].sum(
+    reading => if reading.missed == 0 and selection.has(reading) { reading.tips } else { 0 }
+  )
+}
+
 // The storms that rained in a selected hour. Each keeps its whole total, however little of it is
 // selected. A storm that fell unseen in an outage is only listed while nothing is left out.
 pub fn storm_events(
@@ -28,6 +36,19 @@ pub fn storm_events(
   storms: [Storm],
   selection: Selection,
 ) -> List<StormEvent> {
+  spec listed = storms.filter(
+    storm => selection.leaves_nothing_out() or tips_selected(storm, readings, selection) > 0
+  )
+  claim result.size == listed.size
+  claim every i, storm in listed {
+    result[i].tips == storm.tips
+      and result[i].selected_tips == tips_selected(storm, readings, selection)
+  }
+
+  claim if selection.leaves_nothing_out() {
+    result.sum(event => event.tips) == storms.sum(storm => storm.tips)
+  }
+
   storms
     .map(storm => storm_event(readings, storm, selection))
     .filter(event => event.selected_tips > 0 or selection.leaves_nothing_out())
@@ -35,6 +56,7 @@ pub fn storm_events(
 
 fn storm_event(readings: [Reading], storm: Storm, selection: Selection) -> StormEvent {
   claim result.tips == storm.tips
+  claim result.selected_tips == tips_selected(storm, readings, selection)
 
   during = readings[storm.first..storm.last + 1]
   StormEvent {
@@ -45,6 +67,38 @@ fn storm_event(readings: [Reading], storm: Storm, selection: Selection) -> Storm
     wind: petals.needle(during, Selection {}, :direction, :rainfall).angle(),
     has_outage: during.any(reading => reading.missed > 0),
     has_reset: during.any(reading => reading.was_reset),
+  }
+}
+
+// With nothing left out, the totals that the logbook lists add up to every tip in the record.
+pub proof fn the_logbook_has_every_tip(readings: [Reading], selection: Selection) {
+  claim if find_storms(readings) returns found {
+    if storm_events(readings, found, selection) returns listed {
+      if selection.leaves_nothing_out() {
+        listed.sum(event => event.tips) == readings.sum(reading => reading.tips)
+      }
+    }
+  }
+}
+
+// A storm's row runs from just after the last line of the log before its rain, which takes in any
+// outage, to the end of its last wet hour.
+pub proof fn a_row_spans_its_storm(log: [Entry], storm: Storm, selection: Selection) {
+  require storm.first <= storm.last < log.size
+  claim if read_log(log) returns readings {
+    if storm_event(readings, storm, selection) returns row {
+      row.began == (if storm.first == 0 { 0 } else { log[storm.first - 1].hour + 1 })
+        and row.began + row.hours == log[storm.last].hour + 1
+    }
+  }
+}
+
+// A selection changes nothing in a storm's row but its selected rain, not even where it came from.
+pub proof fn a_selection_only_picks(readings: [Reading], storm: Storm, selection: Selection) {
+  claim if storm_event(readings, storm, Selection {}) returns whole {
+    if storm_event(readings, storm, selection) returns picked {
+      picked == StormEvent { ..whole, selected_tips: picked.selected_tips }
+    }
   }
 }
 

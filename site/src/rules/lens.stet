@@ -19,6 +19,16 @@ pub data Sample { amount: Size, base: Size = 0, band: Band = 0 }
 pub fn Lens.is_share(self) -> Bool { self is :chance | :shelter | :heat }
 
 pub fn Lens.sample(self, reading: Reading) -> Sample {
+  // Each lens measures what its tab says.
+  spec is_gauged = reading.missed == 0
+  claim (result.amount, result.base) == match self {
+    :chance => (if is_gauged and reading.tips > 0 { 1 } else { 0 }, if is_gauged { 1 } else { 0 })
+    :rainfall => (if is_gauged { reading.tips } else { 0 }, 0)
+    :wind => (1, 0)
+    :shelter => (reading.speed, reading.airfield_speed)
+    :heat => (if reading.temperature >= reading.airfield_temperature + 10 { 1 } else { 0 }, 1)
+  }
+
   // Rain from an outage is never credited to the wind or the hour that came after it.
   claim if reading.missed > 0 and self is :chance | :rainfall { result == Sample { amount: 0 } }
 

@@ -11,6 +11,7 @@ pub fn Petal.amount(self) -> Int { @bands.sum() }
 
 fn Petal.add(edit self, sample: Sample) {
   claim @bands.sum() == (old @bands).sum() + sample.amount and @base == old @base + sample.base
+  claim @hours == old @hours + 1
 
   @hours += 1
   @base += sample.base
@@ -41,6 +42,8 @@ spec fn adds_up(
 ) -> Bool {
   petal.bands.sum() == readings.sum(reading => given(reading, others, dial, slot, lens).amount)
     and petal.base == readings.sum(reading => given(reading, others, dial, slot, lens).base)
+    and petal.hours
+      == readings.count(reading => others.has(reading) and dial.slot_of(reading) == slot)
 }
 
 // A dial is shaped by the other two, and not by its own arc, so that what's outside the arc can
@@ -69,6 +72,12 @@ pub fn petals(readings: [Reading], selection: Selection, dial: Dial, lens: Lens)
 
 // All of the selected readings as one petal.
 pub fn total(readings: [Reading], selection: Selection, lens: Lens) -> Petal {
+  claim result.hours == readings.count(reading => selection.has(reading))
+  claim result.bands.sum()
+    == readings.sum(reading => if selection.has(reading) { lens.sample(reading).amount } else { 0 })
+  claim result.base
+    == readings.sum(reading => if selection.has(reading) { lens.sample(reading).base } else { 0 })
+
   var petal = Petal {}
   for reading in readings {
     if selection.has(reading) { petal.add(lens.sample(reading)) }

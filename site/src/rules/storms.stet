@@ -30,14 +30,14 @@ spec fn dry_hours(earlier: Reading, later: Reading) -> Int {
 // One storm comes after another, with enough dry hours between them.
 spec fn follows(earlier: Storm, later: Storm, readings: [Reading]) -> Bool {
   earlier.last < later.first < readings.size
-    and dry_hours(readings[earlier.last], readings[later.first]) >= dry_gap
+    and dry_hours(readings[earlier.last], readings[later.first]) >= 6
 }
 
 // Each wet reading of a storm, after its first, comes soon enough after an earlier one.
 spec fn is_unbroken(storm: Storm, readings: [Reading]) -> Bool {
   every later in storm.first + 1..min(storm.last + 1, readings.size) {
     readings[later].tips == 0 or any earlier in storm.first..later {
-      readings[earlier].tips > 0 and dry_hours(readings[earlier], readings[later]) < dry_gap
+      readings[earlier].tips > 0 and dry_hours(readings[earlier], readings[later]) < 6
     }
   }
 }

@@ -42,3 +42,25 @@ test "a weight counts as that many angles" {
   expect average.angle() == 53
   expect average.agreement().is_near(5.0 / 7.0, 1e-9)
 }
+
+type Weight = Int where 0 <= it <= 100
+
+// Generated angles seldom agree, so these are spread to one side of `from`.
+test "an average is where exact arrows would lead" (from: Angle, winds: List<(Angle, Weight)>) {
+  var average = Average(), east = 0.0, north = 0.0
+  for (offset, weight) in winds {
+    angle = (from + offset * 2 / 3) % 360
+    average.add(angle, weight)
+    east += F64(weight) * F64(angle).to_radians().sin()
+    north += F64(weight) * F64(angle).to_radians().cos()
+  }
+
+  // An arrow's parts are cut to thousandths, which moves a confident average by under 0.2°.
+  agreement = east.hypot(north) / F64(max(average.weight, 1))
+  if average.angle() is some(angle) {
+    off = (east.atan2(north).to_degrees() - F64(angle) + 180.0).floor_mod(360.0) - 180.0
+    expect agreement > 0.498 and off.abs() < 0.7
+  } else {
+    expect agreement < 0.502
+  }
+}

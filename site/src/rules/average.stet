@@ -78,21 +78,14 @@ pub fn Average.angle(self) -> Angle? {
   F64(@across).atan2(F64(@up)).to_degrees().round().to_int_clamped(-180, 180).floor_mod(360)
 }
 
-// However many winds there are, there's no average if each is met by as much from the opposite
-// side.
-// The page never calls this. It's here so that the rule is proved of the code that the page uses.
-fn average_with_opposites(winds: [(Angle, Size)]) -> Angle? {
-  claim result is none
-
-  var average = Average()
-  for (angle, weight) in winds {
-    invariant average.across == 0 and average.up == 0
-
-    average.add(angle, weight)
-    average.add((angle + 180) % 360, weight)
+pub proof fn weightless_arrows_add_nothing(arrows: [Arrow]) {
+  claim every average: Average {
+    average.is_sum_of(arrows) == average.is_sum_of(arrows.filter(arrow => arrow.weight > 0))
   }
 
-  average.angle()
+  filter_sum(arrows, arrow => arrow.weight > 0, arrow => arrow.weight * sine(arrow.angle))
+  filter_sum(arrows, arrow => arrow.weight > 0, arrow => arrow.weight * cosine(arrow.angle))
+  filter_sum(arrows, arrow => arrow.weight > 0, arrow => arrow.weight)
 }
 
 // How much more weight there is at an angle than straight across from it.

@@ -15,6 +15,8 @@ pub table Dial | slots: SlotCount | slot_degrees: Int | lead: Int {
 
 // Where a reading is on the dial. A calm one has no place on the wind rose.
 pub fn Dial.angle_of(self, reading: Reading) -> Angle? {
+  claim if self == :direction { result == reading.direction } else { result is not none }
+
   match self {
     :direction => reading.direction
     :hour => reading.hour % 24 * 15

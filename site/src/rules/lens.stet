@@ -18,16 +18,29 @@ pub data Sample { amount: Size, base: Size = 0, band: Band = 0 }
 
 pub fn Lens.is_share(self) -> Bool { self is :chance | :shelter | :heat }
 
-pub fn Lens.sample(self, reading: Reading) -> Sample {
-  // Each lens measures what its tab says.
-  spec is_gauged = reading.missed == 0
-  claim (result.amount, result.base) == match self {
-    :chance => (if is_gauged and reading.tips > 0 { 1 } else { 0 }, if is_gauged { 1 } else { 0 })
-    :rainfall => (if is_gauged { reading.tips } else { 0 }, 0)
-    :wind => (1, 0)
-    :shelter => (reading.speed, reading.airfield_speed)
-    :heat => (if reading.temperature >= reading.airfield_temperature + 10 { 1 } else { 0 }, 1)
+// What a reading counts for on each tab.
+pub spec fn Lens.amount_in(self, reading: Reading) -> Size {
+  match self {
+    :chance => if reading.missed == 0 and reading.tips > 0 { 1 } else { 0 }
+    :rainfall => if reading.missed == 0 { reading.tips } else { 0 }
+    :wind => 1
+    :shelter => reading.speed
+    :heat => if reading.temperature >= reading.airfield_temperature + 10 { 1 } else { 0 }
   }
+}
+
+// What that's a share of.
+pub spec fn Lens.base_in(self, reading: Reading) -> Size {
+  match self {
+    :chance => if reading.missed == 0 { 1 } else { 0 }
+    :rainfall | :wind => 0
+    :shelter => reading.airfield_speed
+    :heat => 1
+  }
+}
+
+pub fn Lens.sample(self, reading: Reading) -> Sample {
+  claim result.amount == @amount_in(reading) and result.base == @base_in(reading)
 
   // Rain from an outage is never credited to the wind or the hour that came after it.
   claim if reading.missed > 0 and self is :chance | :rainfall { result == Sample { amount: 0 } }

@@ -108,6 +108,17 @@ pub data HotSpell { began: Int, hours: Int, peak: Int, excess: Int }
 pub HotSpell is Fields
 
 pub fn hot_spells(readings: [Reading], selection: Selection) -> List<HotSpell> {
+  // The spells have every selected hour that was calm and sunny, and add up to no more than those.
+  claim every reading in readings {
+    if reading.speed < 3 and reading.sunlight >= 400 and selection.has(reading) {
+      any spell in result { spell.began <= reading.hour < spell.began + spell.hours }
+    }
+  }
+
+  claim result.sum(spell => spell.hours) == readings.count(
+    reading => reading.speed < 3 and reading.sunlight >= 400 and selection.has(reading)
+  )
+
   spans_where(readings, reading => reading.is_suspect() and selection.has(reading)).map(span => {
     during = readings_in(readings, span)
     HotSpell {

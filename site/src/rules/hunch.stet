@@ -28,8 +28,20 @@ pub data Evidence { east: Chance, others: Chance }
 
 // `rose` has the wind rose's petals for the chance of rain, so calm hours count on neither side.
 pub fn weigh(rose: [Petal]) -> Evidence {
+  // The east is slots 5 to 13, which is 45° to 135°, and every other slot is on the other side.
+  claim if rose.size == 36 {
+    result.east.wet == rose[5..14].sum(petal => petal.bands.sum())
+      and result.east.hours == rose[5..14].sum(petal => petal.base)
+  }
+
+  claim result.east.wet + result.others.wet == rose.sum(petal => petal.bands.sum())
+  claim result.east.hours + result.others.hours == rose.sum(petal => petal.base)
+
   var east = Chance {}, others = Chance {}
   for slot, petal in rose {
+    invariant east.wet == rose[min(slot, 5)..min(slot, 14)].sum(done => done.bands.sum())
+    invariant east.hours == rose[min(slot, 5)..min(slot, 14)].sum(done => done.base)
+
     edit side = if Quarter.east.arc().has(slot) { east } else { others }
     side.wet += petal.amount()
     side.hours += petal.base
@@ -44,6 +56,16 @@ fn Chance.is_well_above(self, other: Chance) -> Bool {
 }
 
 pub fn Evidence.verdict(self) -> Verdict {
+  // The page never backs the hunch unless east winds were wetter, or denies it unless they were
+  // drier.
+  claim if result == :holds and min(@east.wet, @others.wet) >= 0 {
+    @east.wet * @others.hours > @others.wet * @east.hours
+  }
+
+  claim if result == :contradicted and min(@east.wet, @others.wet) >= 0 {
+    @east.wet * @others.hours < @others.wet * @east.hours
+  }
+
   if min(@east.hours, @others.hours) < fewest_hours or @east.wet + @others.wet < fewest_wet_hours {
     return :too_few_hours
   }

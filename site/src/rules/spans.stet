@@ -9,8 +9,22 @@ pub fn Span.has(self, hour: Int) -> Bool { @first <= hour < @end() }
 
 // The unbroken stretches of readings that pass a test. An outage breaks a stretch.
 pub fn spans_where(readings: [Reading], is_wanted: fn(Reading) -> Bool) -> List<Span> {
+  claim result.sum(span => span.hours) == readings.count(reading => is_wanted(reading))
+  claim every reading in readings {
+    if is_wanted(reading) {
+      any span in result { span.has(reading.hour) }
+    }
+  }
+
   var spans = List<Span>()
-  for reading in readings {
+  for at, reading in readings {
+    invariant every span in spans { span.hours > 0 }
+    invariant every done in readings[..at] {
+      if is_wanted(done) {
+        any span in spans { span.has(done.hour) }
+      }
+    }
+
     if not is_wanted(reading) { continue }
     if spans.last()?.end() == reading.hour {
       spans[spans.size - 1].hours += 1

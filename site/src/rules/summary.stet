@@ -42,6 +42,18 @@ pub data Split { selected: Summary = Summary {}, rest: Summary = Summary {}, out
 pub fn split(readings: [Reading], selection: Selection) -> Split {
   claim result.selected.hours == readings.count(reading => selection.has(reading))
   claim result.selected.hours + result.rest.hours == readings.size
+  claim result.selected.tips
+    == readings.sum(reading => if selection.has(reading) and reading.missed == 0 {
+      reading.tips
+    } else {
+      0
+    })
+
+  claim result.outage_tips
+    == readings.sum(reading => if reading.missed > 0 { reading.tips } else { 0 })
+  claim result.selected.suspect_hours == readings.count(
+    reading => selection.has(reading) and reading.speed < 3 and reading.sunlight >= 400
+  )
 
   // Every tip is in just one of the three parts.
   claim result.selected.tips + result.rest.tips + result.outage_tips

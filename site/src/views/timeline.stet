@@ -3,6 +3,7 @@ import ../focus
 import ../rules/calendar { first_year, start_of_year, year_count }
 import ../rules/lens { rain_band }
 import ../rules/readings { Reading }
+import ../rules/selection { Selection }
 import ../rules/spans { Span, outage_before, readings_in, spans_where }
 import ../station
 import ./words
@@ -63,6 +64,10 @@ pub view Timeline() {
   </section>
 }
 
+fn hours_left_out(readings: [Reading], selection: Selection) -> List<Span> {
+  spans_where(readings, reading => not selection.has(reading))
+}
+
 view Year(index: Int) {
   live year = Span {
     first: start_of_year(index),
@@ -71,7 +76,7 @@ view Year(index: Int) {
 
   live readings: List<Reading> = readings_in(station.readings, @year)
   live selection = station.selection
-  live left_out = spans_where(@readings, reading => not @selection.has(reading))
+  live left_out = hours_left_out(@readings, @selection)
 
   <div class="year" class.filtered={not @selection.is_everything()}>
     <span>{first_year + index}</span>

@@ -101,16 +101,21 @@ pub fn degrees_apart(one: F64, other: F64) -> F64 {
   ((one - other + 180.0).floor_mod(360.0) - 180.0).abs()
 }
 
-// What a hub reads for these hours.
-pub fn plain_reading(hours: [PlainHour], lens: Lens) -> Text {
+// What a tab measures in these hours, in its own unit.
+pub fn plain_value(hours: [PlainHour], lens: Lens) -> F64 {
   total = hours.sum(hour => hour.weight(lens))
   match lens {
-    :chance => "{wet_percent(hours).to_fixed(0)}%"
-    :rainfall => "{((total + 2) / 5).with_commas()} mm"
-    :wind => "{total.with_commas()} h"
-    :shelter => "{share(total, hours.sum(hour => hour.entry.airfield_speed)).to_fixed(0)}%"
-    :heat => "{share(total, hours.size).to_fixed(0)}%"
+    :chance => wet_percent(hours)
+    :rainfall => 0.2 * F64(total)
+    :wind => F64(total)
+    :shelter => share(total, hours.sum(hour => hour.entry.airfield_speed))
+    :heat => share(total, hours.size)
   }
+}
+
+pub fn plain_reading(hours: [PlainHour], lens: Lens) -> Text {
+  unit = if lens == :rainfall { " mm" } else if lens == :wind { " h" } else { "%" }
+  "{plain_value(hours, lens).round().to_int_clamped().with_commas()}{unit}"
 }
 
 pub fn compass_point(degrees: F64) -> Text {

@@ -194,6 +194,65 @@ test "on every tab, each hub totals its dial under both of the other arcs" {
     ].map(inside => model.plain_reading(inside, lens))
 }
 
+test "on every tab, a petal of each dial is shaped by both of the other arcs" {
+  lens = each(Lens.chance, :rainfall, :wind, :shelter, :heat)
+  (tab, hours) = (open_tab("/?show={lens.name}&{three_arcs}"), plain_hours())
+
+  // Each of these petals is outside its own dial's arc.
+  rose = hours.filter(hour => hour.is_from(245, 255) and is_daytime(hour) and is_summer(hour))
+  clock = hours.filter(hour => is_southeasterly(hour) and hour.clock == 7 and is_summer(hour))
+  season = hours.filter(hour => {
+    is_southeasterly(hour) and is_daytime(hour) and hour.date.month == 4 and hour.date.day > 20
+  })
+
+  for (dial, slot, inside) in [
+    ("direction", 25, rose),
+    ("hour", 7, clock),
+    ("season", 11, season),
+  ] {
+    expected = model.plain_value(inside, lens)
+    expect expected > 0.0 and drawn_value(tab, dial, slot).is_near(expected, 0.05)
+  }
+}
+
+// The bearings of the points that a path goes through, apart from the centre.
+fn bearings_along(tab: BrowserTab, selector: Str) -> List<Int> {
+  path = tab.attribute(css(selector), "d") else ""
+  path.replace("L 0 0 Z", "").split('A').map(piece => {
+    [.., x, y] = piece.words().filter_map(word => word.to_float()) else panic("{path} has no point")
+    bearing_of(x, y)
+  })
+}
+
+fn bearing_of(x: F64, y: F64) -> Int {
+  x.atan2(-y).to_degrees().round().to_int_clamped().floor_mod(360)
+}
+
+test "arcs, petals and labels are drawn where they belong, across the top too" {
+  tab = open_tab("/?wind=34-2&hours=22-3&season=33-5")
+  expect bearings_along(tab, ".dial-direction .arc") == [335, 0, 25]
+  expect bearings_along(tab, ".dial-hour .arc") == [330, 15, 60]
+  expect bearings_along(tab, ".dial-season .arc") == [330, 15, 60]
+  expect bearings_along(tab, ".dial-direction [data-slot='9'] .band-0")[1] == 90
+  expect bearings_along(tab, ".dial-season [data-slot='35'] .band-0")[1] == 355
+  for (dial, text, bearing) in [
+    ("direction", "W", 270), ("hour", "06", 90), ("season", "Dec", 345),
+  ] {
+    label = css(".dial-{dial} .label", text: text)
+    [x, y] = ["x", "y"].filter_map(name => tab.attribute(label, name)?.to_float())
+      else panic("{text} has no place")
+    expect bearing_of(x, y) == bearing
+  }
+}
+
+test "a sweep that strays over the very centre doesn't jump" {
+  tab = open_cleared()
+  hold(tab, "hour", [100.0, 130.0])
+  point(tab, "hour", 290.0, radius: 5.0)
+  tab.pointer_up()
+  expect choices(tab)[1] == "06:00 to 09:00"
+}
+
 test "a hub, a key or a dial's button changes its own dial and nothing else" {
   tab = open_tab("/?record=2&show=heat&{three_arcs}")
   [wind, hours, season] = ["45° to 225°", "08:00 to 19:00", "1 May to 30 Sep"]
@@ -219,7 +278,9 @@ test "winds that oppose each other, and calms, get no needle" {
   tab.click("Wind")
   sweep(tab, "direction", [340.0, 70.0, 190.0])
   expect captions(tab)[0] == "No confident average direction"
+  expect tab.count(css(".dial-direction .needle")) == 0
   tab.press("c")
+  expect tab.count(css(".dial-direction .petal.left-out")) == 36
   expect captions(tab)[0] == "Calm hours have no direction"
   expect tab.count(css(".dial-direction .needle")) == 0
 }
@@ -231,6 +292,21 @@ test "pointing at a petal reads it out" {
     == "85° to 95°: wet in {wet_percent(east).to_fixed(0)}% of {east.size} hours"
   tab.hover(css("h1"))
   expect not captions(tab)[0].starts_with("85°")
+}
+
+test "a petal is read out in the words of each tab" {
+  (tab, noon) = (open_cleared(), plain_hours().filter(hour => hour.clock == 12))
+  hours = "{noon.size.with_commas()} hours"
+  for (title, expected) in [
+    ("Rainfall", "{model.millimetres(model.timed_tips(noon))} in {hours}"),
+    ("Wind", hours),
+    ("Shelter", "{model.plain_reading(noon, :shelter)} of the airfield’s wind"),
+    ("False heat", "high in {model.plain_reading(noon, :heat)} of {hours}"),
+  ] {
+    tab.click(title)
+    point(tab, "hour", 187.0)
+    expect captions(tab)[1] == "12:00 to 13:00: {expected}"
+  }
 }
 
 fn outline_at_midnight(tab: BrowserTab) -> F64 {

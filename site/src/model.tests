@@ -5,7 +5,8 @@ import ./invent/logger
 import ./rules/lens { Lens }
 import ./rules/readings { Entry }
 
-pub data PlainHour { entry: Entry, date: Date, clock: Int, tips: Int, follows_outage: Bool }
+// `since` is the first hour after the line before, which is this one unless there was an outage.
+pub data PlainHour { entry: Entry, date: Date, clock: Int, tips: Int, follows_outage: Bool, since: Int, was_reset: Bool }
 
 pub fn plain_hours(seed: Int = 1) -> List<PlainHour> {
   var hours = List<PlainHour>(), last_counter = 0, last_hour = -1
@@ -16,6 +17,8 @@ pub fn plain_hours(seed: Int = 1) -> List<PlainHour> {
       clock: entry.hour % 24,
       tips: entry.counter - if entry.counter < last_counter { 0 } else { last_counter },
       follows_outage: entry.hour != last_hour + 1,
+      since: last_hour + 1,
+      was_reset: entry.counter < last_counter,
     })
 
     (last_counter, last_hour) = (entry.counter, entry.hour)
@@ -121,4 +124,15 @@ pub fn plain_reading(hours: [PlainHour], lens: Lens) -> Text {
 pub fn compass_point(degrees: F64) -> Text {
   names = "N NNE NE ENE E ESE SE SSE S SSW SW WSW W WNW NW NNW N".words().list()
   names[(degrees / 22.5).round().to_int_clamped()]
+}
+
+pub fn PlainHour.is_calm_and_sunny(self) -> Bool { @is_calm() and @entry.sunlight >= 400 }
+
+pub fn tenths(number: Int) -> Text { "{number / 10}.{number % 10}" }
+
+// An hour of the record, as the logbook writes it.
+pub fn date_and_time(hour: Int) -> Text {
+  date = Date { year: 2024, month: 1, day: 1 }.plus_days(hour / 24) else panic("no date")
+  month = time.month_names[date.month - 1].first_bytes(3)
+  "{date.day} {month} {date.year}, {(hour % 24).zero_pad(2)}:00"
 }

@@ -1,6 +1,8 @@
 import test_tabs { BrowserTab, css, open_tab }
 import ../app { open_cleared }
-import ../model { PlainHour, millimetres, plain_hours, plain_storms, timed_tips }
+import ../model {
+  PlainHour, date_and_time, tenths, millimetres, plain_hours, plain_storms, timed_tips,
+}
 
 with test_tabs
 
@@ -88,4 +90,96 @@ test "a storm's From is where all of its rain came from, however little of it is
   expect cells(tab, 5) == storms[..8].map(storm => {
     model.compass_point((model.average_direction(storm, :rainfall) else return "unclear").round())
   })
+}
+
+// Every row of the table, page by page, with its cells joined.
+fn all_rows(tab: BrowserTab) -> List<Text> {
+  var rows = List<Text>()
+  loop {
+    columns = tab.count(css(".logbook thead th"))
+    for row in tab.texts(css(".logbook tbody td")).chunks(columns) { rows.push(row.join(" | ")) }
+    if not tab.is_visible("Next page") or tab.is_disabled("Next page") { return rows }
+    tab.click("Next page")
+  }
+}
+
+// The row of a storm that has these wet readings, without its From.
+fn storm_row(storm: [PlainHour], hours: [PlainHour], selected_tips: Int) -> Text {
+  (first, last) = (storm[0].entry.hour, storm[storm.size - 1].entry.hour)
+  during = hours.filter(hour => first <= hour.entry.hour <= last)
+  outage = if during.any(hour => hour.follows_outage) { "outage " } else { "" }
+  reset = if during.any(hour => hour.was_reset) { "reset " } else { "" }
+  "{date_and_time(storm[0].since)} | {last - storm[0].since + 1} h | "
+    + "{outage}{reset}{millimetres(all_tips(storm))} | {millimetres(selected_tips)}"
+}
+
+fn without_from(rows: [Text]) -> List<Text> { rows.map(row => Text(row.cut_last('|').0.trim())) }
+
+test "every storm of a record is listed once, with its hours, its faults and its exact total" {
+  set_time_limit(120s)
+  (tab, hours) = (open_tab("/?record=2&wind=all"), plain_hours(seed: 2))
+  expected = plain_storms(hours).map(storm => storm_row(storm, hours, timed_tips(storm)))
+  expect expected.any(row => row.contains("outage")) and expected.any(row => row.contains("reset"))
+  expect without_from(all_rows(tab)).sorted() == expected.sorted()
+}
+
+test "arcs across north, midnight and New Year list just the storms that rained in all three" {
+  (tab, hours) = (open_tab("/?wind=27-9&hours=22-1&season=33-2"), plain_hours())
+  var expected = List<Text>(), tips = 0
+  for storm in plain_storms(hours) {
+    selected = timed_tips(storm.filter(hour => {
+      hour.is_from(265, 95) and hour.clock is 22 | 23 | 0 | 1 and hour.date.month is 12 | 1
+    }))
+
+    if selected > 0 {
+      expected.push(storm_row(storm, hours, selected))
+      tips += all_tips(storm)
+    }
+  }
+
+  expect tab.texts(css(".logbook .note"))[0].starts_with(
+    "{expected.size} storms in or partly in the selection, "
+      + "with {tips.with_commas()} tips of the bucket or {millimetres(tips)} in all."
+  )
+  expect without_from(all_rows(tab)).sorted() == expected.sorted()
+}
+
+test "the calm, sunny spells are just those of the selected hours and season" {
+  tab = open_tab("/?wind=calm&hours=11-14&season=15-17")
+  tab.click("Calm, sunny spells")
+  var spells = List<List<PlainHour>>(), last = -2
+  for hour in plain_hours() {
+    if hour.is_calm_and_sunny() and 11 <= hour.clock <= 14 and hour.date.month == 6 {
+      if hour.entry.hour != last + 1 { spells.push([]) }
+      spells[spells.size - 1].push(hour)
+      last = hour.entry.hour
+    }
+  }
+
+  expected = spells.map(spell => {
+    peak = spell.map(hour => hour.entry.temperature).max() else 0
+    excess =
+      spell.map(hour => hour.entry.temperature - hour.entry.airfield_temperature).max() else 0
+    "{date_and_time(spell[0].entry.hour)} | {spell.size} h | {tenths(peak)} °C | {tenths(excess)} °C"
+  })
+
+  expect spells.any(spell => spell.size > 1)
+  expect all_rows(tab).sorted() == expected.sorted()
+}
+
+test "every fault is listed, with when it began and how long it lasted" {
+  tab = open_tab("/")
+  tab.click("Outages and resets")
+  expected = plain_hours().filter(hour => hour.follows_outage or hour.was_reset).map(hour => {
+    lasted = "{hour.entry.hour - hour.since} h"
+    fault = match (hour.follows_outage, hour.was_reset) {
+      (true, true) => "Outage and reset | {lasted}"
+      (true, false) => "Outage | {lasted}"
+      else => "Counter reset | –"
+    }
+
+    "{date_and_time(hour.since)} | {fault} | {millimetres(hour.tips)}"
+  })
+
+  expect all_rows(tab) == expected
 }

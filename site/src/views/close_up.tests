@@ -1,6 +1,6 @@
 import test_tabs { BrowserTab, css, open_tab }
 import ../app { number_in, open_cleared }
-import ../model { millimetres, plain_hours, plain_storms }
+import ../model { PlainHour, millimetres, plain_hours, plain_storms, tenths }
 
 with test_tabs
 
@@ -125,4 +125,45 @@ test "a calm, sunny spell is listed with its highest reading, and is shaded in t
 
   nearby = suspect.count(hour => (hour.entry.hour / 24 - hottest.entry.hour / 24).abs() <= 1)
   expect (72.0 * shaded / 524.0).is_near(F64(nearby), 0.1)
+}
+
+// The line over the chart while the pointer is on an hour of the middle day of three.
+fn note_at(tab: BrowserTab, clock: Int) -> Text {
+  tab.point_at(css(".close-up > svg"), 524.0 * (F64(24 + clock) + 0.5) / 72.0, 100.0)
+  note(tab)
+}
+
+fn days_around(hours: [PlainHour], day: Int) -> List<PlainHour> {
+  hours.filter(hour => (hour.entry.hour / 24 - day).abs() <= 1)
+}
+
+test "a calm hour has no arrow and no direction, and only the sunny ones are said to read high" {
+  (tab, hours) = (open_cleared(), plain_hours())
+  still =
+    hours.first_where(hour => hour.is_calm_and_sunny()) else panic("no hour is calm and sunny")
+  day = still.entry.hour / 24
+  click_day(tab, 2024, day)
+  that_day = hours.filter(hour => hour.date == still.date)
+  sunny = that_day.count(hour => hour.is_calm_and_sunny())
+  expect sunny < that_day.count(hour => hour.is_calm())
+  expect note(tab).contains("The thermometer probably read high for {sunny} hour")
+
+  // Every other hour has a mark.
+  marked = days_around(hours, day).filter(hour => hour.clock % 2 == 0)
+  expect tab.count(css("circle.arrow")) == marked.count(hour => hour.is_calm())
+  expect tab.count(css("path.arrow")) == marked.count(hour => not hour.is_calm())
+
+  (garden, airfield) = (tenths(still.entry.temperature), tenths(still.entry.airfield_temperature))
+  expect note_at(tab, still.clock).ends_with(":00: calm, {garden} °C (airfield {airfield}), 0.0 mm")
+}
+
+test "rain from an outage isn't drawn or read out as one hour's" {
+  (tab, hours) = (open_cleared(), plain_hours())
+  back = hours.first_where(hour => hour.follows_outage and hour.tips > 0 and hour.clock > 0)
+    else panic("no outage had rain")
+  click_day(tab, back.date.year, back.date.day_of_year() - 1)
+  shown = days_around(hours, back.entry.hour / 24)
+  expect tab.count(css(".bar")) == shown.count(hour => hour.tips > 0 and not hour.follows_outage)
+  expect note_at(tab, back.clock).ends_with(", {millimetres(back.tips)} since the outage began")
+  expect note_at(tab, back.clock - 1).ends_with(":00: an outage")
 }

@@ -1,4 +1,4 @@
-import test_tabs { css }
+import test_tabs { css, open_tab }
 import ../app { open_cleared }
 import ../model { millimetres, partition, share, plain_hours, timed_tips, wet_percent }
 import ./dial { sweep }
@@ -42,4 +42,29 @@ test "a selection with no hours in it shows no made-up figures" {
   sweep(tab, "season", [5.0])
   expect tab.texts(css(".figure")) == ["0", "–", "0.0 mm", "–", "–", "0"]
   expect tab.texts(css(".caption")) == List.filled(3, Text("Nothing to average"))
+}
+
+test "the figures follow the rose too, whether it has an arc across north or the calms" {
+  wind = each("32-4", "calm")
+  tab = open_tab("/?wind={wind}&hours=20-3")
+  picked = plain_hours().filter(hour => {
+    is_wanted = if wind == "calm" { hour.is_calm() } else { hour.is_from(315, 45) }
+    is_wanted and not (4 <= hour.clock < 20)
+  })
+
+  expect tab.texts(css(".figure"))[..3] == [
+    picked.size.with_commas(),
+    "{wet_percent(picked).to_fixed(0)}%",
+    millimetres(timed_tips(picked)),
+  ]
+}
+
+test "a chance of rain needs ten hours" {
+  (count, hours) = (each(9, 10), plain_hours().filter(hour => hour.is_from(85, 95)))
+  early = hours.filter(hour => hour.date.month <= 4)
+  clock = List.filled_by(24, clock => early.count(hour => hour.clock == clock)).find(count)
+    else panic("no hour of the day has {count} readings")
+  tab = open_tab("/?wind=9-9&hours={clock}-{clock}&season=0-11")
+  chance = "{wet_percent(early.filter(hour => hour.clock == clock)).to_fixed(0)}%"
+  expect tab.texts(css(".figure"))[..2] == ["{count}", if count < 10 { "–" } else { chance }]
 }

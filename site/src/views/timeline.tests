@@ -49,3 +49,9 @@ test "each reset is marked over its day" {
   expect days.size > 0 and tab.count(css(marks)) == days.size
   for day in days { expect tab.count(css("{marks}[d^='M{day} ']")) == 1 }
 }
+
+test "the strips fade whatever fails a choice of calm or an arc across midnight" {
+  tab = open_tab("/?wind=calm&hours=22-3")
+  left_out = plain_hours().filter(hour => not hour.is_calm() or 4 <= hour.clock < 22)
+  expect filled_hours(tab, "veil") == left_out.map(hour => hour.entry.hour)
+}

@@ -41,3 +41,11 @@ test "the verdict and the wettest quarter follow the hours and the season togeth
   expect tab.texts(css(".verdict strong")) == ["The hunch holds at these times."]
   expect tab.texts(css(".verdict .note")) == [expected_evidence(winter_nights)]
 }
+
+test "east winds that are about as wet as the others give no verdict either way" {
+  (tab, hours) = (open_tab("/?season=15-23"), plain_hours())
+  summer = hours.filter(hour => 6 <= hour.date.month <= 8 and not hour.is_calm())
+  (east, others) = partition(summer, hour => hour.is_from(45, 135))
+  expect 1.0 / 1.5 < wet_percent(east) / wet_percent(others) < 1.5
+  expect tab.texts(css(".verdict strong")) == ["No clear sign of it at these times."]
+}

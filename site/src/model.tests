@@ -6,7 +6,15 @@ import ./rules/lens { Lens }
 import ./rules/readings { Entry }
 
 // `since` is the first hour after the line before, which is this one unless there was an outage.
-pub data PlainHour { entry: Entry, date: Date, clock: Int, tips: Int, follows_outage: Bool, since: Int, was_reset: Bool }
+pub data PlainHour {
+  entry: Entry,
+  date: Date,
+  clock: Int,
+  tips: Int,
+  follows_outage: Bool,
+  since: Int,
+  was_reset: Bool,
+}
 
 pub fn plain_hours(seed: Int = 1) -> List<PlainHour> {
   var hours = List<PlainHour>(), last_counter = 0, last_hour = -1

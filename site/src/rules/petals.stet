@@ -65,7 +65,6 @@ pub fn petals(readings: [Reading], selection: Selection, dial: Dial, lens: Lens)
   others = selection.without(dial)
   var found = List.filled(dial.slots, Petal {})
   for at, reading in readings {
-    invariant found.size == dial.slots
     invariant every slot in 0..dial.slots {
       adds_up(found[slot], readings[..at], others, dial, slot, lens)
     }
@@ -87,7 +86,11 @@ pub fn total(readings: [Reading], selection: Selection, lens: Lens) -> Petal {
     == readings.sum(reading => if selection.has(reading) { lens.base_in(reading) } else { 0 })
 
   var petal = Petal {}
-  for reading in readings {
+  for at, reading in readings {
+    // Without this, the proof needs a long search.
+    invariant petal.base
+      == readings[..at].sum(done => if selection.has(done) { lens.base_in(done) } else { 0 })
+
     if selection.has(reading) { petal.add(lens.sample(reading)) }
   }
 

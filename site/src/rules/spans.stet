@@ -17,13 +17,8 @@ pub fn spans_where(readings: [Reading], is_wanted: fn(Reading) -> Bool) -> List<
   }
 
   var spans = List<Span>()
-  for at, reading in readings {
+  for reading in readings {
     invariant every span in spans { span.hours > 0 }
-    invariant every done in readings[..at] {
-      if is_wanted(done) {
-        any span in spans { span.has(done.hour) }
-      }
-    }
 
     if not is_wanted(reading) { continue }
     if spans.last()?.end() == reading.hour {

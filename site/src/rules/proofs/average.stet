@@ -38,6 +38,7 @@ proof fn roots_keep_order(a: Int, b: Int) {
 proof fn cauchy_schwarz(x: Int, y: Int, p: Int, q: Int) {
   claim (x * p + y * q) * (x * p + y * q) <= (x * x + y * y) * (p * p + q * q)
 
+  // The two sides differ by this square.
   prove (x * q - y * p) * (x * q - y * p) >= 0
 }
 
@@ -68,9 +69,6 @@ proof fn go_together(arrows: [Arrow], x: Int, y: Int, least: Int) {
   if arrows.last() is some(last) {
     spec rest = arrows[..arrows.size - 1]
     go_together(rest, x, y, least)
-    prove across_of(arrows) == across_of(rest) + last.weight * sine(last.angle)
-    prove up_of(arrows) == up_of(rest) + last.weight * cosine(last.angle)
-    prove arrows.sum(arrow => arrow.weight) == rest.sum(arrow => arrow.weight) + last.weight
     prove last.weight * (sine(last.angle) * x + cosine(last.angle) * y - least) >= 0
   }
 }
@@ -85,14 +83,13 @@ proof fn stays_inside(arrows: [Arrow], from: Angle, width: Int) {
   claim across_of(arrows) * sine(middle) + up_of(arrows) * cosine(middle)
     >= 500_001 * arrows.sum(arrow => arrow.weight)
 
+  // Each arrow is clockwise of the arc's start, anticlockwise of its end, and near its middle.
   prove every arrow in arrows {
     lie_as_they_should(from, arrow.angle)
       and lie_as_they_should(arrow.angle, to)
       and lie_as_they_should(middle, arrow.angle)
   } by {
     any_two_arrows(from, arrow.angle)
-    any_two_arrows(arrow.angle, to)
-    any_two_arrows(middle, arrow.angle)
   }
 
   go_together(arrows, cosine(from), -sine(from), 0)
@@ -107,7 +104,6 @@ proof fn is_long_enough(x: Int, y: Int, weight: Int, p: Int, q: Int) {
 
   cauchy_schwarz(x, y, p, q)
   products_keep_order(x * x + y * y, x * x + y * y, p * p + q * q, 1_000_000)
-  products_keep_order(500_001 * weight, x * p + y * q, 500_001 * weight, x * p + y * q)
 }
 
 // Where the arrows lead, counting only those at the first `count` angles and at their opposites.

@@ -45,6 +45,10 @@ pub fn storm_events(
       and result[i].selected_tips == tips_selected(storm, readings, selection)
   }
 
+  claim every i, storm in listed {
+    if storm_event(readings, storm, selection) returns row { result[i] == row }
+  }
+
   claim if selection.leaves_nothing_out() {
     result.sum(event => event.tips) == storms.sum(storm => storm.tips)
   }

@@ -56,6 +56,12 @@ fn Chance.is_well_above(self, other: Chance) -> Bool {
 }
 
 pub fn Evidence.verdict(self) -> Verdict {
+  claim (result == :too_few_hours)
+    == (@east.hours < 50 or @others.hours < 50 or @east.wet + @others.wet < 20)
+  claim if result != :too_few_hours {
+    (result == :holds) == (2 * @east.wet * @others.hours >= 3 * @others.wet * @east.hours)
+  }
+
   // The page never backs the hunch unless east winds were wetter, or denies it unless they were
   // drier.
   claim if result == :holds and min(@east.wet, @others.wet) >= 0 {

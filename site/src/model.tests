@@ -16,12 +16,16 @@ pub data PlainHour {
   was_reset: Bool,
 }
 
+pub fn date_of(hour: Int) -> Date {
+  Date { year: 2024, month: 1, day: 1 }.plus_days(hour / 24) else panic("no date")
+}
+
 pub fn plain_hours(seed: Int = 1) -> List<PlainHour> {
   var hours = List<PlainHour>(), last_counter = 0, last_hour = -1
   for entry in logger.invent_log(seed) {
     hours.push(PlainHour {
       entry,
-      date: Date { year: 2024, month: 1, day: 1 }.plus_days(entry.hour / 24) else panic("no date"),
+      date: date_of(entry.hour),
       clock: entry.hour % 24,
       tips: entry.counter - if entry.counter < last_counter { 0 } else { last_counter },
       follows_outage: entry.hour != last_hour + 1,
@@ -140,7 +144,7 @@ pub fn tenths(number: Int) -> Text { "{number / 10}.{number % 10}" }
 
 // An hour of the record, as the logbook writes it.
 pub fn date_and_time(hour: Int) -> Text {
-  date = Date { year: 2024, month: 1, day: 1 }.plus_days(hour / 24) else panic("no date")
+  date = date_of(hour)
   month = time.month_names[date.month - 1].first_bytes(3)
   "{date.day} {month} {date.year}, {(hour % 24).zero_pad(2)}:00"
 }

@@ -183,3 +183,21 @@ test "every fault is listed, with when it began and how long it lasted" {
 
   expect all_rows(tab) == expected
 }
+
+test "a storm that fell in an outage is listed under an arc that has all of the outage" {
+  set_time_limit(120s)
+  (tab, hours) = (open_tab("/?wind=all&season=33-5"), plain_hours())
+  var expected = List<Text>(), unseen = 0
+  for storm in plain_storms(hours) {
+    selected = all_tips(storm.filter(hour => {
+      hour.date.month is 12 | 1 | 2 and model.date_of(hour.since).month is 12 | 1 | 2
+    }))
+
+    if selected > 0 { expected.push(storm_row(storm, hours, selected)) }
+    if selected > 0 and timed_tips(storm) == 0 { unseen += 1 }
+  }
+
+  expect unseen > 0
+  expect tab.texts(css(".logbook .note"))[0].starts_with("{expected.size} storms")
+  expect without_from(all_rows(tab)).sorted() == expected.sorted()
+}

@@ -24,9 +24,11 @@ pub StormEvent is Fields
 // The tips of a storm that are known to have fallen in a selected hour.
 spec fn tips_selected(storm: Storm, readings: [Reading], selection: Selection) -> Int {
   if not (storm.first <= storm.last < readings.size) { return 0 }
-  readings[storm.first..storm.last + 1].sum(
-    reading => if reading.missed == 0 and selection.has(reading) { reading.tips } else { 0 }
-  )
+  readings[storm.first..storm.last + 1].sum(reading => if selection.is_sure_of_rain(reading) {
+    reading.tips
+  } else {
+    0
+  })
 }
 
 // The storms that rained in a selected hour. Each keeps its whole total, however little of it is

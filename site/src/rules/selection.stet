@@ -1,6 +1,6 @@
 // Which readings the person has picked out on the three dials.
 import ./arc { Arc }
-import ./calendar { date_at }
+import ./calendar { Hour, date_at }
 import ./dials { Dial, third_of }
 import ./readings { Reading, calm_below }
 
@@ -72,14 +72,14 @@ spec fn is_wind_wanted(wind: Wind, reading: Reading) -> Bool {
   }
 }
 
-spec fn is_hour_wanted(hours: Arc?, reading: Reading) -> Bool {
+spec fn is_hour_wanted(hours: Arc?, hour: Hour) -> Bool {
   arc = hours else return true
-  (reading.hour % 24 - arc.first).floor_mod(24) < arc.length
+  (hour % 24 - arc.first).floor_mod(24) < arc.length
 }
 
-spec fn is_date_wanted(season: Arc?, reading: Reading) -> Bool {
+spec fn is_date_wanted(season: Arc?, hour: Hour) -> Bool {
   arc = season else return true
-  (third_of(date_at(reading.hour)) - arc.first).floor_mod(36) < arc.length
+  (third_of(date_at(hour)) - arc.first).floor_mod(36) < arc.length
 }
 
 pub fn Selection.has(self, reading: Reading) -> Bool {
@@ -88,8 +88,8 @@ pub fn Selection.has(self, reading: Reading) -> Bool {
   // A reading is selected just when it passes all three dials.
   claim result
     == (is_wind_wanted(@wind, reading)
-      and is_hour_wanted(@hours, reading)
-      and is_date_wanted(@season, reading))
+      and is_hour_wanted(@hours, reading.hour)
+      and is_date_wanted(@season, reading.hour))
 
   // No arc of the rose ever takes in a calm reading, not even the whole circle.
   claim if @wind is :from(_) and reading.speed < calm_below { not result }
@@ -104,6 +104,17 @@ pub fn Selection.has(self, reading: Reading) -> Bool {
 fn Selection.passes(self, dial: Dial, reading: Reading) -> Bool {
   arc = @arc(dial) else return true
   dial.slot_of(reading) is some(slot) and arc.has(slot)
+}
+
+// Whether a reading's rain is selected, in whichever hour since the reading before it fell, and
+// whatever the wind was doing while nothing was logged.
+pub spec fn Selection.is_sure_of_rain(self, reading: Reading) -> Bool {
+  if reading.missed == 0 { return @has(reading) }
+  @wind == :any_wind and every hour: Hour {
+    if reading.hour - reading.missed <= hour <= reading.hour {
+      is_hour_wanted(@hours, hour) and is_date_wanted(@season, hour)
+    }
+  }
 }
 
 // An arc over north has just the winds whose bearings lie between its edges.

@@ -31,16 +31,14 @@ spec fn tips_selected(storm: Storm, readings: [Reading], selection: Selection) -
   })
 }
 
-// The storms that rained in a selected hour. Each keeps its whole total, however little of it is
-// selected. A storm that fell unseen in an outage is only listed while nothing is left out.
+// The storms that are known to have rained in a selected hour. Each keeps its whole total, however
+// little of it is selected.
 pub fn storm_events(
   readings: [Reading],
   storms: [Storm],
   selection: Selection,
 ) -> List<StormEvent> {
-  spec listed = storms.filter(
-    storm => selection.leaves_nothing_out() or tips_selected(storm, readings, selection) > 0
-  )
+  spec listed = storms.filter(storm => tips_selected(storm, readings, selection) > 0)
   claim result.size == listed.size
   claim every i, storm in listed {
     result[i].tips == storm.tips
@@ -51,13 +49,14 @@ pub fn storm_events(
     if storm_event(readings, storm, selection) returns row { result[i] == row }
   }
 
-  claim if selection.leaves_nothing_out() {
+  // If every storm is listed, so is every tip.
+  claim if every storm in storms { tips_selected(storm, readings, selection) > 0 } {
     result.sum(event => event.tips) == storms.sum(storm => storm.tips)
   }
 
   storms
     .map(storm => storm_event(readings, storm, selection))
-    .filter(event => event.selected_tips > 0 or selection.leaves_nothing_out())
+    .filter(event => event.selected_tips > 0)
 }
 
 fn storm_event(readings: [Reading], storm: Storm, selection: Selection) -> StormEvent {
@@ -69,7 +68,11 @@ fn storm_event(readings: [Reading], storm: Storm, selection: Selection) -> Storm
     began: storm.first_hour(readings),
     hours: storm.hours(readings),
     tips: storm.tips,
-    selected_tips: petals.total(during, selection, :rainfall).amount(),
+    selected_tips: during.sum(reading => if selection.has_rain_of(reading) {
+      reading.tips
+    } else {
+      0
+    }),
     wind: petals.needle(during, Selection {}, :direction, :rainfall).angle(),
     has_outage: during.any(reading => reading.missed > 0),
     has_reset: during.any(reading => reading.was_reset),

@@ -32,11 +32,25 @@ test "an arc round the whole day or year leaves out no storm, not even one in an
   (all_day, all_year) = (Dial.hour.arc(5, 4), Dial.season.arc(0, 35))
   expect listed(Selection { hours: all_day }) == listed(Selection {})
   expect listed(Selection { hours: all_day, season: all_year }) == listed(Selection {})
+}
 
-  // The storm in the outage may have fallen in the missing hour, or in a calm.
-  expect listed(Selection { hours: Dial.hour.arc(5, 3), season: all_year }).size == 2
-  expect listed(Selection { hours: all_day, season: Dial.season.arc(0, 34) }).size == 2
-  expect listed(Selection { wind: :from(Dial.direction.arc(0, 35)) }).size == 2
+fn selected_in_outage(selection: Selection) -> Int? {
+  listed(selection).first_where(storm => storm.has_outage)?.selected_tips
+}
+
+// That storm fell between 17:00 and 22:00 on 2 January, and may have come in a calm.
+test selected_in_outage {
+  Selection {}                                         => 2
+  Selection { hours: Dial.hour.arc(17, 21) }           => 2
+  Selection { season: Dial.season.arc(35, 0) }         => 2
+  Selection { hours: Dial.hour.arc(5, 3) }             => 2
+  Selection { season: Dial.season.arc(0, 34) }         => 2
+  Selection { hours: Dial.hour.arc(18, 21) }           => none
+  Selection { hours: Dial.hour.arc(17, 20) }           => none
+  Selection { hours: Dial.hour.arc(20, 18) }           => none
+  Selection { season: Dial.season.arc(1, 35) }         => none
+  Selection { wind: :from(Dial.direction.arc(0, 35)) } => none
+  Selection { wind: :calm }                            => none
 }
 
 test "a selection never changes where a storm came from" {

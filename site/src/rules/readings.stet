@@ -39,6 +39,8 @@ pub type Reading {
 }
   // Calm readings have no direction, and all others have one.
   claim (@direction is none) == (@speed < calm_below)
+  // An outage never reaches back before the record began.
+  claim @missed <= @hour
 
 pub fn Reading.is_calm(self) -> Bool {
   claim result == (@speed < 3)

@@ -1,6 +1,6 @@
 // Which readings the person has picked out on the three dials.
 import ./arc { Arc }
-import ./calendar { Hour, date_at }
+import ./calendar { Hour, date_at, season_angle }
 import ./dials { Dial, third_of }
 import ./readings { Reading, calm_below }
 
@@ -46,20 +46,8 @@ pub fn Selection.is_everything(self) -> Bool { self == Selection {} }
 
 // Whether every hour is selected, whatever its weather. An arc right round the day or the year
 // leaves nothing out, but one right round the rose still leaves out the calms.
-pub fn Selection.leaves_nothing_out(self) -> Bool {
-  claim if result {
-    every reading: Reading { @has(reading) }
-  }
-
-  claim result
-    == (@wind == :any_wind and (@hours?.length else 24) == 24 and (@season?.length else 36) == 36)
-
-  @wind == :any_wind and is_all_round(@hours) and is_all_round(@season)
-}
-
-fn is_all_round(chosen: Arc?) -> Bool {
-  arc = chosen else return true
-  arc.length == arc.slots
+pub spec fn Selection.leaves_nothing_out(self) -> Bool {
+  @wind == :any_wind and (@hours?.length else 24) == 24 and (@season?.length else 36) == 36
 }
 
 // What each dial asks of a reading, in terms of its bearing, its clock and its date.
@@ -93,17 +81,25 @@ pub fn Selection.has(self, reading: Reading) -> Bool {
 
   // No arc of the rose ever takes in a calm reading, not even the whole circle.
   claim if @wind is :from(_) and reading.speed < calm_below { not result }
-  claim if @is_everything() { result }
+  claim if @leaves_nothing_out() { result }
 
-  (@wind != :calm or reading.is_calm())
-    and @passes(:direction, reading)
-    and @passes(:hour, reading)
-    and @passes(:season, reading)
+  @has_wind(reading) and @has_time(reading.hour)
 }
 
-fn Selection.passes(self, dial: Dial, reading: Reading) -> Bool {
-  arc = @arc(dial) else return true
-  dial.slot_of(reading) is some(slot) and arc.has(slot)
+fn Selection.has_wind(self, reading: Reading) -> Bool {
+  match @wind {
+    :any_wind => true
+    :calm => reading.is_calm()
+    :from(arc) => Dial.direction.slot_of(reading) is some(slot) and arc.has(slot)
+  }
+}
+
+fn Selection.has_time(self, hour: Hour) -> Bool {
+  claim result == (is_hour_wanted(@hours, hour) and is_date_wanted(@season, hour))
+
+  if @hours is some(arc) and not arc.has(hour % 24) { return false }
+  dates = @season else return true
+  dates.has(Dial.season.slot_at(season_angle(date_at(hour))))
 }
 
 // Whether a reading's rain is selected, in whichever hour since the reading before it fell, and
@@ -115,6 +111,19 @@ pub spec fn Selection.is_sure_of_rain(self, reading: Reading) -> Bool {
       is_hour_wanted(@hours, hour) and is_date_wanted(@season, hour)
     }
   }
+}
+
+pub fn Selection.has_rain_of(self, reading: Reading) -> Bool {
+  claim result == @is_sure_of_rain(reading)
+  claim if @leaves_nothing_out() { result }
+
+  if reading.missed == 0 { return @has(reading) }
+  if @wind != :any_wind { return false }
+  for hour in reading.hour - reading.missed..=reading.hour {
+    if not @has_time(hour) { return false }
+  }
+
+  true
 }
 
 // An arc over north has just the winds whose bearings lie between its edges.

@@ -68,7 +68,7 @@ view Storms() {
   <data_table.Table
     table={@table}
     label="Storms"
-    empty="No rain fell in the selected hours."
+    empty="No rain is known to have fallen in the selected hours."
     cards={false}
   >
     view cell(row, field) {

@@ -118,7 +118,7 @@ fn without_from(rows: [Text]) -> List<Text> { rows.map(row => Text(row.cut_last(
 test "every storm of a record is listed once, with its hours, its faults and its exact total" {
   set_time_limit(120s)
   (tab, hours) = (open_tab("/?record=2&wind=all"), plain_hours(seed: 2))
-  expected = plain_storms(hours).map(storm => storm_row(storm, hours, timed_tips(storm)))
+  expected = plain_storms(hours).map(storm => storm_row(storm, hours, all_tips(storm)))
   expect expected.any(row => row.contains("outage")) and expected.any(row => row.contains("reset"))
   expect without_from(all_rows(tab)).sorted() == expected.sorted()
 }

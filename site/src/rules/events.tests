@@ -58,6 +58,24 @@ test "a selection never changes where a storm came from" {
   expect listed(Selection { hours: Dial.hour.arc(21, 21) }).map(storm => storm.wind) == [some(0)]
 }
 
+// A storm that has this many tips with an east wind, then in a calm, and then in an outage.
+fn wind_of_storm(easterly: Size, calm: Size, unseen: Size) -> Angle? {
+  readings = read_log([
+    Entry { hour: 0, vane: 90, speed: 9, counter: easterly },
+    Entry { hour: 1, vane: 90, speed: 2, counter: easterly + calm },
+    Entry { hour: 5, vane: 90, speed: 9, counter: easterly + calm + unseen },
+  ])
+  storm_events(readings, find_storms(readings), Selection {})[0].wind
+}
+
+test wind_of_storm {
+  1, 99, 0 => none
+  1, 0, 99 => none
+  4, 2, 2  => none
+  5, 2, 2  => 90
+  1, 0, 0  => 90
+}
+
 test "a hot spell lasts while it's both calm and sunny" {
   readings = read_log([
     Entry { hour: 10, sunlight: 500, temperature: 240, airfield_temperature: 210 },

@@ -92,6 +92,15 @@ test "a storm's From is where all of its rain came from, however little of it is
   })
 }
 
+// The vane saw 1.8 mm of this storm, from the north-west. The rest was unseen, and mostly
+// southerly.
+test "a storm that fell mostly in an outage isn't given the wind of its last few tips" {
+  tab = open_tab("/?record=14&wind=all&season=11-12")
+  row = cells(tab, 1).find_where(began => began.starts_with("2 May 2025"))
+    else panic("the storm isn't listed")
+  expect (cells(tab, 3)[row], cells(tab, 5)[row]) == ("outage 36.4 mm", "unclear")
+}
+
 // Every row of the table, page by page, with its cells joined.
 fn all_rows(tab: BrowserTab) -> List<Text> {
   var rows = List<Text>()

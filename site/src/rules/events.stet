@@ -31,6 +31,14 @@ spec fn tips_selected(storm: Storm, readings: [Reading], selection: Selection) -
   })
 }
 
+// Whether the vane saw most of a storm's rain, which it can't do in a calm or an outage.
+spec fn is_mostly_seen(storm: Storm, readings: [Reading]) -> Bool {
+  if not (storm.first <= storm.last < readings.size) { return false }
+  during = readings[storm.first..storm.last + 1]
+  seen = during.sum(hour => if hour.speed >= 3 and hour.missed == 0 { hour.tips } else { 0 })
+  2 * seen > during.sum(hour => hour.tips)
+}
+
 // The storms that are known to have rained in a selected hour. Each keeps its whole total, however
 // little of it is selected.
 pub fn storm_events(
@@ -62,6 +70,7 @@ pub fn storm_events(
 fn storm_event(readings: [Reading], storm: Storm, selection: Selection) -> StormEvent {
   claim result.tips == storm.tips
   claim result.selected_tips == tips_selected(storm, readings, selection)
+  claim if result.wind is not none { is_mostly_seen(storm, readings) }
 
   during = readings[storm.first..storm.last + 1]
   StormEvent {

@@ -32,9 +32,7 @@ spec fn tips_selected(storm: Storm, readings: [Reading], selection: Selection) -
 }
 
 // Whether the vane saw most of a storm's rain, which it can't do in a calm or an outage.
-spec fn is_mostly_seen(storm: Storm, readings: [Reading]) -> Bool {
-  if not (storm.first <= storm.last < readings.size) { return false }
-  during = readings[storm.first..storm.last + 1]
+spec fn is_mostly_seen(during: [Reading]) -> Bool {
   seen = during.sum(hour => if hour.speed >= 3 and hour.missed == 0 { hour.tips } else { 0 })
   2 * seen > during.sum(hour => hour.tips)
 }
@@ -70,7 +68,7 @@ pub fn storm_events(
 fn storm_event(readings: [Reading], storm: Storm, selection: Selection) -> StormEvent {
   claim result.tips == storm.tips
   claim result.selected_tips == tips_selected(storm, readings, selection)
-  claim if result.wind is not none { is_mostly_seen(storm, readings) }
+  claim if result.wind is not none { is_mostly_seen(readings[storm.first..storm.last + 1]) }
 
   during = readings[storm.first..storm.last + 1]
   StormEvent {
@@ -82,10 +80,20 @@ fn storm_event(readings: [Reading], storm: Storm, selection: Selection) -> Storm
     } else {
       0
     }),
-    wind: petals.needle(during, Selection {}, :direction, :rainfall).angle(),
+    wind: wind_of(during),
     has_outage: during.any(reading => reading.missed > 0),
     has_reset: during.any(reading => reading.was_reset),
   }
+}
+
+// Rain in a calm or an outage adds no arrow, and what's left mustn't speak for the whole storm.
+fn wind_of(during: [Reading]) -> Angle? {
+  claim if petals.needle(during, Selection {}, :direction, :rainfall) returns average {
+    (result is not none) == (is_mostly_seen(during) and average.has_angle())
+  }
+
+  average = petals.needle(during, Selection {}, :direction, :rainfall)
+  if 2 * average.weight > during.sum(reading => reading.tips) { average.angle() } else { none }
 }
 
 // With nothing left out, the totals that the logbook lists add up to every tip in the record.

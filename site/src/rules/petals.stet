@@ -111,6 +111,7 @@ spec fn arrows_of(readings: [Reading], selection: Selection, dial: Dial, lens: L
 pub fn needle(readings: [Reading], selection: Selection, dial: Dial, lens: Lens) -> Average {
   spec arrows = arrows_of(readings, selection, dial, lens)
   claim result.is_sum_of(arrows)
+  claim result.weight == readings.sum(reading => arrow_of(reading, selection, dial, lens).weight)
 
   // Opposing winds give no needle, whether half of them cancel out or all of them do.
   claim if 2 * unopposed(arrows) <= result.weight { not result.has_angle() } by {

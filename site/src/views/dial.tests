@@ -345,3 +345,15 @@ test "the right button sweeps nothing, and a sweep that's left for another tab i
   tab.show()
   expect choices(tab)[1] == "all day"
 }
+
+// Each of these petals has one reading that ended an outage, whose own hour's rain isn't known.
+test "a chance of rain isn't said to rest on an hour whose rain is unknown" {
+  tab = open_tab("/?wind=all&season=2-2")
+  point(tab, "direction", 120.0)
+  expect captions(tab)[0] == "115° to 125°: wet in 18% of 11 hours"
+
+  tab.visit("/?record=2&wind=all&season=10-10")
+  point(tab, "direction", 190.0)
+  expect captions(tab)[0] == "185° to 195°: 9 hours, too little to tell"
+  expect tab.count(css(".dial-direction [data-slot='19'] .unknown")) == 1
+}

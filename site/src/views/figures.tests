@@ -68,3 +68,8 @@ test "a chance of rain needs ten hours" {
   chance = "{wet_percent(early.filter(hour => hour.clock == clock)).to_fixed(0)}%"
   expect tab.texts(css(".figure"))[..2] == ["{count}", if count < 10 { "–" } else { chance }]
 }
+
+test "the reading that ends an outage isn't one of those ten hours" {
+  tab = open_tab("/?record=2&wind=19-19&season=10-10")
+  expect tab.texts(css(".figure"))[..2] == ["10", "–"]
+}

@@ -18,6 +18,11 @@ pub data Sample { amount: Size, base: Size = 0, band: Band = 0 }
 
 pub fn Lens.is_share(self) -> Bool { self is :chance | :shelter | :heat }
 
+// Whether a reading tells a tab anything. Just after an outage, the hour's own rain is unknown.
+pub spec fn Lens.can_measure(self, reading: Reading) -> Bool {
+  reading.missed == 0 or self is :wind | :shelter | :heat
+}
+
 // What a reading counts for on each tab.
 pub spec fn Lens.amount_in(self, reading: Reading) -> Size {
   match self {

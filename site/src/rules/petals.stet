@@ -25,6 +25,8 @@ fn Petal.add(edit self, sample: Sample) {
 // What the lens reads, counting only the bands from `lowest` up. That's a percentage or a total,
 // and it's none if there's too little to take a share of.
 pub fn Petal.value(self, lens: Lens, lowest: Band = 0) -> F64? {
+  claim (result is none) == (lens is :chance | :shelter | :heat and (@hours < 10 or @base == 0))
+
   amount = F64(@bands[lowest..].sum())
   if not lens.is_share() { return amount }
   if @hours < fewest_hours or @base == 0 { none } else { 100.0 * amount / F64(@base) }
@@ -50,8 +52,9 @@ spec fn adds_up(
 ) -> Bool {
   petal.bands.sum() == readings.sum(reading => given(reading, others, dial, slot, lens).amount)
     and petal.base == readings.sum(reading => given(reading, others, dial, slot, lens).base)
-    and petal.hours
-      == readings.count(reading => others.has(reading) and dial.slot_of(reading) == slot)
+    and petal.hours == readings.count(
+      reading => others.has(reading) and dial.slot_of(reading) == slot and lens.can_measure(reading)
+    )
 }
 
 // A dial is shaped by the other two, and not by its own arc, so that what's outside the arc can
@@ -79,7 +82,8 @@ pub fn petals(readings: [Reading], selection: Selection, dial: Dial, lens: Lens)
 
 // All of the selected readings as one petal.
 pub fn total(readings: [Reading], selection: Selection, lens: Lens) -> Petal {
-  claim result.hours == readings.count(reading => selection.has(reading))
+  claim result.hours
+    == readings.count(reading => selection.has(reading) and lens.can_measure(reading))
   claim result.bands.sum()
     == readings.sum(reading => if selection.has(reading) { lens.amount_in(reading) } else { 0 })
   claim result.base

@@ -49,6 +49,10 @@ pub fn split(readings: [Reading], selection: Selection) -> Split {
       0
     })
 
+  claim result.selected.gauged_hours
+    == readings.count(reading => selection.has(reading) and reading.missed == 0)
+  claim result.rest.gauged_hours
+    == readings.count(reading => not selection.has(reading) and reading.missed == 0)
   claim result.outage_tips
     == readings.sum(reading => if reading.missed > 0 { reading.tips } else { 0 })
   claim result.selected.suspect_hours == readings.count(
@@ -78,7 +82,11 @@ pub fn mean(total: Int, count: Int) -> Int? {
 
 pub fn percent(part: Int, whole: Int) -> Int? { mean(100 * part, whole) }
 
-pub fn Summary.wet_percent(self) -> Int? { percent(@wet_hours, @gauged_hours) }
+pub fn Summary.wet_percent(self) -> Int? {
+  claim (result is none) == (@gauged_hours < 10)
+
+  percent(@wet_hours, @gauged_hours)
+}
 
 // The mean temperature in tenths of a degree, leaving out the hours that probably read high.
 pub fn Summary.trusted_temperature(self) -> Int? {

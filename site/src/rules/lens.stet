@@ -14,7 +14,9 @@ const high_from = 10
 pub const fewest_hours = 10
 
 // What one reading adds to a petal. For a lens that shows a share, `base` is what it's a share of.
-pub data Sample { amount: Size, base: Size = 0, band: Band = 0 }
+pub data Sample { amount: Size, base: Size = 0, band: Band = 0, hours: Size = 1 }
+
+const unmeasured = Sample { amount: 0, hours: 0 }
 
 pub fn Lens.is_share(self) -> Bool { self is :chance | :shelter | :heat }
 
@@ -46,17 +48,20 @@ pub spec fn Lens.base_in(self, reading: Reading) -> Size {
 
 pub fn Lens.sample(self, reading: Reading) -> Sample {
   claim result.amount == @amount_in(reading) and result.base == @base_in(reading)
+  claim result.hours == if @can_measure(reading) { 1 } else { 0 }
 
   // Rain from an outage is never credited to the wind or the hour that came after it.
-  claim if reading.missed > 0 and self is :chance | :rainfall { result == Sample { amount: 0 } }
+  claim if reading.missed > 0 and self is :chance | :rainfall {
+    result == Sample { amount: 0, hours: 0 }
+  }
 
   match self {
     :chance => {
-      tips = reading.timed_tips() else return Sample { amount: 0 }
+      tips = reading.timed_tips() else return unmeasured
       Sample { amount: min(tips, 1), base: 1, band: rain_band(tips) }
     }
     :rainfall => {
-      tips = reading.timed_tips() else return Sample { amount: 0 }
+      tips = reading.timed_tips() else return unmeasured
       Sample { amount: tips, band: rain_band(tips) }
     }
     :wind => Sample { amount: 1, band: wind_band(reading) }

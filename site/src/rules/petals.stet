@@ -9,15 +9,16 @@ import ./lens { Band, Lens, Sample, band_count, fewest_hours }
 import ./readings { Reading }
 import ./selection { Selection }
 
+// `hours` leaves out any that the lens can't measure.
 pub data Petal { hours: Int = 0, base: Int = 0, bands: [Int; band_count] = [0; band_count] }
 
 pub fn Petal.amount(self) -> Int { @bands.sum() }
 
 fn Petal.add(edit self, sample: Sample) {
   claim @bands.sum() == (old @bands).sum() + sample.amount and @base == old @base + sample.base
-  claim @hours == old @hours + 1
+  claim @hours == old @hours + sample.hours
 
-  @hours += 1
+  @hours += sample.hours
   @base += sample.base
   @bands[sample.band] += sample.amount
 }

@@ -15,8 +15,8 @@ fn sample_readings() -> List<Reading> {
 fn whole(lens: Lens) -> Petal { total(sample_readings(), Selection {}, lens) }
 
 test whole {
-  :chance   => Petal { hours: 6, base: 5, bands: [0, 2, 1, 1] }
-  :rainfall => Petal { hours: 6, base: 0, bands: [0, 3, 5, 10] }
+  :chance   => Petal { hours: 5, base: 5, bands: [0, 2, 1, 1] }
+  :rainfall => Petal { hours: 5, base: 0, bands: [0, 3, 5, 10] }
   :wind     => Petal { hours: 6, base: 0, bands: [1, 2, 2, 1] }
   :shelter  => Petal { hours: 6, base: 92, bands: [0, 66, 0, 0] }
   :heat     => Petal { hours: 6, base: 6, bands: [0, 1, 1, 1] }

@@ -1,4 +1,5 @@
 // The figures for a group of readings.
+import ./lens { fewest_hours }
 import ./readings { Reading }
 import ./selection { Selection }
 
@@ -82,10 +83,11 @@ pub fn mean(total: Int, count: Int) -> Int? {
 
 pub fn percent(part: Int, whole: Int) -> Int? { mean(100 * part, whole) }
 
+// As on the dials, a few hours aren't enough to give a chance.
 pub fn Summary.wet_percent(self) -> Int? {
   claim (result is none) == (@gauged_hours < 10)
 
-  percent(@wet_hours, @gauged_hours)
+  if @gauged_hours < fewest_hours { none } else { percent(@wet_hours, @gauged_hours) }
 }
 
 // The mean temperature in tenths of a degree, leaving out the hours that probably read high.

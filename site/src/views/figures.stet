@@ -1,15 +1,11 @@
 // The figures for the selected hours.
-import ../rules/lens { fewest_hours }
 import ../rules/summary { Summary, mean, percent }
 import ../station
 import ./words
 
 fn degrees(tenths: Int?) -> Text { "{words.tenths(tenths else return "–")} °C" }
 
-// As on the dials, a few hours aren't enough to give a chance.
-fn chance_of_rain(hours: Summary) -> Text {
-  if hours.hours < fewest_hours { "–" } else { words.percent(hours.wet_percent()) }
-}
+fn chance_of_rain(hours: Summary) -> Text { words.percent(hours.wet_percent()) }
 
 pub view Figures() {
   live parts = summary.split(station.readings, station.selection)

@@ -167,3 +167,12 @@ test "rain from an outage isn't drawn or read out as one hour's" {
   expect note_at(tab, back.clock).ends_with(", {millimetres(back.tips)} since the outage began")
   expect note_at(tab, back.clock - 1).ends_with(":00: an outage")
 }
+
+test "the keys read out an hour, beginning with the first of what was opened" {
+  tab = open_cleared()
+  click_day(tab, 2024, 70)
+  tab.focus("The day after")
+  tab.press("tab")
+  tab.press("right")
+  expect note(tab).starts_with("11 Mar, 00:00: ")
+}

@@ -357,3 +357,12 @@ test "a chance of rain isn't said to rest on an hour whose rain is unknown" {
   expect captions(tab)[0] == "185° to 195°: 9 hours, too little to tell"
   expect tab.count(css(".dial-direction [data-slot='19'] .unknown")) == 1
 }
+
+test "an arc of one petal reads it out, since nothing else gives its false heat under two arcs" {
+  tab = open_tab("/?show=heat&wind=31-32&hours=8-18&season=12-26")
+  tab.press_in("The wind rose", "down")
+  petal =
+    plain_hours().filter(hour => hour.is_from(305, 315) and is_daytime(hour) and is_summer(hour))
+  expect captions(tab)[0]
+    == "305° to 315°: high in {model.plain_reading(petal, :heat)} of {petal.size} hours"
+}

@@ -176,3 +176,31 @@ test "the keys read out an hour, beginning with the first of what was opened" {
   tab.press("right")
   expect note(tab).starts_with("11 Mar, 00:00: ")
 }
+
+test "the keys and a finger read out every hour just as the pointer does" {
+  set_time_limit(120s)
+  (tab, chart) = (open_cleared(), css(".close-up > svg"))
+
+  // An outage begins in these three days.
+  click_day(tab, 2024, 24)
+  account = note(tab)
+  pointed = List.filled_by(72, hour => note_at(tab, hour - 24))
+  expect pointed.any(line => line.ends_with("an outage"))
+  tab.hover(css("h1"))
+
+  // The keys stop at each end.
+  tab.focus(chart)
+  for _ in 0..30 { tab.press("left") }
+  for line in pointed + [pointed[71]] {
+    expect note(tab) == line
+    tab.press("right")
+  }
+
+  tab.press("escape")
+  expect note(tab) == account
+  tab.finger_down(chart, 524.0 * 10.5 / 72.0, 100.0)
+  tab.finger_up()
+  expect note(tab) == pointed[10]
+  tab.focus("The day after")
+  expect note(tab) == account
+}

@@ -366,3 +366,22 @@ test "an arc of one petal reads it out, since nothing else gives its false heat 
   expect captions(tab)[0]
     == "305° to 315°: high in {model.plain_reading(petal, :heat)} of {petal.size} hours"
 }
+
+test "on every tab and dial, the keys read out a petal just as the pointer does" {
+  set_time_limit(120s)
+  lens = each(Lens.chance, :rainfall, :wind, :shelter, :heat)
+  tab = open_tab("/")
+  for i, (dial, degrees, slots) in [
+    ("direction", 50.0, 18), ("hour", 127.0, 11), ("season", 125.0, 15),
+  ] {
+    tab.visit("/?show={lens.name}&{three_arcs}")
+    point(tab, dial, degrees)
+    pointed = captions(tab)[i]
+    tab.hover(css("h1"))
+    expect captions(tab)[i] != pointed
+
+    // Shrinking an arc leaves its first petal.
+    for _ in 1..slots { tab.press_in(css(".dial-{dial} > svg"), "down") }
+    expect captions(tab)[i] == pointed
+  }
+}

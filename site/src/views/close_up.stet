@@ -52,7 +52,7 @@ fn readout(hour: Int) -> Text {
 }
 
 pub view CloseUp() {
-  // How far across the plot the pointer is, from 0 to 1.
+  // How far across the plot the pointer or the keys have put the cursor, from 0 to 1.
   var across: F64? = none
 
   live span = focus.current.span
@@ -62,6 +62,16 @@ pub view CloseUp() {
     @days.first + (share * F64(@days.hours)).to_int_clamped(0, @days.hours - 1)
   } else {
     none
+  }
+
+  fn point_at(event: PointerEvent) {
+    @across = event.x / event.width * traces.width / traces.plot_width
+  }
+
+  // The first key puts the cursor at the start of what was opened.
+  fn step_hours(count: Int) {
+    hour = if @pointed_at is some(current) { current + count } else { @span.first }
+    @across = (F64((hour - @days.first).clamp(0, @days.hours - 1)) + 0.5) / F64(@days.hours)
   }
 
   <section id="close-up" class="close-up panel">
@@ -89,10 +99,19 @@ pub view CloseUp() {
     </p>
     <svg
       viewBox="0 0 {traces.width} {traces.height}"
-      role="img"
+      role="slider"
+      tabindex="0"
       aria-label="Wind, temperature and rain from {words.date(@days.first)} to {words.date(@days.end() - 1)}"
-      on.pointermove={@across = event.x / event.width * traces.width / traces.plot_width}
+      aria-valuemax={@days.hours - 1}
+      aria-valuenow={(@pointed_at else @span.first) - @days.first}
+      aria-valuetext={readout(@pointed_at else @span.first)}
+      on.pointermove={point_at(event)}
+      on.click={point_at(event)}
+      on.keydown.left.prevent={step_hours(-1)}
+      on.keydown.right.prevent={step_hours(1)}
+      on.keydown.escape={@across = none}
       on.pointerleave={@across = none}
+      on.blur={@across = none}
     >
       <Shade class="in-focus" span={@span} days={@days}/>
       for outage in station.readings.filter_map(outage_before) key outage.first {
@@ -111,6 +130,7 @@ pub view CloseUp() {
       <traces.Counter readings={@shown} days={@days}/>
     </svg>
     <div class="legend">
+      <p>"Point at an hour to read it" <span class="key-help">", or use ← →"</span> "."</p>
       <ul>
         <li><i class="key-garden"></i>"Garden"</li>
         <li><i class="key-usual"></i>"Airfield"</li>

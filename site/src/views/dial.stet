@@ -131,10 +131,19 @@ pub view DialPanel(dial: Dial) {
   </section>
 }
 
-// Says what the petal under the pointer reads, or else where the needle points.
+// The petal that's chosen by itself, if it has anything to read out.
+fn lone_petal(dial: Dial, shown: [Petal]) -> Int? {
+  arc = try station.selection.arc(dial)
+  if arc.length == 1 and shown[arc.first].hours > 0 { arc.first } else { none }
+}
+
+// Says what one petal reads, or else where the needle points. Keys and fingers can't hover, so they
+// get a petal's reading by choosing it alone.
 view Caption(dial: Dial, shown: List<Petal>, average: Average, hovered: Int?) {
+  live read_out = if hovered is none { lone_petal(dial, shown) } else { hovered }
+
   <p class="caption">
-    if hovered is some(slot) {
+    if @read_out is some(slot) {
       <b>{words.arc_name(dial, dial.arc(slot, slot))}</b>
       ": {lenses.describe(station.lens, shown[slot])}"
     } else if average.angle() is some(angle) {

@@ -371,17 +371,19 @@ test "on every tab and dial, the keys read out a petal just as the pointer does"
   set_time_limit(120s)
   lens = each(Lens.chance, :rainfall, :wind, :shelter, :heat)
   tab = open_tab("/")
-  for i, (dial, degrees, slots) in [
-    ("direction", 50.0, 18), ("hour", 127.0, 11), ("season", 125.0, 15),
+  for i, (dial, degrees, arcs) in [
+    ("direction", 50.0, "wind=5-6&hours=8-18&season=12-26"),
+    ("hour", 127.0, "wind=5-22&hours=8-9&season=12-26"),
+    ("season", 125.0, "wind=5-22&hours=8-18&season=12-13"),
   ] {
-    tab.visit("/?show={lens.name}&{three_arcs}")
+    tab.visit("/?show={lens.name}&{arcs}")
     point(tab, dial, degrees)
     pointed = captions(tab)[i]
     tab.hover(css("h1"))
     expect captions(tab)[i] != pointed
 
-    // Shrinking an arc leaves its first petal.
-    for _ in 1..slots { tab.press_in(css(".dial-{dial} > svg"), "down") }
+    // Shrinking an arc of two petals leaves the first.
+    tab.press_in(css(".dial-{dial} > svg"), "down")
     expect captions(tab)[i] == pointed
   }
 }

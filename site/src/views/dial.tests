@@ -387,3 +387,14 @@ test "on every tab and dial, the keys read out a petal just as the pointer does"
     expect captions(tab)[i] == pointed
   }
 }
+
+test "rain that all fell on the 31st isn't dated the 30th" {
+  tab = open_tab("/?wind=23-23&season=2-3")
+  wet = plain_hours().filter(hour => {
+    is_in_season = 21 <= hour.date.day_of_year() <= 41
+    hour.tips > 0 and hour.is_from(225, 235) and is_in_season
+  })
+
+  expect wet.size > 0 and wet.all(hour => hour.date.day == 31)
+  expect captions(tab)[2] == "Average date of the wet hours: 30 or 31 Jan"
+}

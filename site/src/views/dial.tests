@@ -121,7 +121,8 @@ test "the needles average across north, midnight and New Year" {
   expect captions(tab)[1] == "Average time of these hours: 00:00"
   needle = number_in(tab.attribute(css(".dial-hour .needle"), "transform") else "")
   expect needle.is_near(360.0, 1.0)
-  expect captions(tab)[2].strip_prefix("Average date of these hours: ") is some("30 Dec" | "1 Jan")
+  expect captions(tab)[2].strip_prefix("Average date of these hours: ")
+    is some("30 or 31 Dec" | "1 Jan")
 
   tab.click("Clear the hour dial")
   tab.click("Clear the season dial")

@@ -39,11 +39,15 @@ pub fn angle_name(dial: Dial, angle: Angle) -> Text {
       minutes = (angle * 4 + 35) / 10 * 10
       "{(minutes / 60 % 24).zero_pad(2)}:{(minutes % 60).zero_pad(2)}"
     }
-    :season => {
-      number = angle / 30 + 1
-      "{min(angle % 30 + 1, time.days_in_month(2025, number))} {month(number)}"
-    }
+    :season => date_name(angle % 30 + 1, angle / 30 + 1)
   }
+}
+
+// Every month has 30°, so a long month's last degree has two days, and February has some to spare.
+fn date_name(degree: Int, number: Int) -> Text {
+  days = time.days_in_month(2025, number)
+  if degree > days { return "end of {month(number)}" }
+  "{if degree == 30 and days == 31 { "30 or 31" } else { "{degree}" }} {month(number)}"
 }
 
 pub fn arc_name(dial: Dial, arc: Arc) -> Text {
@@ -99,8 +103,10 @@ test angle_name {
   :hour, 0        => "00:30"
   :hour, 352      => "00:00"
   :season, 0      => "1 Jan"
-  :season, 59     => "28 Feb"
-  :season, 359    => "30 Dec"
+  :season, 57     => "28 Feb"
+  :season, 59     => "end of Feb"
+  :season, 119    => "30 Apr"
+  :season, 359    => "30 or 31 Dec"
 }
 
 expect [0, 7, 5001].map(millimetres) == ["0.0 mm", "1.4 mm", "1,000.2 mm"]

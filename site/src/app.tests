@@ -101,6 +101,18 @@ test "the page fits a phone, and its dials stay put under a finger" {
   expect after.map(box => box.y - after[0].y) == before.map(box => box.y - before[0].y)
 }
 
+test "the longest readout stays under its dial, and moves no dial" {
+  set_time_limit(120s)
+  tab = open_tab("/?show=shelter&wind=all&season=5-6")
+  tab.resize(each(360, 745, 1000, 1280), 800)
+  before = tab.bounding_boxes(css(".dial > svg"))
+  tab.press_in("The season dial", "down")
+  expect tab.texts(css(".caption"))[2].starts_with("21 Feb to end of Feb: ")
+  expect not tab.overflows_horizontally(css(".caption"))
+  after = tab.bounding_boxes(css(".dial > svg"))
+  expect after.map(box => box.y - after[0].y) == before.map(box => box.y - before[0].y)
+}
+
 test "a petal with too few hours for a share is marked, and isn't drawn as zero" {
   tab = open_tab("/?wind=9-9&season=0-8")
   east = plain_hours().filter(hour => hour.is_from(85, 95) and hour.date.month <= 3)

@@ -149,6 +149,8 @@ h2 { margin: 0; font: 700 1.15rem var(--font-heading) }
 .legend .key-needle { width: 1rem; height: 2px; background: var(--needle) }
 .legend .key-usual { width: 1rem; height: 0; border-top: 1px dashed var(--ink); border-radius: 0 }
 .caption { min-height: 1.5em; margin: 0.2rem 0 0; color: var(--faint); font-size: 0.88rem; white-space: nowrap }
+/* A second line hangs in the room beside the taller rose, and so moves no dial. */
+.dial:not(.dial-direction) .caption { height: 1.5em; white-space: normal }
 .caption b { color: var(--ink) }
 .brush { cursor: grab }
 .beam { fill: var(--brass); fill-opacity: 0.11 }
@@ -232,7 +234,7 @@ h2 { margin: 0; font: 700 1.15rem var(--font-heading) }
   .verdict { grid-area: 4 / 1; height: auto }
   .dials { align-items: start; gap: 0.75rem }
   .dial header { flex-flow: column; justify-content: start; height: 3.4rem }
-  .dial:not(.dial-direction) .caption { white-space: normal }
+  .dial:not(.dial-direction) .caption { height: auto }
   .dial { --dial-text: 17px }
   .dial-direction { --dial-text: 14px }
   .figures { grid-template-columns: repeat(3, 1fr) }

@@ -69,6 +69,7 @@ fn storm_event(readings: [Reading], storm: Storm, selection: Selection) -> Storm
   claim result.tips == storm.tips
   claim result.selected_tips == tips_selected(storm, readings, selection)
   claim if result.wind is not none { is_mostly_seen(readings[storm.first..storm.last + 1]) }
+  claim if wind_of(readings[storm.first..storm.last + 1]) returns wind { result.wind == wind }
 
   during = readings[storm.first..storm.last + 1]
   StormEvent {

@@ -38,7 +38,13 @@ pub fn Selection.with_arc(self, dial: Dial, arc: Arc?) -> Selection {
   }
 }
 
-pub fn Selection.without(self, dial: Dial) -> Selection { @with_arc(dial, none) }
+pub fn Selection.without(self, dial: Dial) -> Selection {
+  claim result.wind == if dial == :direction { :any_wind } else { @wind }
+  claim result.hours == if dial == :hour { none } else { @hours }
+  claim result.season == if dial == :season { none } else { @season }
+
+  @with_arc(dial, none)
+}
 
 pub fn Selection.uses(self, dial: Dial) -> Bool { @without(dial) != self }
 

@@ -60,6 +60,8 @@ const fewest_days = 3
 pub fn Span.with_days_around(self) -> Span {
   require 0 <= @first and 1 <= @hours and @end() <= record_days * 24
   claim 0 <= result.first <= @first and @end() <= result.end() <= record_days * 24
+  claim result.first % 24 == 0 and result.hours % 24 == 0
+  claim 72 <= result.hours <= max(72, @hours + 46)
 
   needed = (@end() - 1) / 24 - @first / 24 + 1
   days = max(needed, fewest_days)

@@ -49,3 +49,8 @@ test "east winds that are about as wet as the others give no verdict either way"
   expect 1.0 / 1.5 < wet_percent(east) / wet_percent(others) < 1.5
   expect tab.texts(css(".verdict strong")) == ["No clear sign of it at these times."]
 }
+
+test "one February storm doesn't back a hunch that's wrong" {
+  tab = open_tab("/?record=2&season=3-5")
+  expect tab.texts(css(".verdict strong")) == ["Too few storms to tell at these times."]
+}

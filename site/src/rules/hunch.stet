@@ -2,6 +2,9 @@
 import ./arc { Arc }
 import ./dials { Dial }
 import ./petals { Petal }
+import ./readings { Reading }
+import ./selection { Selection }
+import ./storms { Storm }
 
 // A quarter of the compass, by its first and last slots on the wind rose.
 pub table Quarter | first: Int | last: Int {
@@ -78,6 +81,45 @@ pub fn Evidence.verdict(self) -> Verdict {
 
   if @east.is_well_above(@others) { return :holds }
   if @others.is_well_above(@east) { :contradicted } else { :unclear }
+}
+
+// Whether it's known to have rained in this hour, at a selected time, with an east wind or else
+// with one of the others.
+spec fn is_wet_on_side(reading: Reading, selection: Selection, is_east: Bool) -> Bool {
+  from = reading.direction else return false
+  reading.missed == 0
+    and reading.tips > 0
+    and selection.without(:direction).has(reading)
+    and (45 <= from < 135) == is_east
+}
+
+spec fn storms_on_side(
+  readings: [Reading],
+  storms: [Storm],
+  selection: Selection,
+  is_east: Bool,
+) -> Int {
+  storms.count(storm => {
+    storm.first <= storm.last < readings.size
+      and readings[storm.first..storm.last + 1].any(
+        hour => is_wet_on_side(hour, selection, is_east)
+      )
+  })
+}
+
+// The hunch is never backed or denied on fewer than five storms from the wetter side.
+pub proof fn a_few_storms_decide_nothing(readings: [Reading], selection: Selection) {
+  claim if storms.find_storms(readings) returns found {
+    if petals.petals(readings, selection, :direction, :chance) returns rose {
+      if weigh(rose) returns evidence {
+        match evidence.verdict() {
+          :holds => storms_on_side(readings, found, selection, true) >= 5
+          :contradicted => storms_on_side(readings, found, selection, false) >= 5
+          else => true
+        }
+      }
+    }
+  }
 }
 
 // The quarter whose winds brought the most rain, given the rose's petals for rainfall.

@@ -1,6 +1,8 @@
 import test_tabs { css, open_tab }
 import ../app { open_cleared }
-import ../model { PlainHour, millimetres, partition, plain_hours, timed_tips, wet_percent }
+import ../model {
+  PlainHour, millimetres, partition, plain_hours, plain_storms, timed_tips, wet_percent,
+}
 import ./dial { sweep }
 
 with test_tabs
@@ -53,4 +55,46 @@ test "east winds that are about as wet as the others give no verdict either way"
 test "one February storm doesn't back a hunch that's wrong" {
   tab = open_tab("/?record=2&season=3-5")
   expect tab.texts(css(".verdict strong")) == ["Too few storms to tell at these times."]
+}
+
+// The verdict on the hours of a record that pass a test.
+fn expected_headline(record: [PlainHour], is_chosen: fn(PlainHour) -> Bool) -> Text {
+  known = record.filter(hour => is_chosen(hour) and not hour.is_calm() and not hour.follows_outage)
+  (east, others) = partition(known, hour => hour.is_from(45, 135))
+  (east_wet, others_wet) = (east.count(hour => hour.tips > 0), others.count(hour => hour.tips > 0))
+  if min(east.size, others.size) < 50 or east_wet + others_wet < 20 {
+    return "Too few hours to tell"
+  }
+
+  (east_storms, other_storms) = storm_counts(record, is_chosen)
+  if 2 * east_wet * others.size >= 3 * others_wet * east.size {
+    if east_storms >= 5 { "The hunch holds" } else { "Too few storms to tell" }
+  } else if 2 * others_wet * east.size >= 3 * east_wet * others.size {
+    if other_storms >= 5 { "The hunch is wrong" } else { "Too few storms to tell" }
+  } else {
+    "No clear sign of it"
+  }
+}
+
+// How many of a record's storms had a chosen wet hour with an east wind, and with any other.
+fn storm_counts(record: [PlainHour], is_chosen: fn(PlainHour) -> Bool) -> (Int, Int) {
+  storms = plain_storms(record).map(storm => {
+    storm.filter(hour => is_chosen(hour) and not hour.is_calm() and not hour.follows_outage)
+  })
+
+  (
+    storms.count(storm => storm.any(hour => hour.is_from(45, 135))),
+    storms.count(storm => storm.any(hour => not hour.is_from(45, 135))),
+  )
+}
+
+test "in every month, the verdict rests on enough hours and enough storms" {
+  set_time_limit(120s)
+  record = each(1, 2)
+  (tab, hours) = (open_tab("/?record={record}&season=0-2"), plain_hours(seed: record))
+  for month in 1..=12 {
+    tab.visit("/?record={record}&season={3 * month - 3}-{3 * month - 1}")
+    headline = expected_headline(hours, hour => hour.date.month == month)
+    expect tab.texts(css(".verdict strong")) == ["{headline} at these times."]
+  }
 }

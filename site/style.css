@@ -26,7 +26,7 @@ html, body { background: var(--paper); color: var(--ink) }
 
 main {
   display: grid;
-  grid-template-columns: minmax(0, 1fr) minmax(0, 30rem);
+  grid-template-columns: minmax(0, 1fr) minmax(0, 33rem);
   gap: 0.8rem 1.5rem;
   max-width: 80rem;
   margin-inline: auto;

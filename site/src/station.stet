@@ -28,7 +28,7 @@ pub live selection = if @held is some(grip) {
   @settled
 }
 
-live storms = find_storms(@readings)
+pub live storms = find_storms(@readings)
 pub live selected_storms = events.storm_events(@readings, @storms, @selection)
 
 fn go_to(next: Look, step_name: Str = "") {

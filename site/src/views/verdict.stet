@@ -6,17 +6,18 @@ import ../station
 import ./words
 
 table headline(verdict: Verdict) -> Str {
-  :holds         => "The hunch holds"
-  :unclear       => "No clear sign of it"
-  :contradicted  => "The hunch is wrong"
-  :too_few_hours => "Too few hours to tell"
+  :holds          => "The hunch holds"
+  :unclear        => "No clear sign of it"
+  :contradicted   => "The hunch is wrong"
+  :too_few_hours  => "Too few hours to tell"
+  :too_few_storms => "Too few storms to tell"
 }
 
 fn share(chance: Chance) -> Text { words.percent(summary.percent(chance.wet, chance.hours)) }
 
 pub view HunchVerdict() {
   live when = station.selection.without(:direction)
-  live evidence = hunch.weigh(petals.petals(station.readings, @when, :direction, :chance))
+  live evidence = hunch.weigh(station.readings, station.storms, @when)
   live rainfall = petals.petals(station.readings, @when, :direction, :rainfall)
 
   <aside class="verdict" aria-label="The hunch">
@@ -30,7 +31,8 @@ pub view HunchVerdict() {
       if @evidence.verdict() == :too_few_hours {
         "There’s too little wind or rain here to judge. Try a wider arc of hours or of the year."
       } else {
-        "It rains in {share(@evidence.east)} of the hours with an east wind, and in {share(@evidence.others)} with any other. "
+        "It rains in {share(@evidence.east)} of the hours with an east wind ({words.count(@evidence.east_storms, "storm")}), "
+        "and in {share(@evidence.others)} with any other ({words.count(@evidence.other_storms, "storm")}). "
         if hunch.wettest_quarter(@rainfall) is some(quarter) {
           "The most rain in all, {words.millimetres(hunch.rain_from(@rainfall, quarter))}, comes from the {quarter.name}."
         }

@@ -7,7 +7,9 @@ import ./dial { sweep }
 
 with test_tabs
 
-pub fn expected_evidence(hours: [PlainHour]) -> Text {
+fn expected_evidence(record: [PlainHour], is_chosen: fn(PlainHour) -> Bool) -> Text {
+  hours = record.filter(hour => is_chosen(hour))
+  (east_storms, other_storms) = storm_counts(record, is_chosen)
   (east, others) =
     partition(hours.filter(hour => not hour.is_calm()), hour => hour.is_from(45, 135))
   quarters = [("north", 315), ("east", 45), ("south", 135), ("west", 225)].map(((name, from)) => {
@@ -15,8 +17,8 @@ pub fn expected_evidence(hours: [PlainHour]) -> Text {
   })
 
   (tips, wettest) = quarters.max() else panic("there are no quarters")
-  "It rains in {wet_percent(east).to_fixed(0)}% of the hours with an east wind, "
-    + "and in {wet_percent(others).to_fixed(0)}% with any other. "
+  "It rains in {wet_percent(east).to_fixed(0)}% of the hours with an east wind ({east_storms.with_noun("storm", "storms")}), "
+    + "and in {wet_percent(others).to_fixed(0)}% with any other ({other_storms.with_noun("storm", "storms")}). "
     + "The most rain in all, {millimetres(tips)}, comes from the {wettest}."
 }
 
@@ -24,11 +26,11 @@ test "the verdict follows the season, and pays no heed to the rose's own arc" {
   (tab, hours) = (open_cleared(), plain_hours())
   sweep(tab, "direction", [200.0, 250.0])
   expect tab.texts(css(".verdict strong")) == ["The hunch holds."]
-  expect tab.texts(css(".verdict .note")) == [expected_evidence(hours)]
+  expect tab.texts(css(".verdict .note")) == [expected_evidence(hours, _ => true)]
 
   sweep(tab, "season", [155.0, 235.0])
-  summer = hours.filter(hour => 6 <= hour.date.month <= 8)
-  expect tab.texts(css(".verdict .note")) == [expected_evidence(summer)]
+  summer = expected_evidence(hours, hour => 6 <= hour.date.month <= 8)
+  expect tab.texts(css(".verdict .note")) == [summer]
 
   sweep(tab, "hour", [5.0])
   expect tab.texts(css(".verdict strong")) == ["Too few hours to tell at these times."]
@@ -36,12 +38,12 @@ test "the verdict follows the season, and pays no heed to the rose's own arc" {
 
 test "the verdict and the wettest quarter follow the hours and the season together" {
   tab = open_tab("/?wind=calm&hours=20-3&season=33-5")
-  winter_nights = plain_hours().filter(hour => {
+  winter_nights = expected_evidence(plain_hours(), hour => {
     (hour.clock >= 20 or hour.clock <= 3) and hour.date.month is 12 | 1 | 2
   })
 
   expect tab.texts(css(".verdict strong")) == ["The hunch holds at these times."]
-  expect tab.texts(css(".verdict .note")) == [expected_evidence(winter_nights)]
+  expect tab.texts(css(".verdict .note")) == [winter_nights]
 }
 
 test "east winds that are about as wet as the others give no verdict either way" {
@@ -55,6 +57,53 @@ test "east winds that are about as wet as the others give no verdict either way"
 test "one February storm doesn't back a hunch that's wrong" {
   tab = open_tab("/?record=2&season=3-5")
   expect tab.texts(css(".verdict strong")) == ["Too few storms to tell at these times."]
+  expect tab.texts(css(".verdict .note"))[0].starts_with(
+    "It rains in 14% of the hours with an east wind (1 storm), and in 8% with any other (24 storms). "
+  )
+}
+
+test "the wetter side needs five storms, and the other side needs none" {
+  set_time_limit(120s)
+  tab = open_tab("/")
+  for (address, headline, evidence) in [
+    ("record=1", "The hunch holds.", ["east wind (86 storms)", "other (297 storms)"]),
+    ("record=2", "The hunch is wrong.", ["east wind (18 storms)", "other (301 storms)"]),
+    (
+      "record=1&season=6-8",
+      "Too few storms to tell at these times.",
+      ["east wind (4 storms)", "other ("],
+    ),
+    (
+      "record=1&season=21-23",
+      "The hunch holds at these times.",
+      ["east wind (5 storms)", "other ("],
+    ),
+    (
+      "record=2&season=17-17",
+      "Too few storms to tell at these times.",
+      ["east wind (0 storms)", "other (4 storms)"],
+    ),
+    (
+      "record=2&season=16-16",
+      "The hunch is wrong at these times.",
+      ["east wind (0 storms)", "other (5 storms)"],
+    ),
+  ] {
+    tab.visit("/?wind=all&{address}")
+    expect tab.texts(css(".verdict strong")) == [headline]
+    for words in evidence { expect tab.has_text(css(".verdict .note"), words) }
+  }
+}
+
+test "the longest verdicts keep to their box, whose height is fixed" {
+  set_time_limit(120s)
+  tab = open_tab("/")
+  tab.resize(each(1000, 1280), 800)
+  for address in ["/?record=2&season=3-5", "/?hours=1-23"] {
+    tab.visit(address)
+    (box, note) = (tab.bounding_box(css(".verdict")), tab.bounding_box(css(".verdict .note")))
+    expect note.y + note.height <= box.y + box.height + 1.0
+  }
 }
 
 // The verdict on the hours of a record that pass a test.
@@ -96,5 +145,9 @@ test "in every month, the verdict rests on enough hours and enough storms" {
     tab.visit("/?record={record}&season={3 * month - 3}-{3 * month - 1}")
     headline = expected_headline(hours, hour => hour.date.month == month)
     expect tab.texts(css(".verdict strong")) == ["{headline} at these times."]
+    if headline != "Too few hours to tell" {
+      evidence = expected_evidence(hours, hour => hour.date.month == month)
+      expect tab.texts(css(".verdict .note")) == [evidence]
+    }
   }
 }

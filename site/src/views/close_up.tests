@@ -204,3 +204,20 @@ test "the keys and a finger read out every hour just as the pointer does" {
   tab.focus("The day after")
   expect note(tab) == account
 }
+
+test "a storm that fell in an outage has its amount in the rain plot, and no bar" {
+  tab = open_tab("/?record=1&wind=all&season=2-2")
+  tab.click("25 Jan 2024, 06:00")
+  expect title(tab) == "The storm of 25 Jan 2024"
+  expect tab.texts(css(".recovered")) == ["9.4 mm"] and tab.count(css(".bar")) == 0
+  tab.click("Outages and resets")
+  expect tab.texts(css(".logbook tr", showing: "25 Jan 2024, 06:00"))[0].contains("61 h")
+}
+
+test "a day that ends in a wet outage isn't passed off as dry" {
+  tab = open_cleared()
+  click_day(tab, 2024, 24)
+  tab.hover(css("h1"))
+  expect note(tab)
+    == "No rain was recorded. The station then went out, so any later rain isn’t counted here."
+}

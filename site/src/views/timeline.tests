@@ -55,3 +55,10 @@ test "the strips fade whatever fails a choice of calm or an arc across midnight"
   left_out = plain_hours().filter(hour => not hour.is_calm() or 4 <= hour.clock < 22)
   expect filled_hours(tab, "veil") == left_out.map(hour => hour.entry.hour)
 }
+
+test "the hour that ends an outage is painted with it" {
+  // 25 January 2024 at 06:00, and 27 January at 19:00.
+  (first, last) = (24 * 24 + 6, 26 * 24 + 19)
+  painted = filled_hours(open_tab("/?record=1"), "outage").filter(hour => hour < 31 * 24)
+  expect painted == List.filled_by(last - first + 1, i => first + i)
+}

@@ -39,6 +39,12 @@ pub fn plain_hours(seed: Int = 1) -> List<PlainHour> {
   hours
 }
 
+// The hours that have no rain of their own in the log, since they or the hour before have no line.
+pub fn hours_of_unknown_rain(hours: [PlainHour]) -> List<Int> {
+  known = Set.of(hours.filter(hour => not hour.follows_outage).map(hour => Int(hour.entry.hour)))
+  List.filled_by(26_304, hour => Int(hour)).filter(hour => not known.has(hour))
+}
+
 pub fn PlainHour.is_calm(self) -> Bool { @entry.speed < 3 }
 
 // Whether the wind is from `low` up to `high`, going clockwise.

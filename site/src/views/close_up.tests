@@ -221,3 +221,46 @@ test "a day that ends in a wet outage isn't passed off as dry" {
   expect note(tab)
     == "No rain was recorded. The station then went out, so any later rain isn’t counted here."
 }
+
+// An attribute of each element of the chart that has a class, as a number of hours out of 72.
+fn in_hours(tab: BrowserTab, class: Str, attribute: Str) -> List<F64> {
+  List.filled_by(tab.count(css(".close-up svg .{class}")), i => {
+    element = css(".close-up svg :nth-child({i + 1} of .{class})")
+    72.0 * number_in(tab.attribute(element, attribute) else "") / 524.0
+  })
+}
+
+// The hours of the record that a class of rectangles covers, in a chart that begins at `first`.
+fn covered_hours(tab: BrowserTab, class: Str, first: Int) -> List<Int> {
+  widths = in_hours(tab, class, "width")
+  var hours = List<Int>()
+  for i, x in in_hours(tab, class, "x") {
+    for offset in 0..widths[i].round().to_int_clamped() {
+      hours.push(first + x.round().to_int_clamped() + offset)
+    }
+  }
+
+  hours
+}
+
+test "at both ends of every outage, the rain plot greys what's unknown and gives what came back" {
+  set_time_limit(120s)
+  record = each(1, 2)
+  (tab, hours) = (open_tab("/?record={record}"), plain_hours(seed: record))
+  (ends, unknown) = (hours.filter(hour => hour.follows_outage), model.hours_of_unknown_rain(hours))
+  expect ends.any(end => end.tips > 0) and ends.any(end => end.tips == 0)
+  for day in Set.of(ends.flat_map(end => [end.since / 24, end.entry.hour / 24])) {
+    date = model.date_of(24 * day)
+    click_day(tab, date.year, date.day_of_year() - 1)
+    first = 24 * (day - 1).clamp(0, 1093)
+    greyed = covered_hours(tab, "outage", first) + covered_hours(tab, "unknown-rain", first)
+    expect greyed.sorted() == unknown.filter(hour => first <= hour < first + 72)
+    expect covered_hours(tab, "bar", first).all(hour => not unknown.has(hour))
+
+    wet = ends.filter(end => end.tips > 0 and end.since < first + 72 and first <= end.entry.hour)
+    expect tab.texts(css(".recovered")) == wet.map(end => millimetres(end.tips))
+    for i, x in in_hours(tab, "recovered", "x") {
+      expect F64(max(wet[i].since - first, 0)) < x < F64(min(wet[i].entry.hour + 1 - first, 72))
+    }
+  }
+}

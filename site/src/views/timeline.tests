@@ -62,3 +62,10 @@ test "the hour that ends an outage is painted with it" {
   painted = filled_hours(open_tab("/?record=1"), "outage").filter(hour => hour < 31 * 24)
   expect painted == List.filled_by(last - first + 1, i => first + i)
 }
+
+test "in any record, an hour is painted as an outage just when its rain is unknown" {
+  set_time_limit(120s)
+  record = each(1, 2, 14, 18, 9999)
+  painted = filled_hours(open_tab("/?record={record}"), "outage")
+  expect painted == model.hours_of_unknown_rain(plain_hours(seed: record))
+}

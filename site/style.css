@@ -217,7 +217,8 @@ h2 { margin: 0; font: 700 1.15rem var(--font-heading) }
 .close-up .row-title { fill: var(--ink); font-weight: 600 }
 .close-up .grid { fill: none; stroke: var(--line) }
 .close-up .in-focus { fill: var(--brass); fill-opacity: 0.1 }
-.close-up rect.outage { fill-opacity: 0.35 }
+.close-up rect.outage, .unknown-rain { fill: var(--gone); fill-opacity: 0.35 }
+.close-up .recovered { fill: var(--rain-3); font-weight: 700; text-anchor: middle; dominant-baseline: central; paint-order: stroke; stroke: var(--panel); stroke-width: 2px; stroke-linejoin: round }
 .close-up rect.suspect { fill-opacity: 0.26 }
 .close-up .cursor { fill: var(--ink); fill-opacity: 0.1 }
 .arrow, .garden, .airfield, .counter { fill: none; stroke-linecap: round; stroke-linejoin: round }

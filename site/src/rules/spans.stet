@@ -37,6 +37,18 @@ pub fn outage_before(reading: Reading) -> Span? {
   Span { first: reading.hour - reading.missed, hours: reading.missed }
 }
 
+// The hours in which a reading's tips may have fallen, if it ends an outage. Its own hour's rain is
+// as unknown as theirs, so that's one more than the outage's length.
+pub fn unknown_rain(reading: Reading) -> Span? {
+  claim (result is none) == (reading.timed_tips() is not none)
+  claim if result is some(span) {
+    span.first == reading.hour - reading.missed and span.end() == reading.hour + 1
+  }
+
+  outage = try outage_before(reading)
+  Span { ..outage, hours: outage.hours + 1 }
+}
+
 pub fn readings_in(readings: [Reading], span: Span) -> [Reading] {
   from = readings.partition_point(reading => reading.hour < span.first)
   readings[from..readings.partition_point(reading => reading.hour < span.end())]

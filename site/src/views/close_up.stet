@@ -29,6 +29,10 @@ fn account(current: Focus) -> Text {
     text.add(" Of that, {words.millimetres(unseen)} fell in an outage.")
   }
 
+  if during.last()?.hour != current.span.end() - 1 {
+    text.add(" The station then went out, so any later rain isn’t counted here.")
+  }
+
   if during.any(reading => reading.was_reset) { text.add(" Its counter was reset.") }
   if suspect > 0 {
     text.add(" The thermometer probably read high for {words.count(suspect, "hour")}.")
@@ -127,6 +131,9 @@ pub view CloseUp() {
       <traces.WindArrows readings={@shown} days={@days}/>
       <traces.Temperatures readings={@shown} days={@days}/>
       <traces.RainBars readings={@shown} days={@days}/>
+      for reading in station.readings.filter(reading => reading.missed > 0) key reading.hour {
+        <traces.OutageRain reading={reading} days={@days}/>
+      }
       <traces.Counter readings={@shown} days={@days}/>
     </svg>
     <div class="legend">

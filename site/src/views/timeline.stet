@@ -4,7 +4,7 @@ import ../rules/calendar { first_year, start_of_year, year_count }
 import ../rules/lens { rain_band }
 import ../rules/readings { Reading }
 import ../rules/selection { Selection }
-import ../rules/spans { Span, outage_before, readings_in, spans_where }
+import ../rules/spans { Span, readings_in, spans_where, unknown_rain }
 import ../station
 import ./words
 
@@ -117,7 +117,7 @@ view Weather(readings: List<Reading>, year: Span) {
 }
 
 view Faults(year: Span) {
-  <path class="outage" d={cells(station.readings.filter_map(outage_before), year)}/>
+  <path class="outage" d={cells(station.readings.filter_map(unknown_rain), year)}/>
   for reading in readings_in(station.readings, year).filter(reading => reading.was_reset)
       key reading.hour {
     <path class="reset" d="M{(reading.hour - year.first) / 24} 0 m-1 -2.2 h3 l-1.5 2.2 z"/>

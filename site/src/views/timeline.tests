@@ -32,8 +32,8 @@ test "the strips show the rain, the doubtful hours, the outages and the selectio
   left_out = hours.filter(hour => not (hour.is_from(315, 45) and hour.date.month is 12 | 1))
   expect filled_hours(tab, "veil") == left_out.map(hour => hour.entry.hour)
 
-  logged_or_not = hours.map(hour => Int(hour.entry.hour)) + filled_hours(tab, "outage")
-  expect logged_or_not.sorted() == List.filled_by(26_304, hour => Int(hour))
+  known = hours.filter(hour => not hour.follows_outage).map(hour => Int(hour.entry.hour))
+  expect (known + filled_hours(tab, "outage")).sorted() == List.filled_by(26_304, hour => Int(hour))
 }
 
 test "each reset is marked over its day" {

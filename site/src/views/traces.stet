@@ -1,13 +1,18 @@
 // The close-up's chart: wind, temperature, rain and the raw counter, hour by hour.
 import ../rules/lens { rain_band }
 import ../rules/readings { Reading }
-import ../rules/spans { Span }
+import ../rules/spans { Span, unknown_rain }
 import ./words
 
 pub const width = 560.0
 pub const height = 372.0
 pub const plot_width = 524.0
 const plot_height = 350.0
+const rain_top = 190.0
+const rain_bottom = 268.0
+
+// An amount of rain needs about this much room to be written level.
+const amount_width = 70.0
 
 // A row of the chart, which shows values from `low` to `high`.
 data Row { top: F64, bottom: F64, low: Int, high: Int }
@@ -98,7 +103,7 @@ pub view Temperatures(readings: List<Reading>, days: Span) {
 pub view RainBars(readings: List<Reading>, days: Span) {
   live wet = readings.filter(reading => (reading.timed_tips() else 0) > 0)
   live most = max((@wet.map(reading => reading.tips).max() else 0).ceil_div(5), 2)
-  live row = Row { top: 190.0, bottom: 268.0, low: 0, high: 5 * @most }
+  live row = Row { top: rain_top, bottom: rain_bottom, low: 0, high: 5 * @most }
 
   <Frame title="Rain, mm an hour" row={@row} low="0" high="{@most}"/>
   for reading in @wet key reading.hour {
@@ -109,6 +114,28 @@ pub view RainBars(readings: List<Reading>, days: Span) {
       y={@row.y(reading.tips)}
       height={@row.bottom - @row.y(reading.tips)}
     />
+  }
+}
+
+// The rain plot's part of the outage that `reading` ends. The reading's hour is grey in this row
+// alone, since its wind and temperature are known. Its tips have no hour, and so no bar.
+pub view OutageRain(reading: Reading, days: Span) {
+  span = unknown_rain(reading) else return
+  (from, to) = (x_of(max(span.first, days.first), days), x_of(min(span.end(), days.end()), days))
+  if days.has(reading.hour) {
+    left = x_of(reading.hour, days)
+    <rect class="unknown-rain" x={left} width={to - left} y={rain_top} height={rain_bottom - rain_top}/>
+  }
+  if reading.tips > 0 and from < to {
+    (x, y) = ((from + to) / 2.0, (rain_top + rain_bottom) / 2.0)
+    <text
+      class="recovered"
+      x={x}
+      y={y}
+      transform={if to - from < amount_width { "rotate(-90 {x} {y})" }}
+    >
+      {words.millimetres(reading.tips)}
+    </text>
   }
 }
 

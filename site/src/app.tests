@@ -1,4 +1,4 @@
-import test_tabs { BrowserTab, css, open_tab }
+import test_tabs { BoundingBox, BrowserTab, css, open_tab }
 import ./model { share, plain_hours, timed_tips, wet_percent }
 
 with test_tabs
@@ -127,4 +127,25 @@ test "a petal with too few hours for a share is marked, and isn't drawn as zero"
 test "the page stands up to random use" {
   set_time_limit(120s)
   open_tab("/").run_random_steps(40)
+}
+
+// Whether a chip comes within a pixel of any dial's labels.
+fn is_a_chip_on_a_label(tab: BrowserTab) -> Bool {
+  labels = tab.bounding_boxes(css(".dial .label"))
+  tab.bounding_boxes(css(".choice")).any(chip => {
+    around = BoundingBox {
+      x: chip.x - 1.0,
+      y: chip.y - 1.0,
+      width: chip.width + 2.0,
+      height: chip.height + 2.0,
+    }
+
+    labels.any(label => label.overlaps(around))
+  })
+}
+
+test "on a phone, a long season's chip is clear of the months" {
+  tab = open_tab("/?record=1&wind=all&hours=22-3&season=32-5")
+  tab.resize(360, 740)
+  expect choices(tab)[2] == "21 Nov to end of Feb" and not is_a_chip_on_a_label(tab)
 }

@@ -1,4 +1,4 @@
-import test_tabs { BoundingBox, BrowserTab, css, open_tab }
+import test_tabs { BoundingBox, BrowserTab, css, open_blank_tab, open_tab }
 import ./model { share, plain_hours, timed_tips, wet_percent }
 
 with test_tabs
@@ -148,4 +148,19 @@ test "on a phone, a long season's chip is clear of the months" {
   tab = open_tab("/?record=1&wind=all&hours=22-3&season=32-5")
   tab.resize(360, 740)
   expect choices(tab)[2] == "21 Nov to end of Feb" and not is_a_chip_on_a_label(tab)
+}
+
+test "at any width, with a mouse or a finger, the longest chips touch no label and no other chip" {
+  set_time_limit(120s)
+  tab = open_blank_tab()
+  if each(false, true) { tab.add_touch_screen() }
+  for wind in ["0-35", "11-35", "calm"] {
+    tab.visit("/?wind={wind}&hours=22-3&season=14-5")
+    for width in [320, 360, 412, 736, 737, 800, 992, 993, 1100, 1280, 1600] {
+      tab.resize(width, 800)
+      chips = tab.bounding_boxes(css(".choice"))
+      expect not is_a_chip_on_a_label(tab) and not tab.overflows_horizontally(css("html"))
+      expect chips.all(chip => chips.count(other => other.overlaps(chip)) == 1)
+    }
+  }
 }

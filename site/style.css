@@ -100,7 +100,8 @@ h2 { margin: 0; font: 700 1.15rem var(--font-heading) }
 .dial-direction { grid-area: direction; --dial-text: 12px }
 .dial-hour { grid-area: hour }
 .dial-season { grid-area: season }
-.dial header { display: flex; flex-wrap: wrap; gap: 0 0.45rem; align-items: center; justify-content: center; min-height: 1.9rem }
+/* A header has room for one line of a chip, and a second would fall on the dial's labels. */
+.dial header { display: flex; flex-wrap: wrap; gap: 0 0.45rem; align-items: center; justify-content: center; min-height: 1.9rem; white-space: nowrap }
 
 .choice { display: inline-flex; gap: 0.2rem; align-items: center; color: var(--faint); font-variant-numeric: tabular-nums }
 .choice.chosen { padding: 0.1rem 0.3rem 0.1rem 0.65rem; border-radius: 1rem; background: var(--tint); color: var(--ink) }
@@ -254,6 +255,7 @@ h2 { margin: 0; font: 700 1.15rem var(--font-heading) }
   .dial-direction header { flex-flow: row; justify-content: center; height: 2rem }
   .dial-direction > svg { max-width: 18.5rem }
   .choice, .caption { font-size: 0.78rem }
+  .choice.chosen { gap: 0; padding-inline: 0.5rem 0.1rem }
   .dial:not(.dial-direction) .caption { min-height: 3em }
   .dial:not(.dial-direction) .hub-label { display: none }
   .dial:not(.dial-direction) .hub-value { translate: 0 7px; font-size: 17px }

@@ -137,6 +137,7 @@ h2 { margin: 0; font: 700 1.15rem var(--font-heading) }
 .hub circle { fill: var(--panel); stroke: var(--line) }
 .hub:hover circle { stroke: var(--brass) }
 .hub.chosen circle { stroke: var(--brass); stroke-width: 5 }
+.dial-direction .hub-label { font-size: min(var(--dial-text), 13px) }
 .hub .hub-value { fill: var(--ink); font-size: 15.5px; font-weight: 700 }
 
 .petal { pointer-events: none }

@@ -77,6 +77,16 @@ test "the rose's hub shows and picks the calm hours" {
   expect choices(tab)[0] == "anywhere"
 }
 
+test "the rose's hub says that its number is for when it's calm, in words that fit it" {
+  tab = open_tab("/?record=1")
+  tab.resize(each(360, 800, 1280), 800)
+  expect tab.texts(css(".dial-direction .hub text")) == ["1%", "when calm"]
+
+  // The label is below the middle, where the hub is narrower.
+  hub = tab.bounding_box(css(".dial-direction .hub circle"))
+  expect tab.bounding_box(css(".dial-direction .hub-label")).width < 0.85 * hub.width
+}
+
 test "Escape in the middle of a sweep brings the old arc back" {
   tab = open_cleared()
   sweep(tab, "direction", [50.0, 130.0])

@@ -68,7 +68,7 @@ view Hub(dial: Dial, others: Selection, is_chosen: Bool) {
     <circle r={hub_radius}/>
     <text class="hub-value" y="-7">{lenses.reading(station.lens, @total)}</text>
     <text class="hub-label" y="13">
-      if dial == :direction { "calm" } else { {words.choice(others, dial)} }
+      if dial == :direction { "when calm" } else { {words.choice(others, dial)} }
     </text>
   </g>
 }

@@ -122,9 +122,16 @@ pub view RainBars(readings: List<Reading>, days: Span) {
 pub view OutageRain(reading: Reading, days: Span) {
   span = unknown_rain(reading) else return
   (from, to) = (x_of(max(span.first, days.first), days), x_of(min(span.end(), days.end()), days))
+
   if days.has(reading.hour) {
     left = x_of(reading.hour, days)
-    <rect class="unknown-rain" x={left} width={to - left} y={rain_top} height={rain_bottom - rain_top}/>
+    <rect
+      class="unknown-rain"
+      x={left}
+      width={to - left}
+      y={rain_top}
+      height={rain_bottom - rain_top}
+    />
   }
   if reading.tips > 0 and from < to {
     (x, y) = ((from + to) / 2.0, (rain_top + rain_bottom) / 2.0)

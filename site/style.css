@@ -150,9 +150,9 @@ h2 { margin: 0; font: 700 1.15rem var(--font-heading) }
 .legend .key-unknown { width: 0.45rem; height: 0.45rem; border: 1px solid var(--faint); border-radius: 50% }
 .legend .key-needle { width: 1rem; height: 2px; background: var(--needle) }
 .legend .key-usual { width: 1rem; height: 0; border-top: 1px dashed var(--ink); border-radius: 0 }
-.caption { min-height: 1.5em; margin: 0.2rem 0 0; color: var(--faint); font-size: 0.88rem; white-space: nowrap }
-/* A second line hangs in the room beside the taller rose, and so moves no dial. */
-.dial:not(.dial-direction) .caption { height: 1.5em; white-space: normal }
+/* The rose's caption keeps room for a second line, and the others' hang beside it, so no dial moves. */
+.caption { min-height: 3em; margin: 0.2rem 0 0; color: var(--faint); font-size: 0.88rem }
+.dial:not(.dial-direction) .caption { min-height: 1.5em; height: 1.5em }
 .caption b { color: var(--ink) }
 .brush { cursor: grab }
 .beam { fill: var(--brass); fill-opacity: 0.11 }

@@ -113,6 +113,19 @@ test "the longest readout stays under its dial, and moves no dial" {
   expect after.map(box => box.y - after[0].y) == before.map(box => box.y - before[0].y)
 }
 
+test "captions that say how few hours they have stay under their dials, and move no dial" {
+  set_time_limit(120s)
+  tab = open_tab("/?show=heat&wind=all")
+  tab.resize(each(360, 745, 1000, 1280), 800)
+  before = tab.bounding_boxes(css(".dial > svg"))
+  tab.visit("/?show=heat&wind=28-30&hours=9-15&season=0-2")
+  expect tab.texts(css(".caption"))[0]
+    == "Average direction of the high readings: 282° WNW, from only 1 hour"
+  expect not tab.overflows_horizontally(css(".caption"))
+  after = tab.bounding_boxes(css(".dial > svg"))
+  expect after.map(box => box.y - after[0].y) == before.map(box => box.y - before[0].y)
+}
+
 test "a petal with too few hours for a share is marked, and isn't drawn as zero" {
   tab = open_tab("/?wind=9-9&season=0-8")
   east = plain_hours().filter(hour => hour.is_from(85, 95) and hour.date.month <= 3)

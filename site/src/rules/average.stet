@@ -21,8 +21,13 @@ fn cosine(angle: Angle) -> Int {
   sine(if angle < 270 { angle + 90 } else { angle - 270 })
 }
 
-// Where the arrows so far lead, and how many there were.
-pub type Average { across: Int = 0, up: Int = 0, pub readonly weight: Int = 0 }
+// Where the arrows so far lead, and how many there were. `count` is how many angles added any.
+pub type Average {
+  across: Int = 0,
+  up: Int = 0,
+  pub readonly weight: Int = 0,
+  pub readonly count: Int = 0,
+}
 
 pub fn Average.new() -> Average { Average {} }
 
@@ -31,6 +36,7 @@ pub fn Average.add(edit self, angle: Angle, weight: Size = 1) {
   @across += weight * sine(angle)
   @up += weight * cosine(angle)
   @weight += weight
+  if weight > 0 { @count += 1 }
 }
 
 // How well the angles agree, from 0 if they cancel out to 1 if they're all the same.
@@ -52,6 +58,7 @@ pub spec fn Average.is_sum_of(self, arrows: [Arrow]) -> Bool {
   @across == arrows.sum(arrow => arrow.weight * sine(arrow.angle))
     and @up == arrows.sum(arrow => arrow.weight * cosine(arrow.angle))
     and @weight == arrows.sum(arrow => arrow.weight)
+    and @count == arrows.count(arrow => arrow.weight > 0)
 }
 
 // Whether `angle()` gives an average at all.

@@ -10,7 +10,7 @@ pub type Band = Int where 0 <= it < band_count
 // The thermometer counts as high from this many tenths of a degree above the airfield's.
 const high_from = 10
 
-// A share of fewer hours than this is mostly luck, so it isn't drawn.
+// A share of fewer hours than this is mostly luck, so it isn't drawn. An average of fewer says so.
 pub const fewest_hours = 10
 
 // What one reading adds to a petal. For a lens that shows a share, `base` is what it's a share of.

@@ -46,7 +46,7 @@ test "a share needs enough hours, and a total doesn't" {
 test "the needle leaves out calms, and gives up when the rain comes from both sides" {
   small_hours = Selection { hours: Dial.hour.arc(23, 2) }
   northerly = needle(sample_readings(), small_hours, :direction, :rainfall)
-  expect (northerly.weight, northerly.angle()) == (7, some(1))
+  expect (northerly.weight, northerly.count, northerly.angle()) == (7, 2, some(1))
   expect needle(sample_readings(), Selection {}, :direction, :rainfall).angle() is none
 }
 

@@ -2,6 +2,7 @@
 import icons { Icon }
 import ../rules/average { Average }
 import ../rules/dials { Dial }
+import ../rules/lens { fewest_hours }
 import ../rules/petals { Petal }
 import ../rules/selection { Selection }
 import ../station
@@ -149,6 +150,7 @@ view Caption(dial: Dial, shown: List<Petal>, average: Average, hovered: Int?) {
     } else if average.angle() is some(angle) {
       "Average {quantity(dial)} of {lenses.subject(station.lens)}: "
       <b>{words.angle_name(dial, angle)}</b>
+      if average.count < fewest_hours { ", from only {words.count(average.count, "hour")}" }
     } else if dial == :direction and station.selection.wind == :calm {
       "Calm hours have no direction"
     } else if average.weight == 0 {

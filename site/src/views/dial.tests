@@ -407,5 +407,29 @@ test "rain that all fell on the 31st isn't dated the 30th" {
   })
 
   expect wet.size > 0 and wet.all(hour => hour.date.day == 31)
-  expect captions(tab)[2] == "Average date of the wet hours: 30 or 31 Jan"
+  expect captions(tab)[2]
+    == "Average date of the wet hours: 30 or 31 Jan, from only {wet.size} hours"
+}
+
+test "an average of fewer than ten hours says how few" {
+  winter_nights = "/?record=1&show=rainfall&hours=22-2&season=33-5"
+  tab = open_tab("{winter_nights}&wind=33-3")
+  expect captions(tab)[0] == "Average direction of the rain: 325° NW, from only 2 hours"
+  tab.visit("{winter_nights}&wind=28-4")
+  expect captions(tab).count(caption => caption.ends_with(", from only 9 hours")) == 3
+  tab.visit("{winter_nights}&wind=28-5")
+  expect captions(tab).count(caption => caption.starts_with("Average")) == 3
+  expect not captions(tab).any(caption => caption.contains("from only"))
+}
+
+test "a calm hour counts toward the average time, and not toward the average direction" {
+  tab = open_tab("/?show=heat&wind=all&hours=11-12&season=0-2")
+  high = plain_hours().filter(hour => {
+    hour.weight(:heat) > 0 and hour.clock is 11 | 12 and hour.date.month == 1
+  })
+
+  windy = high.count(hour => not hour.is_calm())
+  expect 0 < windy < high.size < 10
+  expect captions(tab)[0].ends_with(", from only {windy.with_noun("hour", "hours")}")
+  expect captions(tab)[1].ends_with(", from only {high.size} hours")
 }

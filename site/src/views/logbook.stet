@@ -43,6 +43,12 @@ pub view Logbook() {
 view Storms() {
   var query = first_page
 
+  task return_to_first_page {
+    restart on station.record, station.selection
+
+    @query = @query.with_page(1)
+  }
+
   live rows = station.selected_storms
   live columns = [
     column("began", "Began"),
@@ -99,6 +105,12 @@ view Caveat(storm: StormEvent) {
 view HotSpells() {
   var query = first_page
 
+  task return_to_first_page {
+    restart on station.record, station.selection
+
+    @query = @query.with_page(1)
+  }
+
   live rows = events.hot_spells(station.readings, station.selection)
   live columns = [
     column("began", "Began"),
@@ -144,6 +156,12 @@ pub table fault_name(kind: FaultKind) -> Str {
 
 view Faults() {
   var query = first_page
+
+  task return_to_first_page {
+    restart on station.record
+
+    @query = @query.with_page(1)
+  }
 
   live rows = events.faults(station.readings)
   live columns = [

@@ -3,6 +3,7 @@ import ../app { open_cleared }
 import ../model {
   PlainHour, date_and_time, tenths, millimetres, plain_hours, plain_storms, timed_tips,
 }
+import ./dial { sweep }
 
 with test_tabs
 
@@ -209,4 +210,43 @@ test "a storm that fell in an outage is listed under an arc that has all of the 
   expect unseen > 0
   expect tab.texts(css(".logbook .note"))[0].starts_with("{expected.size} storms")
   expect without_from(all_rows(tab)).sorted() == expected.sorted()
+}
+
+fn page_shown(tab: BrowserTab) -> Text { tab.texts(css(".logbook nav [aria-current]")).join("") }
+
+test "clearing the season brings the largest storms back into view" {
+  tab = open_tab("/?record=1&wind=all&season=0-8")
+  tab.click("Page 2")
+  expect page_shown(tab) == "2"
+  tab.click("Clear the season dial")
+  expect (page_shown(tab), cells(tab, 1)[0], cells(tab, 3)[0])
+    == ("1", "10 Mar 2024, 10:00", "41.8 mm")
+}
+
+test "a table returns to its first page just when its rows are new, and keeps its sorting" {
+  set_time_limit(120s)
+  book = each("Storms", "Calm, sunny spells", "Outages and resets")
+  tab = open_cleared()
+  tab.click(book)
+  tab.click("Lasted")
+  sorted_by = css(".logbook th[aria-sort=ascending]")
+  expect tab.texts(sorted_by) == ["Lasted"]
+
+  tab.click("Page 2")
+  rows = cells(tab, 1)
+  tab.click(rows[3])
+  tab.click("Shelter")
+  expect page_shown(tab) == "2" and cells(tab, 1) == rows
+
+  // The faults are the whole record's, whatever is selected.
+  after_selecting = if book == "Outages and resets" { "2" } else { "1" }
+  sweep(tab, "season", [95.0, 265.0])
+  expect page_shown(tab) == after_selecting
+  tab.click("Page 2")
+  tab.back()
+  expect page_shown(tab) == after_selecting
+
+  tab.click("Page 2")
+  tab.click("Invent another record")
+  expect page_shown(tab) == "1" and tab.texts(sorted_by) == ["Lasted"]
 }

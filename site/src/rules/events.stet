@@ -120,6 +120,26 @@ pub proof fn a_row_spans_its_storm(log: [Entry], storm: Storm, selection: Select
   }
 }
 
+// A row has a badge for any outage or reset within it, even one that brought no rain. The counter
+// is at zero before the log's first line, so it can't fall there.
+pub proof fn a_row_warns_of_its_faults(log: [Entry], storm: Storm, selection: Selection) {
+  require storm.first <= storm.last < log.size
+  claim if read_log(log) returns readings {
+    if storm_event(readings, storm, selection) returns row {
+      row.has_outage == (any at in storm.first..=storm.last {
+        log[at].hour > (if at == 0 { 0 } else { log[at - 1].hour + 1 })
+      })
+    }
+  }
+
+  claim if read_log(log) returns readings {
+    if storm_event(readings, storm, selection) returns row {
+      row.has_reset
+        == (any at in storm.first..=storm.last { at > 0 and log[at].counter < log[at - 1].counter })
+    }
+  }
+}
+
 // A selection changes nothing in a storm's row but its selected rain, not even where it came from.
 pub proof fn a_selection_only_picks(readings: [Reading], storm: Storm, selection: Selection) {
   claim if storm_event(readings, storm, Selection {}) returns whole {

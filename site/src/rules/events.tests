@@ -23,6 +23,13 @@ test "a storm has a wind only if its rain came from one side" {
     == [(false, false), (false, true), (true, false)]
 }
 
+test "a storm has a badge for an outage that brought no rain" {
+  readings = counted([(0, 1), (3, 1), (4, 2)])
+  [storm] = storm_events(readings, find_storms(readings), Selection {})
+    else panic("there should be one storm")
+  expect (storm.hours, storm.tips, storm.has_outage, storm.has_reset) == (5, 2, true, false)
+}
+
 test "a selection picks storms, and never changes their totals" {
   easterly = listed(Selection { wind: :from(Dial.direction.arc(5, 13)) })
   expect easterly.map(storm => (storm.tips, storm.selected_tips)) == [(8, 4)]

@@ -250,3 +250,11 @@ test "a table returns to its first page just when its rows are new, and keeps it
   tab.click("Invent another record")
   expect page_shown(tab) == "1" and tab.texts(sorted_by) == ["Lasted"]
 }
+
+test "a storm has a badge for a reset in an hour that had no rain" {
+  tab = open_tab("/?record=18&wind=all&season=29-29")
+  resets = plain_hours(seed: 18).filter(hour => hour.was_reset and hour.tips == 0)
+  expect resets.any(hour => date_and_time(hour.entry.hour) == "28 Oct 2025, 16:00")
+  row = cells(tab, 1).find("27 Oct 2025, 18:00") else panic("the storm isn't listed")
+  expect cells(tab, 3)[row] == "reset 32.6 mm"
+}

@@ -53,7 +53,7 @@ pub view Timeline() {
     <div class="legend">
       <ul>
         if not station.selection.is_everything() {
-          <li><i class="key-selected"></i>"Selected and dry"</li>
+          <li><i class="selected-dry"></i>"Selected and dry"</li>
         }
         <li><i class="rain-2"></i>"Rain"</li>
         <li><i class="suspect"></i>"Calm and sunny"</li>
@@ -68,6 +68,10 @@ fn hours_left_out(readings: [Reading], selection: Selection) -> List<Span> {
   spans_where(readings, reading => not selection.has(reading))
 }
 
+fn selected_dry_hours(readings: [Reading], selection: Selection) -> List<Span> {
+  spans_where(readings, reading => reading.timed_tips() == 0 and selection.has(reading))
+}
+
 view Year(index: Int) {
   live year = Span {
     first: start_of_year(index),
@@ -78,7 +82,7 @@ view Year(index: Int) {
   live selection = station.selection
   live left_out = hours_left_out(@readings, @selection)
 
-  <div class="year" class.filtered={not @selection.is_everything()}>
+  <div class="year">
     <span>{first_year + index}</span>
     <svg
       viewBox="0 0 {strip_days} 24"
@@ -94,6 +98,9 @@ view Year(index: Int) {
       on.keydown.right.prevent={step_through(@year, 1)}
     >
       <rect class="ground" width={@year.hours / 24} height="24"/>
+      if not @selection.is_everything() {
+        <path class="selected-dry" d={cells(selected_dry_hours(@readings, @selection), @year)}/>
+      }
       <Weather readings={@readings} year={@year}/>
       <path class="veil" d={cells(@left_out, @year)}/>
       <Faults year={@year}/>

@@ -69,3 +69,16 @@ test "in any record, an hour is painted as an outage just when its rain is unkno
   painted = filled_hours(open_tab("/?record={record}"), "outage")
   expect painted == model.hours_of_unknown_rain(plain_hours(seed: record))
 }
+
+test "an hour is marked as selected and dry only if it's known to be both" {
+  tab = open_tab("/?wind=all&hours=19-19")
+  evenings = plain_hours().filter(hour => hour.clock == 19)
+  expect evenings.any(hour => hour.follows_outage)
+  expect filled_hours(tab, "selected-dry")
+    == evenings
+      .filter(hour => hour.tips == 0 and not hour.follows_outage)
+      .map(hour => hour.entry.hour)
+
+  tab.click("Clear all")
+  expect tab.count(css(".selected-dry")) == 0
+}

@@ -13,7 +13,7 @@
   --brass: light-dark(#b9811c, #e3b04f);
   --needle: light-dark(#b3263c, #ff8c96);
   --tint: color-mix(in srgb, var(--brass) 26%, var(--panel));
-  --selected: light-dark(#7db72f, #54922b);
+  --selected-dry: light-dark(#7db72f, #54922b);
   --gone: light-dark(#b9b8b2, #59646a);
   --rain-1: light-dark(#86bcd8, #2f7096);
   --rain-2: light-dark(#3585b5, #55a9d6);
@@ -194,7 +194,7 @@ h2 { margin: 0; font: 700 1.15rem var(--font-heading) }
 .marker { fill: none; stroke: var(--ink); stroke-width: 1.5; vector-effect: non-scaling-stroke }
 .ground { fill: light-dark(#f6f1e3, #1c2931) }
 /* Green is the hue that rain, heat and outages leave free. */
-.selected-dry { fill: var(--selected); background: var(--selected) }
+.selected-dry { fill: var(--selected-dry); background: var(--selected-dry) }
 .veil { fill: light-dark(#fbf8ee, #162027); fill-opacity: 0.8 }
 
 /* The logbook */

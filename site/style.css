@@ -273,6 +273,12 @@ h2 { margin: 0; font: 700 1.15rem var(--font-heading) }
   .close-up text { font-size: 15px }
 }
 
+/* Five sorting arrows take a column's width, so on a phone they go over their headings. */
+@media (max-width: 27rem) {
+  .logbook th button { flex-direction: column-reverse; align-items: end; gap: 0; height: auto; margin-inline: 0; padding-inline: 0 }
+  .logbook th:first-child button { flex-direction: column-reverse; align-items: start }
+}
+
 @media (hover: none) {
   .key-help { display: none }
 }

@@ -258,3 +258,21 @@ test "a storm has a badge for a reset in an hour that had no rain" {
   row = cells(tab, 1).find("27 Oct 2025, 18:00") else panic("the storm isn't listed")
   expect cells(tab, 3)[row] == "reset 32.6 mm"
 }
+
+test "at 360 px, every storm's From is whole, with no scrolling sideways" {
+  set_time_limit(120s)
+  tab = open_tab("/?record=1&wind=all&hours=22-3&season=32-5")
+  tab.resize(360, 740)
+  loop {
+    room = tab.bounding_box(css(".logbook [role=tabpanel]"))
+    for cell in tab.bounding_boxes(css(".logbook :is(th, td):nth-child(5)")) {
+      expect cell.x + cell.width <= room.x + room.width + 0.5
+    }
+
+    expect not tab.overflows_horizontally(
+      css("html, .logbook :has(> table), .logbook td:last-child")
+    )
+    if tab.is_disabled("Next page") { break }
+    tab.click("Next page")
+  }
+}

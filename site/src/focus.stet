@@ -1,5 +1,4 @@
 // Which few days the close-up shows.
-import ./rules/calendar { record_hours }
 import ./rules/spans { Span }
 import ./station
 
@@ -17,18 +16,16 @@ pub live current = if @chosen is some((record, focus)) and record == station.rec
   largest_storm()
 }
 
-pub live days = @current.span.with_days_around()
+pub live days = @current.span.with_days_around(station.extent)
 
 fn largest_storm() -> Focus {
-  storm = station.selected_storms.min_by(storm => -storm.tips) else return day_of(0)
+  storm =
+    station.selected_storms.min_by(storm => -storm.tips) else return day_of(station.extent.first)
   Focus { subject: :storm, span: Span { first: storm.began, hours: storm.hours } }
 }
 
 pub fn day_of(hour: Int) -> Focus {
-  Focus {
-    subject: :day,
-    span: Span { first: hour.clamp(0, record_hours - 1) / 24 * 24, hours: 24 },
-  }
+  Focus { subject: :day, span: station.extent.nearest_day(hour) }
 }
 
 pub fn look_at(focus: Focus) { @chosen = (station.record, focus) }

@@ -20,9 +20,11 @@ pub fn date_of(hour: Int) -> Date {
   Date { year: 2024, month: 1, day: 1 }.plus_days(hour / 24) else panic("no date")
 }
 
+// The model counts its hours from 2024, where a log counts them from 2000.
 pub fn plain_hours(seed: Int = 1) -> List<PlainHour> {
   var hours = List<PlainHour>(), last_counter = 0, last_hour = -1
-  for entry in logger.invent_log(seed) {
+  for line in logger.invent_log(seed) {
+    entry = Entry { ..line, hour: line.hour - 8766 * 24 }
     hours.push(PlainHour {
       entry,
       date: date_of(entry.hour),

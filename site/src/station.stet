@@ -6,6 +6,7 @@ import ./rules/events
 import ./rules/lens { Lens }
 import ./rules/readings { read_log }
 import ./rules/selection { Selection }
+import ./rules/spans { extent_of }
 import ./rules/storms { find_storms }
 import ./views/grip { Grip }
 import ./views/shapes { Point }
@@ -21,6 +22,7 @@ live settled = @look.selection
 pub var held: Grip? = none
 
 pub live readings = read_log(logger.invent_log(@record))
+pub live extent = extent_of(@readings)
 
 pub live selection = if @held is some(grip) {
   @settled.with_arc(grip.dial, grip.arc())

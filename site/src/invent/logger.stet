@@ -60,7 +60,7 @@ fn Instruments.measure(edit self, edit rng: Rng, open: Weather, hour: Size) -> E
   @catch_rain(felt.rain)
 
   Entry {
-    hour,
+    hour: weather.record_start + hour,
     vane: @vane,
     speed,
     temperature: whole(10.0 * (felt.temperature + 0.25 * rng.normal())),

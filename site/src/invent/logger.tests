@@ -1,5 +1,4 @@
 import math
-import ../rules/calendar { record_hours }
 import ../rules/readings { read_log }
 
 test "a seed always gives the same log, and another seed gives another" {
@@ -9,7 +8,7 @@ test "a seed always gives the same log, and another seed gives another" {
 
 test "a log spans the three years, with outages and resets" {
   readings = read_log(invent_log(each(1..=12)))
-  expect readings.size + readings.sum(reading => reading.missed) == record_hours
+  expect readings.size + readings.sum(reading => reading.missed) == 26_304
   expect readings.any(reading => reading.missed > 0 and reading.tips > 0)
   expect readings.any(reading => reading.was_reset and reading.tips > 0)
 }

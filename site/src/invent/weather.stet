@@ -1,7 +1,11 @@
 // Invents the weather over open ground, somewhere like the middle of England.
 import math { tau }
 import random { Rng }
-import ../rules/calendar { record_hours }
+import ../rules/calendar { start_of_year }
+
+// An invented record runs from 2024 to 2026. The weather's hours are counted from its first.
+pub const record_start = start_of_year(2024)
+pub const record_hours = start_of_year(2027) - record_start
 
 // The weather is one spell after another. `from` is in degrees, `speed` is in km/h, `wet` is the
 // chance that rain sets in during an hour, and `days` is about how long the spell lasts.

@@ -1,5 +1,5 @@
 // The things that happened in a record, as the logbook lists them. `began` is an hour of the
-// record.
+// calendar.
 import fields { Fields }
 import ./average { Angle }
 import ./petals
@@ -114,7 +114,7 @@ pub proof fn a_row_spans_its_storm(log: [Entry], storm: Storm, selection: Select
   require storm.first <= storm.last < log.size
   claim if read_log(log) returns readings {
     if storm_event(readings, storm, selection) returns row {
-      row.began == (if storm.first == 0 { 0 } else { log[storm.first - 1].hour + 1 })
+      row.began == (if storm.first == 0 { log[0].hour } else { log[storm.first - 1].hour + 1 })
         and row.began + row.hours == log[storm.last].hour + 1
     }
   }
@@ -126,9 +126,8 @@ pub proof fn a_row_warns_of_its_faults(log: [Entry], storm: Storm, selection: Se
   require storm.first <= storm.last < log.size
   claim if read_log(log) returns readings {
     if storm_event(readings, storm, selection) returns row {
-      row.has_outage == (any at in storm.first..=storm.last {
-        log[at].hour > (if at == 0 { 0 } else { log[at - 1].hour + 1 })
-      })
+      row.has_outage
+        == (any at in storm.first..=storm.last { at > 0 and log[at].hour > log[at - 1].hour + 1 })
     }
   }
 

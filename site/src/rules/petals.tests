@@ -1,6 +1,6 @@
 import ./readings { Entry, read_log }
 
-// The first hours of 2024. There's an outage at 04:00 and 05:00, and a reset at 07:00.
+// The first hours of 2000. There's an outage at 04:00 and 05:00, and a reset at 07:00.
 fn sample_readings() -> List<Reading> {
   read_log([
     Entry { hour: 0, vane: 358, speed: 10, counter: 2, airfield_speed: 20 },

@@ -39,7 +39,7 @@ pub type Reading {
 }
   // Calm readings have no direction, and all others have one.
   claim (@direction is none) == (@speed < calm_below)
-  // An outage never reaches back before the record began.
+  // An outage never reaches back before the calendar begins.
   claim @missed <= @hour
 
 pub fn Reading.is_calm(self) -> Bool {
@@ -87,11 +87,11 @@ spec fn counter_before(log: [Entry], at: Int) -> Size {
   if at == 0 { 0 } else { log[at - 1].counter }
 }
 
-// The hour of the line before, as if there had been one just before the record began.
+// The hour of the line before. A record begins with its first line, so no outage comes before that.
 spec fn hour_before(log: [Entry], at: Int) -> Int {
-  require 0 <= at <= log.size
+  require 0 <= at < log.size
 
-  if at == 0 { -1 } else { log[at - 1].hour }
+  if at == 0 { log[0].hour - 1 } else { log[at - 1].hour }
 }
 
 // Everything that the instruments measured is passed on as it was logged.
@@ -120,15 +120,18 @@ pub fn read_log(log: [Entry]) -> List<Reading> {
       and result[at].was_reset == (log[at].counter < counter_before(log, at))
   }
 
-  // Each hour up to the last line is counted once, as a reading or as missed.
-  claim result.size + result.sum(reading => reading.missed) == hour_before(log, log.size) + 1
+  // Each hour from the first line to the last is counted once, as a reading or as missed.
+  claim if log.size > 0 {
+    result.size + result.sum(reading => reading.missed) == log[log.size - 1].hour - log[0].hour + 1
+  }
 
   // Unless there's a reset, the tips add up to just what the counter ends on.
   claim if result.all(reading => not reading.was_reset) {
     result.sum(reading => reading.tips) == counter_before(log, log.size)
   }
 
-  var readings = List<Reading>(), next_hour: Size = 0, counter: Size = 0
+  first = log.first() else return []
+  var readings = List<Reading>(), next_hour: Size = first.hour, counter: Size = 0
   for entry in log {
     readings.push(read_entry(entry, next_hour, counter))
     next_hour = entry.hour + 1

@@ -1,6 +1,6 @@
 import ./readings { Entry, read_log }
 
-// A reading at this hour of the record, which begins on 1 January 2024.
+// A reading at this hour of the calendar, which begins on 1 January 2000.
 fn reading_at(hour: Size, vane: Int = 0, speed: Size = 10) -> Reading {
   read_log([Entry { hour, vane, speed }])[0]
 }
@@ -20,7 +20,7 @@ test "an arc over midnight has the late evening and the small hours" {
 test "an arc over New Year has the end of one year and the start of the next" {
   holidays = Selection { season: Dial.season.arc(35, 0) }
 
-  // These are 20, 21 and 31 December 2024, and then 1, 10 and 11 January.
+  // These are 20, 21 and 31 December 2000, and then 1, 10 and 11 January.
   days = [354, 355, 365, 366, 375, 376]
   expect days.filter(day => holidays.has(reading_at(day * 24))) == [355, 365, 366, 375]
 }

@@ -1,11 +1,28 @@
 // Stretches of the record's hours.
-import ./calendar { record_days }
 import ./readings { Reading }
 
 pub data Span { first: Int, hours: Int }
 
 pub fn Span.end(self) -> Int { @first + @hours }
 pub fn Span.has(self, hour: Int) -> Bool { @first <= hour < @end() }
+
+pub fn Span.first_day(self) -> Int { @first / 24 }
+pub fn Span.last_day(self) -> Int { (@end() - 1) / 24 }
+pub fn Span.day_count(self) -> Int { @last_day() - @first_day() + 1 }
+
+// The hours that are in both spans, of which there may be none.
+pub fn Span.overlap(self, other: Span) -> Span {
+  first = max(@first, other.first)
+  Span { first, hours: max(min(@end(), other.end()) - first, 0) }
+}
+
+// A record's hours, from its first reading to its last.
+pub fn extent_of(readings: [Reading]) -> Span {
+  require readings.size > 0
+
+  first = readings[0].hour
+  Span { first, hours: readings[readings.size - 1].hour - first + 1 }
+}
 
 // The unbroken stretches of readings that pass a test. An outage breaks a stretch.
 pub fn spans_where(readings: [Reading], is_wanted: fn(Reading) -> Bool) -> List<Span> {
@@ -68,15 +85,29 @@ pub fn Span.by_day(self) -> List<Span> {
 
 const fewest_days = 3
 
-// Whole days of the record that have this span near their middle.
-pub fn Span.with_days_around(self) -> Span {
-  require 0 <= @first and 1 <= @hours and @end() <= record_days * 24
-  claim 0 <= result.first <= @first and @end() <= result.end() <= record_days * 24
+// Whole days of a record that have this span near their middle. A short record has all of its days.
+pub fn Span.with_days_around(self, record: Span) -> Span {
+  require 0 <= record.first <= @first and 1 <= @hours and @end() <= record.end()
+  claim result.first <= @first and @end() <= result.end()
+  claim record.first_day() <= result.first_day() and result.last_day() <= record.last_day()
   claim result.first % 24 == 0 and result.hours % 24 == 0
-  claim 72 <= result.hours <= max(72, @hours + 46)
+  claim min(72, 24 * record.day_count()) <= result.hours <= max(72, @hours + 46)
 
-  needed = (@end() - 1) / 24 - @first / 24 + 1
-  days = max(needed, fewest_days)
-  first_day = (@first / 24 - (days - needed) / 2).clamp(0, record_days - days)
-  Span { first: first_day * 24, hours: days * 24 }
+  days = max(@day_count(), min(fewest_days, record.day_count()))
+  centred = @first_day() - (days - @day_count()) / 2
+  Span {
+    first: centred.clamp(record.first_day(), record.last_day() + 1 - days) * 24,
+    hours: days * 24,
+  }
+}
+
+// The hours that this span has of the day of `hour`, or else of its own nearest day.
+pub fn Span.nearest_day(self, hour: Int) -> Span {
+  require 0 <= @first and 1 <= @hours
+  claim @first <= result.first < result.end() <= @end()
+  claim every other in @first..@end() {
+    result.has(other) == (other / 24 == hour.clamp(@first, @end() - 1) / 24)
+  }
+
+  @overlap(Span { first: hour.clamp(@first, @end() - 1) / 24 * 24, hours: 24 })
 }

@@ -1,7 +1,6 @@
 // A few days of the record, hour by hour.
 import icons { Icon }
 import ../focus { Focus, Subject }
-import ../rules/calendar { record_hours }
 import ../rules/readings { Reading }
 import ../rules/spans { Span, outage_before, readings_in, spans_where }
 import ../station
@@ -84,7 +83,7 @@ pub view CloseUp() {
       <button
         class="ghost icon small"
         aria-label="The day before"
-        disabled={@span.first < 24}
+        disabled={@span.first_day() == station.extent.first_day()}
         on.click={focus.step_days(-1)}
       >
         <Icon name={icons.chevron_left}/>
@@ -92,7 +91,7 @@ pub view CloseUp() {
       <button
         class="ghost icon small"
         aria-label="The day after"
-        disabled={@span.first >= record_hours - 24}
+        disabled={@span.first_day() == station.extent.last_day()}
         on.click={focus.step_days(1)}
       >
         <Icon name={icons.chevron_right}/>

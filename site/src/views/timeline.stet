@@ -1,6 +1,6 @@
 // Every hour of the record: a strip for each year, with days across and hours down.
 import ../focus
-import ../rules/calendar { first_year, start_of_year, year_count }
+import ../rules/calendar { date_at, start_of_year }
 import ../rules/lens { rain_band }
 import ../rules/readings { Reading }
 import ../rules/selection { Selection }
@@ -49,7 +49,9 @@ pub view Timeline() {
     <div class="months" aria-hidden="true">
       for number in 1..=12 { <span>{words.month(number)}</span> }
     </div>
-    for index in 0..year_count { <Year index={index}/> }
+    for number in date_at(station.extent.first).year..=date_at(station.extent.end() - 1).year {
+      <Year number={number}/>
+    }
     <div class="legend">
       <ul>
         if not station.selection.is_everything() {
@@ -72,10 +74,10 @@ fn selected_dry_hours(readings: [Reading], selection: Selection) -> List<Span> {
   spans_where(readings, reading => reading.timed_tips() == 0 and selection.has(reading))
 }
 
-view Year(index: Int) {
+view Year(number: Int) {
   live year = Span {
-    first: start_of_year(index),
-    hours: start_of_year(index + 1) - start_of_year(index),
+    first: start_of_year(number),
+    hours: start_of_year(number + 1) - start_of_year(number),
   }
 
   live readings: List<Reading> = readings_in(station.readings, @year)
@@ -83,13 +85,13 @@ view Year(index: Int) {
   live left_out = hours_left_out(@readings, @selection)
 
   <div class="year">
-    <span>{first_year + index}</span>
+    <span>{number}</span>
     <svg
       viewBox="0 0 {strip_days} 24"
       preserveAspectRatio="none"
       role="slider"
       tabindex="0"
-      aria-label="The hours of {first_year + index}"
+      aria-label="The hours of {number}"
       aria-valuemax={@year.hours / 24 - 1}
       aria-valuenow={day_in(@year)}
       aria-valuetext={words.date(@year.first + 24 * day_in(@year))}

@@ -1,7 +1,7 @@
-import ../rules/calendar { record_days, season_angle }
+import ../rules/calendar { season_angle }
 
 test "the average of one day's readings is named as that day" {
-  for number in 0..record_days {
+  for number in 0..366 + 365 + 365 {
     own = date_at(24 * number)
     name = angle_name(:season, season_angle(own))
     if (own.month, own.day) == (2, 29) {

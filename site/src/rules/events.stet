@@ -3,7 +3,7 @@
 import fields { Fields }
 import ./average { Angle }
 import ./petals
-import ./readings { Entry, Reading, read_log }
+import ./readings { CounterStart, Entry, Reading, read_log }
 import ./selection { Selection }
 import ./spans { Span, outage_before, readings_in, spans_where }
 import ./storms { Storm, find_storms }
@@ -108,11 +108,36 @@ pub proof fn the_logbook_has_every_tip(readings: [Reading], selection: Selection
   }
 }
 
+// Each later line records its counter's rise, or all that it shows after a fall.
+spec fn tips_after_first_line(log: [Entry]) -> Int {
+  range_list(0, log.size).sum(at => {
+    if not (1 <= at < log.size) { return 0 }
+    rise = log[at].counter - log[at - 1].counter
+    if rise >= 0 { rise } else { log[at].counter }
+  })
+}
+
+// A real log's storms add up to just the tips after its first line, whatever its counter began at.
+pub proof fn storms_add_up_from_the_first_line(log: [Entry]) {
+  claim if read_log(log, start: :running) returns readings {
+    if find_storms(readings) returns found {
+      if storm_events(readings, found, Selection {}) returns listed {
+        listed.sum(event => event.tips) == tips_after_first_line(log)
+      }
+    }
+  }
+}
+
 // A storm's row runs from just after the last line of the log before its rain, which takes in any
 // outage, to the end of its last wet hour.
-pub proof fn a_row_spans_its_storm(log: [Entry], storm: Storm, selection: Selection) {
+pub proof fn a_row_spans_its_storm(
+  log: [Entry],
+  start: CounterStart,
+  storm: Storm,
+  selection: Selection,
+) {
   require storm.first <= storm.last < log.size
-  claim if read_log(log) returns readings {
+  claim if read_log(log, start: start) returns readings {
     if storm_event(readings, storm, selection) returns row {
       row.began == (if storm.first == 0 { log[0].hour } else { log[storm.first - 1].hour + 1 })
         and row.began + row.hours == log[storm.last].hour + 1
@@ -121,17 +146,22 @@ pub proof fn a_row_spans_its_storm(log: [Entry], storm: Storm, selection: Select
 }
 
 // A row has a badge for any outage or reset within it, even one that brought no rain. The counter
-// is at zero before the log's first line, so it can't fall there.
-pub proof fn a_row_warns_of_its_faults(log: [Entry], storm: Storm, selection: Selection) {
+// can't fall at the log's first line.
+pub proof fn a_row_warns_of_its_faults(
+  log: [Entry],
+  start: CounterStart,
+  storm: Storm,
+  selection: Selection,
+) {
   require storm.first <= storm.last < log.size
-  claim if read_log(log) returns readings {
+  claim if read_log(log, start: start) returns readings {
     if storm_event(readings, storm, selection) returns row {
       row.has_outage
         == (any at in storm.first..=storm.last { at > 0 and log[at].hour > log[at - 1].hour + 1 })
     }
   }
 
-  claim if read_log(log) returns readings {
+  claim if read_log(log, start: start) returns readings {
     if storm_event(readings, storm, selection) returns row {
       row.has_reset
         == (any at in storm.first..=storm.last { at > 0 and log[at].counter < log[at - 1].counter })
@@ -190,6 +220,9 @@ pub fn Fault.hours_until_known(self) -> Int {
 pub fn faults(readings: [Reading]) -> List<Fault> { readings.filter_map(fault_before) }
 
 fn fault_before(reading: Reading) -> Fault? {
+  claim (result is none) == (reading.missed == 0 and not reading.was_reset)
+  claim reading.has_baseline or result is none
+
   if outage_before(reading) is some(Span { first, hours }) {
     kind: FaultKind = if reading.was_reset { :outage_and_reset } else { :outage }
     return Fault { began: first, hours, kind, tips: reading.tips }

@@ -101,3 +101,11 @@ test "each outage and reset is one fault" {
     Fault { began: 6, hours: 3, kind: :outage_and_reset, tips: 2 },
   ]
 }
+
+test "a running counter's first line is no storm, no fault and no part of a chance of rain" {
+  readings =
+    read_log([Entry { hour: 50, counter: 7 }, Entry { hour: 51, counter: 7 }], start: :running)
+  expect find_storms(readings).is_empty() and faults(readings).is_empty()
+  expect petals.total(readings, Selection {}, :chance).base == 1
+  expect readings.filter_map(spans.unknown_rain) == [Span { first: 50, hours: 1 }]
+}

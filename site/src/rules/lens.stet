@@ -20,9 +20,10 @@ const unmeasured = Sample { amount: 0, hours: 0 }
 
 pub fn Lens.is_share(self) -> Bool { self is :chance | :shelter | :heat }
 
-// Whether a reading tells a tab anything. Just after an outage, the hour's own rain is unknown.
+// Whether a reading tells a tab anything. Just after an outage, or with no baseline, the hour's
+// own rain is unknown.
 pub spec fn Lens.can_measure(self, reading: Reading) -> Bool {
-  reading.missed == 0 or self is :wind | :shelter | :heat
+  (reading.missed == 0 and reading.has_baseline) or self is :wind | :shelter | :heat
 }
 
 // What a reading counts for on each tab.
@@ -39,7 +40,7 @@ pub spec fn Lens.amount_in(self, reading: Reading) -> Size {
 // What that's a share of.
 pub spec fn Lens.base_in(self, reading: Reading) -> Size {
   match self {
-    :chance => if reading.missed == 0 { 1 } else { 0 }
+    :chance => if reading.missed == 0 and reading.has_baseline { 1 } else { 0 }
     :rainfall | :wind => 0
     :shelter => reading.airfield_speed
     :heat => 1

@@ -21,6 +21,9 @@ pub data Entry {
   airfield_temperature: Int = 0,
 }
 
+// An invented station's counter is at zero when its log begins, and a real one is already running.
+pub type CounterStart = at_zero | running
+
 pub type Reading {
   pub readonly hour: Hour,
   // How many hours of outage came just before this one.
@@ -34,6 +37,8 @@ pub type Reading {
   // may have fallen in any of the missed hours.
   pub readonly tips: Size,
   pub readonly was_reset: Bool,
+  // Whether it's known what the counter showed before, without which no tips can be counted.
+  pub readonly has_baseline: Bool,
   pub readonly airfield_speed: Size,
   pub readonly airfield_temperature: Int,
 }
@@ -41,6 +46,8 @@ pub type Reading {
   claim (@direction is none) == (@speed < calm_below)
   // An outage never reaches back before the calendar begins.
   claim @missed <= @hour
+  // A reading that has nothing to count from brings no rain, and is no fault.
+  claim @has_baseline or (@tips == 0 and @missed == 0 and not @was_reset)
 
 pub fn Reading.is_calm(self) -> Bool {
   claim result == (@speed < 3)
@@ -58,9 +65,9 @@ pub fn Reading.is_suspect(self) -> Bool {
 // How far the thermometer is above the airfield's, in tenths of a degree.
 pub fn Reading.excess_heat(self) -> Int { @temperature - @airfield_temperature }
 
-// The tips that fell in this very hour, which nobody knows just after an outage.
+// The tips that fell in this very hour, which nobody knows after an outage or with no baseline.
 pub fn Reading.timed_tips(self) -> Size? {
-  if @missed == 0 { @tips } else { none }
+  if @missed == 0 and @has_baseline { @tips } else { none }
 }
 
 // A counter that has fallen must have been reset, so all that it now shows is new.
@@ -80,11 +87,12 @@ pub proof fn a_reset_invents_no_rain(
   claim 0 <= tips_between(counter, tips_after_reset) <= tips_before_reset + tips_after_reset
 }
 
-// The counter is at zero when the record begins.
-spec fn counter_before(log: [Entry], at: Int) -> Size {
+// A running counter's tips are counted from what its first line shows.
+spec fn counter_before(log: [Entry], start: CounterStart, at: Int) -> Size {
   require 0 <= at <= log.size
 
-  if at == 0 { 0 } else { log[at - 1].counter }
+  if at > 0 { return log[at - 1].counter }
+  if start == :running and log.size > 0 { log[0].counter } else { 0 }
 }
 
 // The hour of the line before. A record begins with its first line, so no outage comes before that.
@@ -106,18 +114,23 @@ spec fn is_as_logged(reading: Reading, entry: Entry) -> Bool {
 }
 
 // Reads a log whose entries are in order of time.
-pub fn read_log(log: [Entry]) -> List<Reading> {
+pub fn read_log(log: [Entry], start: CounterStart = :at_zero) -> List<Reading> {
   claim result.size == log.size
   claim every at in 0..log.size { is_as_logged(result[at], log[at]) }
   claim every at in 0..log.size {
-    result[at].tips == tips_between(counter_before(log, at), log[at].counter)
+    result[at].tips == tips_between(counter_before(log, start, at), log[at].counter)
       and result[at].direction == if log[at].speed < calm_below { none } else { some(log[at].vane) }
   }
 
   // An outage is just the hours that have no line, and a reset is just a fall in the counter.
   claim every at in 0..log.size {
     result[at].missed == log[at].hour - hour_before(log, at) - 1
-      and result[at].was_reset == (log[at].counter < counter_before(log, at))
+      and result[at].was_reset == (log[at].counter < counter_before(log, start, at))
+  }
+
+  // A counter can't have been under zero, so one that shows zero needs no line before it.
+  claim every at in 0..log.size {
+    result[at].has_baseline == (at > 0 or start == :at_zero or log[0].counter == 0)
   }
 
   // Each hour from the first line to the last is counted once, as a reading or as missed.
@@ -125,15 +138,17 @@ pub fn read_log(log: [Entry]) -> List<Reading> {
     result.size + result.sum(reading => reading.missed) == log[log.size - 1].hour - log[0].hour + 1
   }
 
-  // Unless there's a reset, the tips add up to just what the counter ends on.
+  // Unless there's a reset, the tips add up to just what the counter rose by.
   claim if result.all(reading => not reading.was_reset) {
-    result.sum(reading => reading.tips) == counter_before(log, log.size)
+    result.sum(reading => reading.tips)
+      == counter_before(log, start, log.size) - counter_before(log, start, 0)
   }
 
   first = log.first() else return []
-  var readings = List<Reading>(), next_hour: Size = first.hour, counter: Size = 0
-  for entry in log {
-    readings.push(read_entry(entry, next_hour, counter))
+  var readings = List<Reading>(), next_hour: Size = first.hour
+  var counter: Size = if start == :running { first.counter } else { 0 }
+  for at, entry in log {
+    readings.push(read_entry(entry, next_hour, counter, at > 0 or counter == 0))
     next_hour = entry.hour + 1
     counter = entry.counter
   }
@@ -145,25 +160,31 @@ pub fn read_log(log: [Entry]) -> List<Reading> {
 // however often, `early` is those before the last reset and `late` is those after it.
 pub spec data Fall { is_reset: Bool, early: Size, late: Size }
 
-// Whether a counter that starts at zero would give this log in this rain.
-spec fn is_log_of(log: [Entry], falls: [Fall]) -> Bool {
+// Whether a counter would give this log in this rain.
+spec fn is_log_of(log: [Entry], start: CounterStart, falls: [Fall]) -> Bool {
   log.size == falls.size and every at in 0..log.size {
     log[at].counter
       == falls[at].late
-        + if falls[at].is_reset { 0 } else { counter_before(log, at) + falls[at].early }
+        + if falls[at].is_reset { 0 } else { counter_before(log, start, at) + falls[at].early }
   }
 }
 
 // However many resets there are, seen or unseen, no stretch of the record has more rain than fell.
-pub proof fn resets_invent_no_rain(log: [Entry], falls: [Fall], from: Int, to: Int) {
-  require is_log_of(log, falls), 0 <= from <= to <= log.size
-  claim if read_log(log) returns readings {
+pub proof fn resets_invent_no_rain(
+  log: [Entry],
+  start: CounterStart,
+  falls: [Fall],
+  from: Int,
+  to: Int,
+) {
+  require is_log_of(log, start, falls), 0 <= from <= to <= log.size
+  claim if read_log(log, start: start) returns readings {
     readings[from..to].sum(reading => reading.tips)
       <= falls[from..to].sum(fall => fall.early + fall.late)
   }
 
   // A reset costs no rain outside its own reading, and one that's seen costs only what it wiped.
-  claim if read_log(log) returns readings {
+  claim if read_log(log, start: start) returns readings {
     every at in 0..log.size {
       if not falls[at].is_reset {
         readings[at].tips == falls[at].early + falls[at].late and not readings[at].was_reset
@@ -174,7 +195,12 @@ pub proof fn resets_invent_no_rain(log: [Entry], falls: [Fall], from: Int, to: I
   }
 }
 
-fn read_entry(entry: Entry, expected_hour: Size, last_counter: Size) -> Reading {
+fn read_entry(
+  entry: Entry,
+  expected_hour: Size,
+  last_counter: Size,
+  has_baseline: Bool,
+) -> Reading {
   Reading {
     hour: entry.hour,
     missed: entry.hour - expected_hour,
@@ -185,6 +211,7 @@ fn read_entry(entry: Entry, expected_hour: Size, last_counter: Size) -> Reading 
     counter: entry.counter,
     tips: tips_between(last_counter, entry.counter),
     was_reset: entry.counter < last_counter,
+    has_baseline,
     airfield_speed: entry.airfield_speed,
     airfield_temperature: entry.airfield_temperature,
   }

@@ -38,3 +38,15 @@ test is_suspect_at {
 }
 
 test "an empty log has no readings" { expect read_log([]).is_empty() }
+
+// The rain of two hours, from a counter that was already running.
+fn running_tips(first: Size, second: Size) -> List<Size?> {
+  log = [Entry { hour: 50, counter: first }, Entry { hour: 51, counter: second }]
+  read_log(log, start: :running).map(reading => reading.timed_tips())
+}
+
+test running_tips {
+  5000, 5003 => [none, some(3)]
+  5000, 2    => [none, some(2)]
+  0, 3       => [some(0), some(3)]
+}

@@ -55,15 +55,16 @@ pub fn outage_before(reading: Reading) -> Span? {
 }
 
 // The hours in which a reading's tips may have fallen, if it ends an outage. Its own hour's rain is
-// as unknown as theirs, so that's one more than the outage's length.
+// as unknown as theirs, so that's one more than the outage's length. With no baseline, it's just
+// the reading's own hour.
 pub fn unknown_rain(reading: Reading) -> Span? {
-  claim (result is none) == (reading.timed_tips() is not none)
+  claim (result is none) == (reading.missed == 0 and reading.has_baseline)
   claim if result is some(span) {
     span.first == reading.hour - reading.missed and span.end() == reading.hour + 1
   }
 
-  outage = try outage_before(reading)
-  Span { ..outage, hours: outage.hours + 1 }
+  if reading.timed_tips() is not none { return none }
+  Span { first: reading.hour - reading.missed, hours: reading.missed + 1 }
 }
 
 pub fn readings_in(readings: [Reading], span: Span) -> [Reading] {

@@ -50,10 +50,12 @@ pub fn split(readings: [Reading], selection: Selection) -> Split {
       0
     })
 
-  claim result.selected.gauged_hours
-    == readings.count(reading => selection.has(reading) and reading.missed == 0)
-  claim result.rest.gauged_hours
-    == readings.count(reading => not selection.has(reading) and reading.missed == 0)
+  claim result.selected.gauged_hours == readings.count(
+    reading => selection.has(reading) and reading.missed == 0 and reading.has_baseline
+  )
+  claim result.rest.gauged_hours == readings.count(
+    reading => not selection.has(reading) and reading.missed == 0 and reading.has_baseline
+  )
   claim result.outage_tips
     == readings.sum(reading => if reading.missed > 0 { reading.tips } else { 0 })
   claim result.selected.suspect_hours == readings.count(

@@ -41,11 +41,11 @@ test "each lens measures what it says" {
   expect drawn_value(tab, "hour", 12, band: 3).is_near(F64(windy), 0.3)
 
   tab.click("Shelter")
-  reached = share(noon.sum(hour => hour.entry.speed), noon.sum(hour => hour.entry.airfield_speed))
+  reached = share(noon.sum(hour => hour.entry.speed), noon.sum(hour => hour.airfield.speed))
   expect drawn_value(tab, "hour", 12).is_near(reached, 0.02)
 
   tab.click("False heat")
-  high = noon.count(hour => hour.entry.temperature >= hour.entry.airfield_temperature + 10)
+  high = noon.count(hour => hour.entry.temperature >= hour.airfield.temperature + 10)
   expect drawn_value(tab, "hour", 12).is_near(share(high, noon.size), 0.02)
 }
 

@@ -3,11 +3,12 @@
 import time { Date }
 import ./invent/logger
 import ./rules/lens { Lens }
-import ./rules/readings { Entry }
+import ./rules/readings { Airfield, Entry }
 
 // `since` is the first hour after the line before, which is this one unless there was an outage.
 pub data PlainHour {
   entry: Entry,
+  airfield: Airfield,
   date: Date,
   clock: Int,
   tips: Int,
@@ -27,6 +28,7 @@ pub fn plain_hours(seed: Int = 1) -> List<PlainHour> {
     entry = Entry { ..line, hour: line.hour - 8766 * 24 }
     hours.push(PlainHour {
       entry,
+      airfield: entry.airfield else panic("an invented record has an airfield"),
       date: date_of(entry.hour),
       clock: entry.hour % 24,
       tips: entry.counter - if entry.counter < last_counter { 0 } else { last_counter },
@@ -97,7 +99,7 @@ pub fn PlainHour.weight(self, lens: Lens) -> Int {
     :rainfall => if @follows_outage { 0 } else { @tips }
     :wind => 1
     :shelter => @entry.speed
-    :heat => if @entry.temperature >= @entry.airfield_temperature + 10 { 1 } else { 0 }
+    :heat => if @entry.temperature >= @airfield.temperature + 10 { 1 } else { 0 }
   }
 }
 
@@ -131,7 +133,7 @@ pub fn plain_value(hours: [PlainHour], lens: Lens) -> F64 {
     :chance => wet_percent(hours)
     :rainfall => 0.2 * F64(total)
     :wind => F64(total)
-    :shelter => share(total, hours.sum(hour => hour.entry.airfield_speed))
+    :shelter => share(total, hours.sum(hour => hour.airfield.speed))
     :heat => share(total, hours.size)
   }
 }

@@ -1,6 +1,6 @@
 // Invents the station's log: the garden's weather, as a cheap and unreliable logger records it.
 import random { Rng }
-import ../rules/readings { Entry, calm_below }
+import ../rules/readings { Airfield, Entry, calm_below }
 import ./garden
 import ./weather { Weather }
 
@@ -66,8 +66,7 @@ fn Instruments.measure(edit self, edit rng: Rng, open: Weather, hour: Size) -> E
     temperature: whole(10.0 * (felt.temperature + 0.25 * rng.normal())),
     sunlight: whole(felt.sunlight),
     counter: @counter,
-    airfield_speed: whole(open.speed),
-    airfield_temperature: whole(10.0 * open.temperature),
+    airfield: Airfield { speed: whole(open.speed), temperature: whole(10.0 * open.temperature) },
   }
 }
 

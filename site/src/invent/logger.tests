@@ -24,5 +24,5 @@ test "the tips that are read from a log are nearly all of the rain, and never mo
 test "hours that are marked as suspect really do read high" {
   suspects = read_log(invent_log(each(1..=3))).filter(reading => reading.is_suspect())
   expect suspects.size > 100
-  expect suspects.all(reading => reading.excess_heat() > 0)
+  expect suspects.all(reading => reading.excess_heat() is some(excess) and excess > 0)
 }

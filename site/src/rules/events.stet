@@ -179,8 +179,8 @@ pub proof fn a_selection_only_picks(readings: [Reading], storm: Storm, selection
 }
 
 // A run of calm, sunny hours. `peak` is its highest temperature, and `excess` is the most by which
-// it was above the airfield's.
-pub data HotSpell { began: Int, hours: Int, peak: Int, excess: Int }
+// it was above the airfield's, if there is one.
+pub data HotSpell { began: Int, hours: Int, peak: Int, excess: Int? }
 pub HotSpell is Fields
 
 pub fn hot_spells(readings: [Reading], selection: Selection) -> List<HotSpell> {
@@ -201,7 +201,7 @@ pub fn hot_spells(readings: [Reading], selection: Selection) -> List<HotSpell> {
       began: span.first,
       hours: span.hours,
       peak: during.map(reading => reading.temperature).max() else panic("a spell is empty"),
-      excess: during.map(reading => reading.excess_heat()).max() else panic("a spell is empty"),
+      excess: during.filter_map(reading => reading.excess_heat()).max(),
     }
   })
 }

@@ -1,5 +1,5 @@
 import ./dials { Dial }
-import ./readings { Entry, counted, read_log }
+import ./readings { Airfield, Entry, counted, read_log }
 import ./storms { find_storms }
 
 // A storm whose wind swings right round, one that's reset, and one that falls in an outage.
@@ -85,8 +85,8 @@ test wind_of_storm {
 
 test "a hot spell lasts while it's both calm and sunny" {
   readings = read_log([
-    Entry { hour: 10, sunlight: 500, temperature: 240, airfield_temperature: 210 },
-    Entry { hour: 11, sunlight: 500, temperature: 250, airfield_temperature: 230 },
+    Entry { hour: 10, sunlight: 500, temperature: 240, airfield: Airfield { temperature: 210 } },
+    Entry { hour: 11, sunlight: 500, temperature: 250, airfield: Airfield { temperature: 230 } },
     Entry { hour: 12, sunlight: 500, temperature: 260, speed: 3 },
   ])
   expect hot_spells(readings, Selection {})

@@ -19,11 +19,16 @@ pub data Sample { amount: Size, base: Size = 0, band: Band = 0, hours: Size = 1 
 const unmeasured = Sample { amount: 0, hours: 0 }
 
 pub fn Lens.is_share(self) -> Bool { self is :chance | :shelter | :heat }
+pub fn Lens.needs_airfield(self) -> Bool { self is :shelter | :heat }
 
 // Whether a reading tells a tab anything. Just after an outage, or with no baseline, the hour's
 // own rain is unknown.
 pub spec fn Lens.can_measure(self, reading: Reading) -> Bool {
-  (reading.missed == 0 and reading.has_baseline) or self is :wind | :shelter | :heat
+  match self {
+    :chance | :rainfall => reading.missed == 0 and reading.has_baseline
+    :wind => true
+    :shelter | :heat => reading.airfield is not none
+  }
 }
 
 // What a reading counts for on each tab.
@@ -32,8 +37,11 @@ pub spec fn Lens.amount_in(self, reading: Reading) -> Size {
     :chance => if reading.missed == 0 and reading.tips > 0 { 1 } else { 0 }
     :rainfall => if reading.missed == 0 { reading.tips } else { 0 }
     :wind => 1
-    :shelter => reading.speed
-    :heat => if reading.temperature >= reading.airfield_temperature + 10 { 1 } else { 0 }
+    :shelter => if reading.airfield is none { 0 } else { reading.speed }
+    :heat => {
+      airfield = reading.airfield else return 0
+      if reading.temperature >= airfield.temperature + 10 { 1 } else { 0 }
+    }
   }
 }
 
@@ -42,8 +50,8 @@ pub spec fn Lens.base_in(self, reading: Reading) -> Size {
   match self {
     :chance => if reading.missed == 0 and reading.has_baseline { 1 } else { 0 }
     :rainfall | :wind => 0
-    :shelter => reading.airfield_speed
-    :heat => 1
+    :shelter => reading.airfield?.speed else 0
+    :heat => if reading.airfield is none { 0 } else { 1 }
   }
 }
 
@@ -56,6 +64,9 @@ pub fn Lens.sample(self, reading: Reading) -> Sample {
     result == Sample { amount: 0, hours: 0 }
   }
 
+  // What a log lacks counts for nothing, not even as an hour of no rain or of no difference.
+  claim if not @can_measure(reading) { result == Sample { amount: 0, base: 0, hours: 0 } }
+
   match self {
     :chance => {
       tips = reading.timed_tips() else return unmeasured
@@ -66,9 +77,12 @@ pub fn Lens.sample(self, reading: Reading) -> Sample {
       Sample { amount: tips, band: rain_band(tips) }
     }
     :wind => Sample { amount: 1, band: wind_band(reading) }
-    :shelter => Sample { amount: reading.speed, base: reading.airfield_speed, band: 1 }
+    :shelter => {
+      airfield = reading.airfield else return unmeasured
+      Sample { amount: reading.speed, base: airfield.speed, band: 1 }
+    }
     :heat => {
-      excess = reading.excess_heat()
+      excess = reading.excess_heat() else return unmeasured
       Sample { amount: if excess >= high_from { 1 } else { 0 }, base: 1, band: heat_band(excess) }
     }
   }

@@ -1,14 +1,16 @@
-import ./readings { Entry, read_log }
+import ./readings { Airfield, Entry, read_log }
+
+fn blowing(speed: Size) -> Airfield { Airfield { speed } }
 
 // The first hours of 2000. There's an outage at 04:00 and 05:00, and a reset at 07:00.
 fn sample_readings() -> List<Reading> {
   read_log([
-    Entry { hour: 0, vane: 358, speed: 10, counter: 2, airfield_speed: 20 },
-    Entry { hour: 1, vane: 2, speed: 12, counter: 7, airfield_speed: 20, temperature: 9 },
-    Entry { hour: 2, vane: 2, speed: 0, counter: 8, airfield_speed: 2, temperature: 30 },
-    Entry { hour: 3, vane: 90, speed: 20, counter: 8, airfield_speed: 22, temperature: 10 },
-    Entry { hour: 6, vane: 90, speed: 19, counter: 50, airfield_speed: 22, temperature: 29 },
-    Entry { hour: 7, vane: 180, speed: 5, counter: 10, airfield_speed: 6 },
+    Entry { hour: 0, vane: 358, speed: 10, counter: 2, airfield: blowing(20) },
+    Entry { hour: 1, vane: 2, speed: 12, counter: 7, airfield: blowing(20), temperature: 9 },
+    Entry { hour: 2, vane: 2, speed: 0, counter: 8, airfield: blowing(2), temperature: 30 },
+    Entry { hour: 3, vane: 90, speed: 20, counter: 8, airfield: blowing(22), temperature: 10 },
+    Entry { hour: 6, vane: 90, speed: 19, counter: 50, airfield: blowing(22), temperature: 29 },
+    Entry { hour: 7, vane: 180, speed: 5, counter: 10, airfield: blowing(6) },
   ])
 }
 
@@ -55,4 +57,11 @@ test "the needles average across midnight and New Year" {
   readings = read_log([Entry { hour: new_year - 25 }, Entry { hour: new_year + 25 }])
   expect needle(readings, Selection {}, :hour, :wind).angle() == 0
   expect needle(readings, Selection {}, :season, :wind).angle() == 0
+}
+
+test "with no airfield, a warm and windy hour counts for nothing on Shelter or False heat" {
+  lens = each(Lens.shelter, :heat)
+  readings = read_log([Entry { hour: 0, speed: 20, temperature: 250 }])
+  expect total(readings, Selection {}, lens) == Petal {}
+  expect needle(readings, Selection {}, :direction, lens).weight == 0
 }

@@ -8,6 +8,9 @@ pub const calm_below = 3
 // Sunlight of this many W/m² warms the thermometer's shield, unless there's wind to cool it.
 pub const sunny_from = 400
 
+// The airfield down the road is in the open, so it shows what the garden does to the readings.
+pub data Airfield { speed: Size = 0, temperature: Int = 0 }
+
 // One line of the log, which covers one hour. The hours of an outage have no line.
 pub data Entry {
   hour: Hour,
@@ -16,9 +19,7 @@ pub data Entry {
   temperature: Int = 0,  // In tenths of a degree.
   sunlight: Size = 0,    // In W/m².
   counter: Size = 0,     // The rain bucket's tips since the counter was last at zero.
-  // The airfield down the road is in the open, so it shows what the garden does to the readings.
-  airfield_speed: Size = 0,
-  airfield_temperature: Int = 0,
+  airfield: Airfield? = none,
 }
 
 // An invented station's counter is at zero when its log begins, and a real one is already running.
@@ -39,8 +40,7 @@ pub type Reading {
   pub readonly was_reset: Bool,
   // Whether it's known what the counter showed before, without which no tips can be counted.
   pub readonly has_baseline: Bool,
-  pub readonly airfield_speed: Size,
-  pub readonly airfield_temperature: Int,
+  pub readonly airfield: Airfield?,
 }
   // Calm readings have no direction, and all others have one.
   claim (@direction is none) == (@speed < calm_below)
@@ -63,7 +63,11 @@ pub fn Reading.is_suspect(self) -> Bool {
 }
 
 // How far the thermometer is above the airfield's, in tenths of a degree.
-pub fn Reading.excess_heat(self) -> Int { @temperature - @airfield_temperature }
+pub fn Reading.excess_heat(self) -> Int? {
+  claim (result is none) == (@airfield is none)
+
+  @temperature - (try @airfield).temperature
+}
 
 // The tips that fell in this very hour, which nobody knows after an outage or with no baseline.
 pub fn Reading.timed_tips(self) -> Size? {
@@ -109,8 +113,7 @@ spec fn is_as_logged(reading: Reading, entry: Entry) -> Bool {
     and reading.temperature == entry.temperature
     and reading.sunlight == entry.sunlight
     and reading.counter == entry.counter
-    and reading.airfield_speed == entry.airfield_speed
-    and reading.airfield_temperature == entry.airfield_temperature
+    and reading.airfield == entry.airfield
 }
 
 // Reads a log whose entries are in order of time.
@@ -212,7 +215,6 @@ fn read_entry(
     tips: tips_between(last_counter, entry.counter),
     was_reset: entry.counter < last_counter,
     has_baseline,
-    airfield_speed: entry.airfield_speed,
-    airfield_temperature: entry.airfield_temperature,
+    airfield: entry.airfield,
   }
 }

@@ -3,7 +3,8 @@ import ./lens { fewest_hours }
 import ./readings { Reading }
 import ./selection { Selection }
 
-// Everything here is a count or a sum. `gauged_hours` are those whose own rain is known.
+// Everything here is a count or a sum. `gauged_hours` are those whose own rain is known. The
+// sums that need an airfield are none until a reading adds to them.
 pub data Summary {
   hours: Int = 0,
   calm_hours: Int = 0,
@@ -11,17 +12,17 @@ pub data Summary {
   wet_hours: Int = 0,
   tips: Int = 0,
   speed: Int = 0,
-  airfield_speed: Int = 0,
+  airfield_speed: Int? = none,
   temperature: Int = 0,
   suspect_hours: Int = 0,
   suspect_temperature: Int = 0,
-  suspect_excess: Int = 0,
+  suspect_excess: Int? = none,
 }
 
 fn Summary.add(edit self, reading: Reading) {
   @hours += 1
   @speed += reading.speed
-  @airfield_speed += reading.airfield_speed
+  if reading.airfield is some(open) { @airfield_speed = (@airfield_speed else 0) + open.speed }
   @temperature += reading.temperature
   if reading.is_calm() { @calm_hours += 1 }
   if reading.timed_tips() is some(tips) {
@@ -33,7 +34,7 @@ fn Summary.add(edit self, reading: Reading) {
   if reading.is_suspect() {
     @suspect_hours += 1
     @suspect_temperature += reading.temperature
-    @suspect_excess += reading.excess_heat()
+    if reading.excess_heat() is some(excess) { @suspect_excess = (@suspect_excess else 0) + excess }
   }
 }
 
@@ -61,6 +62,11 @@ pub fn split(readings: [Reading], selection: Selection) -> Split {
   claim result.selected.suspect_hours == readings.count(
     reading => selection.has(reading) and reading.speed < 3 and reading.sunlight >= 400
   )
+
+  // With no airfield, there's nothing to compare with.
+  claim if readings.all(reading => reading.airfield is none) {
+    result.selected.airfield_speed is none and result.selected.suspect_excess is none
+  }
 
   // Every tip is in just one of the three parts.
   claim result.selected.tips + result.rest.tips + result.outage_tips

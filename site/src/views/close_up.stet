@@ -50,8 +50,9 @@ fn readout(hour: Int) -> Text {
     "calm"
   }
 
+  airfield = reading.airfield.map(open => " (airfield {words.tenths(open.temperature)})") else ""
   since = if reading.missed > 0 { " since the outage began" } else { "" }
-  "{when}: {wind}, {words.tenths(reading.temperature)} °C (airfield {words.tenths(reading.airfield_temperature)}), {words.millimetres(reading.tips)}{since}"
+  "{when}: {wind}, {words.tenths(reading.temperature)} °C{airfield}, {words.millimetres(reading.tips)}{since}"
 }
 
 pub view CloseUp() {

@@ -49,7 +49,7 @@ test "a click on the timeline draws that day's rain, temperature and wind" {
     corners = (tab.attribute(css(line), "d") else "").words().map(word => number_in(word))
     for i, hour in shown {
       drawn = coldest + (warmest - coldest) * (160.0 - corners[2 * i + 1]) / 84.0
-      logged = if is_garden { hour.entry.temperature } else { hour.entry.airfield_temperature }
+      logged = if is_garden { hour.entry.temperature } else { hour.airfield.temperature }
       expect drawn.is_near(0.1 * F64(logged), 0.01)
     }
   }
@@ -153,7 +153,7 @@ test "a calm hour has no arrow and no direction, and only the sunny ones are sai
   expect tab.count(css("circle.arrow")) == marked.count(hour => hour.is_calm())
   expect tab.count(css("path.arrow")) == marked.count(hour => not hour.is_calm())
 
-  (garden, airfield) = (tenths(still.entry.temperature), tenths(still.entry.airfield_temperature))
+  (garden, airfield) = (tenths(still.entry.temperature), tenths(still.airfield.temperature))
   expect note_at(tab, still.clock).ends_with(":00: calm, {garden} °C (airfield {airfield}), 0.0 mm")
 }
 

@@ -37,7 +37,7 @@ pub view Figures() {
         }
       }
     >
-      if percent(@selected.speed, @selected.airfield_speed) is some(share) {
+      if @selected.airfield_speed is some(open) and percent(@selected.speed, open) is some(share) {
         "{share}% of the airfield’s"
       }
     </Figure>
@@ -49,7 +49,8 @@ pub view Figures() {
       }
     </Figure>
     <Figure name="Calm, sunny hours" value={@selected.suspect_hours.with_commas()}>
-      if mean(@selected.suspect_excess, @selected.suspect_hours) is some(excess) {
+      if @selected.suspect_excess is some(total)
+          and mean(total, @selected.suspect_hours) is some(excess) {
         "reading {degrees(excess)} above the airfield on average"
       } else {
         "when the thermometer probably reads high"

@@ -15,7 +15,7 @@ test "the figures are those of the selected hours" {
   (suspect, trusted) = partition(picked, hour => hour.is_calm() and hour.entry.sunlight >= 400)
   speed = picked.sum(hour => hour.entry.speed)
   tips = all.sum(hour => hour.tips)
-  excess = suspect.sum(hour => hour.entry.temperature - hour.entry.airfield_temperature)
+  excess = suspect.sum(hour => hour.entry.temperature - hour.airfield.temperature)
 
   expect tab.texts(css(".figure")) == [
     picked.size.with_commas(),
@@ -29,7 +29,7 @@ test "the figures are those of the selected hours" {
     "of {all.size.with_commas()} logged, and {picked.count(hour => hour.is_calm())} of them calm",
     "against {wet_percent(rest).to_fixed(0)}% in all other hours",
     "of {millimetres(tips)} in all, counting {millimetres(tips - timed_tips(all))} in outages",
-    "{share(speed, picked.sum(hour => hour.entry.airfield_speed)).to_fixed(0)}% of the airfield’s",
+    "{share(speed, picked.sum(hour => hour.airfield.speed)).to_fixed(0)}% of the airfield’s",
     "{mean_text(trusted.sum(hour => hour.entry.temperature), 10 * trusted.size)} °C without the calm, sunny hours",
     "reading {mean_text(excess, 10 * suspect.size)} °C above the airfield on average",
   ]

@@ -141,7 +141,7 @@ view HotSpells() {
         "began" => <Began subject={:hot_spell} first={row.began} hours={row.hours}/>
         "hours" => "{row.hours} h"
         "peak" => "{words.tenths(row.peak)} °C"
-        else => "{words.tenths(row.excess)} °C"
+        else => if row.excess is some(excess) { "{words.tenths(excess)} °C" }
       }
     }
   </data_table.Table>

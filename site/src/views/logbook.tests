@@ -47,7 +47,7 @@ test "the worst calm, sunny spell comes first, and an arc on the rose explains w
   tab.click("Clear the wind rose")
   worst = plain_hours()
       .filter(hour => hour.is_calm() and hour.entry.sunlight >= 400)
-      .map(hour => hour.entry.temperature - hour.entry.airfield_temperature)
+      .map(hour => hour.entry.temperature - hour.airfield.temperature)
       .max()
     else 0
   expect cells(tab, 4)[0] == "{worst / 10}.{worst % 10} °C"
@@ -168,8 +168,7 @@ test "the calm, sunny spells are just those of the selected hours and season" {
 
   expected = spells.map(spell => {
     peak = spell.map(hour => hour.entry.temperature).max() else 0
-    excess =
-      spell.map(hour => hour.entry.temperature - hour.entry.airfield_temperature).max() else 0
+    excess = spell.map(hour => hour.entry.temperature - hour.airfield.temperature).max() else 0
     "{date_and_time(spell[0].entry.hour)} | {spell.size} h | {tenths(peak)} °C | {tenths(excess)} °C"
   })
 

@@ -29,11 +29,12 @@ fn x_of(hour: Int, days: Span) -> F64 {
 fn middle_of(hour: Int, days: Span) -> F64 { (x_of(hour, days) + x_of(hour + 1, days)) / 2.0 }
 
 // A line through the readings, which breaks at each outage.
-fn line(readings: [Reading], days: Span, row: Row, value: fn(Reading) -> Int) -> Text {
+fn line(readings: [Reading], days: Span, row: Row, value: fn(Reading) -> Int?) -> Text {
   var path = ""
   for i, reading in readings {
+    measured = value(reading) else continue
     pen = if i == 0 or reading.missed > 0 { "M" } else { "L" }
-    path.add("{pen}{middle_of(reading.hour, days)} {row.y(value(reading))} ")
+    path.add("{pen}{middle_of(reading.hour, days)} {row.y(measured)} ")
   }
 
   path
@@ -87,7 +88,8 @@ pub view WindArrows(readings: List<Reading>, days: Span) {
 }
 
 pub view Temperatures(readings: List<Reading>, days: Span) {
-  live all = readings.flat_map(reading => [reading.temperature, reading.airfield_temperature])
+  live all = readings.map(reading => reading.temperature)
+    + readings.filter_map(reading => reading.airfield?.temperature)
   live row = Row {
     top: 76.0,
     bottom: 160.0,
@@ -96,7 +98,7 @@ pub view Temperatures(readings: List<Reading>, days: Span) {
   }
 
   <Frame title="Temperature, °C" row={@row} low="{@row.low / 10}" high="{@row.high / 10}"/>
-  <path class="airfield" d={line(readings, days, @row, reading => reading.airfield_temperature)}/>
+  <path class="airfield" d={line(readings, days, @row, reading => reading.airfield?.temperature)}/>
   <path class="garden" d={line(readings, days, @row, reading => reading.temperature)}/>
 }
 

@@ -1,0 +1,162 @@
+// A log as a CSV file.
+import csv
+import ./calendar { Hour, date_at }
+import ./cells
+import ./readings { Airfield, Entry, calm_below }
+
+pub table Column       | holds: Str {
+  time                 | "an hour’s start from 2000 to 2099, such as 2019-12-31 23:00"
+  direction            | "a number from 0 to 360°"
+  speed                | "a number from 0 to 500 km/h"
+  temperature          | "a number from -90 to 90 °C"
+  sunlight             | "a number from 0 to 2,000 W/m²"
+  counter              | "a whole number of tips from 0 to 9,999,999"
+  airfield_speed       | "a number from 0 to 500 km/h"
+  airfield_temperature | "a number from -90 to 90 °C"
+}
+
+fn Column.is_airfield(self) -> Bool { self is :airfield_speed | :airfield_temperature }
+
+const most_years = 10
+
+// `line` counts every line of the file from 1, even the blank ones.
+pub data Mistake { line: Int, column: Column? = none, reason: Text }
+
+// Where each column is in a row, from left to right. `width` counts the ignored ones too.
+type Header { places: Map<Column, Int>, width: Int }
+
+// Fails with the first mistake, going down the file and then along the line.
+pub fn read(text: Str) -> List<Entry> fails Mistake {
+  claim if succeeds { result.size > 0 }
+
+  strict =
+    csv.repair(text, ',', leniency: csv.Leniency { quotes: :allow_bare, trim_around_quotes: true })
+  var rows = csv.reader(strict, ','), log = List<Entry>()
+  if not next_row(edit rows) { fail Mistake { line: 1, reason: "the file is empty" } }
+  (header, header_line) = (read_header(rows.row, rows.line), rows.line)
+  while next_row(edit rows) { log.push(read_entry(rows.row, rows.line, header, log)) }
+
+  if log.is_empty() {
+    fail Mistake { line: header_line, reason: "no readings follow the header" }
+  }
+
+  log
+}
+
+// Moves to the next row that isn't blank, and returns false if there's none.
+fn next_row(edit rows: csv.Reader) -> Bool {
+  loop {
+    has_row = rows.next() catch error {
+      fail Mistake { line: error.line, reason: "{error.kind.message()}" }
+    }
+
+    if not has_row { return false }
+    if not (rows.row is [only] and only.is_blank()) { return true }
+  }
+}
+
+fn read_header(names: [Text], line: Int) -> Header {
+  var places = Map<Column, Int>()
+  for place, name in names {
+    column = Column.from_name(name.trim()) else continue
+    if places.has(column) {
+      fail Mistake { line, column, reason: "the header names it twice" }
+    }
+
+    places[column] = place
+  }
+
+  has_airfield = places.any((column, _) => column.is_airfield())
+  for column in Column.all {
+    if places.has(column) { continue }
+    if not column.is_airfield() {
+      fail Mistake { line, column, reason: "the header doesn’t name it" }
+    }
+
+    if has_airfield {
+      fail Mistake { line, column, reason: "the airfield needs both of its columns" }
+    }
+  }
+
+  Header { places, width: names.size }
+}
+
+fn read_entry(row: [Text], line: Int, header: Header, earlier: [Entry]) -> Entry {
+  // After a cell that's been dropped or split, the rest would be read as the wrong columns.
+  if row.size != header.width {
+    fail Mistake {
+      line,
+      column: header.places.keys().first_where(column => header.places[column] >= row.size),
+      reason: "the line has {row.size.with_noun("cell", "cells")}, and the header has {header.width}",
+    }
+  }
+
+  var entry = Entry { hour: 0 }, airfield = Airfield {}
+  for column, place in header.places {
+    cell = row[place].trim()
+    if column == :direction and cell.is_empty() {
+      if not is_windy(row[header.places[:speed]].trim()) { continue }
+      fail Mistake {
+        line,
+        column,
+        reason: "it may only be empty in a calm, under {calm_below} km/h",
+      }
+    }
+
+    value = column.read(cell)
+      else fail Mistake { line, column, reason: "{quoted(cell)} isn’t {column.holds}" }
+    match column {
+      :time => {
+        if why_out_of_place(value, earlier) is some(reason) {
+          fail Mistake { line, column, reason }
+        }
+
+        entry.hour = value
+      }
+      :direction => entry.vane = value % 360
+      :speed => entry.speed = value
+      :temperature => entry.temperature = value
+      :sunlight => entry.sunlight = value
+      :counter => entry.counter = value
+      :airfield_speed => airfield.speed = value
+      :airfield_temperature => airfield.temperature = value
+    }
+  }
+
+  if header.places.has(:airfield_speed) { entry.airfield = airfield }
+  entry
+}
+
+// A cell's value in an Entry's units, if it's within its column's limits once it's been rounded.
+fn Column.read(self, cell: Str) -> Int? {
+  match self {
+    :time => try cells.read_time(cell)
+    :direction => within(try cells.read_whole(cell), 0, 360)
+    :speed | :airfield_speed => within(try cells.read_whole(cell), 0, 500)
+    :temperature | :airfield_temperature => within(try cells.read_tenths(cell), -900, 900)
+    :sunlight => within(try cells.read_whole(cell), 0, 2000)
+    :counter => within(try cell.to_int(), 0, 9_999_999)
+  }
+}
+
+fn within(value: Int, low: Int, high: Int) -> Int? {
+  if low <= value <= high { value } else { none }
+}
+
+// A speed that can't be read is a mistake of its own, and not the direction's.
+fn is_windy(cell: Str) -> Bool {
+  Column.speed.read(cell) is some(speed) and speed >= calm_below
+}
+
+fn why_out_of_place(hour: Hour, earlier: [Entry]) -> Text? {
+  if hour <= (try earlier.last()).hour { return "it isn’t later than the line before" }
+  first_year = date_at(earlier[0].hour).year
+  if date_at(hour).year - first_year < most_years { return none }
+  "a log has to lie within {most_years} calendar years, and this one began in {first_year}"
+}
+
+fn quoted(cell: Str) -> Text {
+  if cell.is_empty() { return "an empty cell" }
+  start = cell.first_bytes(30)
+  "“{start}{if start == cell { "" } else { "…" }}”"
+}

@@ -1,0 +1,131 @@
+pub const header = "time,direction,speed,temperature,sunlight,counter"
+
+pub const garden = """
+  time,direction,speed,temperature,sunlight,counter
+  2019-12-31 21:00,350,10,1.0,0,5000
+  2019-12-31 22:00,350,12,0.5,0,5003
+  2019-12-31 23:00,360,9.5,-0.25,0,5007
+  2020-01-01 00:00,10,11,-0.4,0,3
+  2020-01-01 03:00,20,8,-1.0,0,5
+  2020-01-01 11:00,200,2.4,6.0,450,5
+  2020-01-01 12:00,,0,7.5,500,5
+  2020-01-01 13:00,90,2.5,5.0,420,6
+  """
+
+// The same log with its columns reversed, a note, CRLF and a byte order mark.
+pub fn awkward_garden() -> Text {
+  var text = "\u{feff}"
+  for i, line in garden.lines() {
+    note = if i == 0 { "note" } else { `"wet, cold"` }
+    text.add("{line.split(',').list().reversed().join(",")},{note}\r\n")
+  }
+
+  text
+}
+
+// Changes to it, each with the line and the column at which it's refused.
+pub fn spoilt_gardens() -> List<(Text, Int, Column?)> {
+  [
+    (garden.replace("31 23:00", "31 22:00"), 4, :time),
+    (garden.replace("03:00", "03:30"), 6, :time),
+    (garden.replace("12-31 21:00", "02-29 21:00"), 2, :time),
+    (garden.replace(",90,", ",,"), 9, :direction),
+    (garden.replace("5003", "-1"), 3, :counter),
+    (garden.replace("counter", "rain"), 1, :counter),
+    ("", 1, none),
+    ("{header}\n", 1, none),
+  ]
+}
+
+// The line and any column at which a file is refused.
+fn outcome(text: Str) -> Text {
+  _ = read(text) catch mistake { return "{mistake.line} {mistake.column?.name else "-"}" }
+  "opens"
+}
+
+test "a log's numbers are rounded, and 360° is north" {
+  log = read(garden)
+  expect log.map(entry => entry.hour - calendar.start_of_year(2020))
+    == [-3, -2, -1, 0, 3, 11, 12, 13]
+  expect log[2] == Entry { hour: log[2].hour, vane: 0, speed: 10, temperature: -3, counter: 5007 }
+  expect log[7]
+    == Entry { hour: log[7].hour, vane: 90, speed: 3, temperature: 50, sunlight: 420, counter: 6 }
+}
+
+test "the order of the columns, other columns, spaces, quotes and blank lines change nothing" {
+  expect read(awkward_garden()) == read(garden)
+  expect read("\n \n{garden.replace(",", " ,\t").replace("\n", " \n\n  \r\n ")}\n\n")
+    == read(garden)
+  in_quotes = garden.lines().map(line => ` "` + line.replace(",", `" , " `) + `" `).join("\n")
+  expect read("\u{feff}{in_quotes}") == read(garden)
+    and read("\u{feff}{in_quotes.trim()}") == read(garden)
+  expect read(garden.lines().map(line => `,,5" gauge,` + line).join("\n")) == read(garden)
+}
+
+test "a file with a mistake is refused at its line and column" {
+  for (text, line, column) in spoilt_gardens() {
+    expect outcome(text) == "{line} {column?.name else "-"}"
+  }
+}
+
+fn outcome_of_cells(after_time: Str) -> Text {
+  outcome("{header},airfield_speed,airfield_temperature\n2020-01-01 00:00,{after_time}")
+}
+
+test outcome_of_cells {
+  "360.4,500.4,90.04,2000.4,9999999,500.4,90.04" => "opens"
+  "-0.4,-0.4,-90.04,-0.4,0,-0.4,-90.04"          => "opens"
+  ",2.49,0,0,0,9,0"                              => "opens"
+  ",2.5,0,0,0,0,0"                               => "2 direction"
+  "N,0,0,0,0,0,0"                                => "2 direction"
+  "360.5,0,0,0,0,0,0"                            => "2 direction"
+  "-0.5,0,0,0,0,0,0"                             => "2 direction"
+  ",,0,0,0,0,0"                                  => "2 speed"
+  "0,500.5,0,0,0,0,0"                            => "2 speed"
+  "0,-0.5,0,0,0,0,0"                             => "2 speed"
+  "0,0,90.05,0,0,0,0"                            => "2 temperature"
+  "0,0,-90.05,0,0,0,0"                           => "2 temperature"
+  "0,0,0,2000.5,0,0,0"                           => "2 sunlight"
+  "0,0,0,-0.5,0,0,0"                             => "2 sunlight"
+  "0,0,0,0,10000000,0,0"                         => "2 counter"
+  "0,0,0,0,5.0,0,0"                              => "2 counter"
+  "0,0,0,0,0,501,0"                              => "2 airfield_speed"
+  "0,0,0,0,0,,"                                  => "2 airfield_speed"
+  "0,0,0,0,0,0,91"                               => "2 airfield_temperature"
+  "0,0,0,0"                                      => "2 counter"
+  "0,0,0,0,0,0,0,0"                              => "2 -"
+}
+
+test "a header names each column once, and both of the airfield's or neither" {
+  expect outcome("\n{header},speed") == "2 speed"
+  expect outcome("{header},airfield_speed") == "1 airfield_temperature"
+  expect outcome("airfield_temperature,{header}") == "1 airfield_speed"
+}
+
+test "the first mistake is the highest in the file, and then the furthest left" {
+  expect outcome(garden.replace("0.5,0,5003", "x,0,x") + "\n\"") == "3 temperature"
+  expect outcome(awkward_garden().replace("5003,0,0.5", "x,0,x")) == "3 counter"
+  expect outcome("{header},note\n\n2020-01-01 00:00,,0,0,0,0,\"two\nlines\"\n \nx,,0,0,0,0,")
+    == "6 time"
+  expect outcome(garden.replace("5003", "\"5003")) == "3 -"
+}
+
+test "ten calendar years are allowed, however little there is of an eleventh" {
+  begun = "{header}\n2011-12-31 23:00,,0,0,0,0\n2020-12-31 23:00,,0,0,0,0\n"
+  expect outcome(begun) == "opens" and outcome("{begun}2021-01-01 00:00,,0,0,0,0") == "4 time"
+}
+
+test "a damaged file is refused, or else gives a log that can be read" (
+  at: u16,
+  cut: u8,
+  patch: Text,
+) {
+  from = Int(at) % garden.size
+  text = "{garden[..from]}{patch}{garden[min(from + Int(cut) % 4, garden.size)..]}"
+  log = read(text) catch mistake {
+    expect 1 <= mistake.line <= text.bytes.count(byte => byte is '\n' | '\r') + 1
+    return
+  }
+
+  expect readings.read_log(log, start: :running).size == log.size
+}

@@ -54,6 +54,8 @@ h2 { margin: 0; font: 700 1.15rem var(--font-heading) }
 .verdict p { margin: 0 }
 .verdict p:first-child { font: 1.08rem/1.45 var(--font-heading) }
 
+.log-buttons { display: flex; flex-wrap: wrap; gap: 0.25rem; align-items: center }
+
 .questions { display: flex; flex-wrap: wrap; gap: 0.4rem }
 .questions button { flex: none; min-height: 1.9rem; height: auto; border-color: var(--line); border-radius: 1rem; background: var(--panel); font-weight: 400; box-shadow: none }
 .questions button:hover { border-color: var(--brass) }
@@ -236,7 +238,7 @@ h2 { margin: 0; font: 700 1.15rem var(--font-heading) }
 
 @media (max-width: 62rem) {
   main { grid-template-columns: minmax(0, 1fr) }
-  .verdict { grid-area: 4 / 1; height: auto }
+  .verdict { grid-area: 5 / 1; height: auto }
   .dials { align-items: start; gap: 0.75rem }
   .dial header { flex-flow: column; justify-content: start; height: 3.4rem }
   .dial:not(.dial-direction) .caption { height: auto }

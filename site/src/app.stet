@@ -8,6 +8,7 @@ import ./views/close_up { CloseUp }
 import ./views/dial { DialPanel }
 import ./views/figures { Figures }
 import ./views/lenses
+import ./views/log_bar { LogBar }
 import ./views/logbook { Logbook }
 import ./views/questions { Questions }
 import ./views/timeline { Timeline }
@@ -20,6 +21,7 @@ view Page() {
       <p>"Three years of hourly readings from invented garden no. {station.record}"</p>
     </hgroup>
     <HunchVerdict/>
+    <LogBar/>
     <Questions/>
     <Instruments/>
     <Figures/>

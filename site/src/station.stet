@@ -4,6 +4,7 @@ import ./invent/logger
 import ./link { Look, RecordNumber }
 import ./rules/events
 import ./rules/lens { Lens }
+import ./rules/log_file
 import ./rules/readings { read_log }
 import ./rules/selection { Selection }
 import ./rules/spans { extent_of }
@@ -21,7 +22,8 @@ live settled = @look.selection
 // A drag only lies over the settled selection until it's let go, so canceling it undoes it.
 pub var held: Grip? = none
 
-pub live readings = read_log(logger.invent_log(@record))
+live log = logger.invent_log(@record)
+pub live readings = read_log(@log)
 pub live extent = extent_of(@readings)
 
 pub live selection = if @held is some(grip) {
@@ -52,6 +54,10 @@ pub fn adjust(chosen: Selection) {
 
 pub fn invent_another() {
   go_to(Look { ..@look, record: RecordNumber.of(@record + 1) else 1 })
+}
+
+pub fn save_log() {
+  Files.download(Files.from_bytes("invented-garden-{@record}.csv", "text/csv", log_file.write(@log)))
 }
 
 // There's one drag at a time, so a second finger is ignored.

@@ -25,6 +25,32 @@ pub data Mistake { line: Int, column: Column? = none, reason: Text }
 // Where each column is in a row, from left to right. `width` counts the ignored ones too.
 type Header { places: Map<Column, Int>, width: Int }
 
+// A log has an airfield in all of its lines, or in none.
+pub fn write(log: [Entry]) -> Text {
+  has_airfield = log.all(entry => entry.airfield is not none)
+  columns = Column.all.filter(column => has_airfield or not column.is_airfield())
+  var file = csv.Writer.for_programs(',', line_ending: :lf)
+  file.write_row(columns.map(column => Text(column.name)))
+  for entry in log { file.write_row(columns.map(column => column.write(entry))) }
+
+  file.take_text()
+}
+
+fn Column.write(self, entry: Entry) -> Text {
+  match self {
+    :time => cells.write_time(entry.hour)
+    :direction => if entry.speed < calm_below { "" } else { "{entry.vane}" }
+    :speed => "{entry.speed}"
+    :temperature => cells.write_tenths(entry.temperature)
+    :sunlight => "{entry.sunlight}"
+    :counter => "{entry.counter}"
+    :airfield_speed => "{airfield_of(entry).speed}"
+    :airfield_temperature => cells.write_tenths(airfield_of(entry).temperature)
+  }
+}
+
+fn airfield_of(entry: Entry) -> Airfield { entry.airfield else panic("the log has no airfield") }
+
 // Fails with the first mistake, going down the file and then along the line.
 pub fn read(text: Str) -> List<Entry> fails Mistake {
   claim if succeeds { result.size > 0 }

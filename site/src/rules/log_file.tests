@@ -1,3 +1,7 @@
+import ../invent/logger
+import ./average { Angle }
+import ./readings { read_log }
+
 pub const header = "time,direction,speed,temperature,sunlight,counter"
 
 pub const garden = """
@@ -127,5 +131,42 @@ test "a damaged file is refused, or else gives a log that can be read" (
     return
   }
 
-  expect readings.read_log(log, start: :running).size == log.size
+  expect read_log(log, start: :running).size == log.size
+}
+
+type Speed = Int where 0 <= it <= 500
+type Tenths = Int where -900 <= it <= 900
+type Sunlight = Int where 0 <= it <= 2000
+type Count = Int where 0 <= it <= 9_999_999
+type Line = (u8, Angle, Speed, Tenths, Sunlight, Count, (Speed, Tenths))
+
+test "any log is the same once it's been saved and opened, but for a calm's vane" (
+  first: Line,
+  rest: List<Line>,
+  has_airfield: Bool,
+) {
+  var log = List<Entry>(), hour = 0
+  for (gap, vane, speed, temperature, sunlight, counter, open) in [first] + rest {
+    airfield = if has_airfield {
+      some(Airfield { speed: open.0, temperature: open.1 })
+    } else {
+      none
+    }
+
+    log.push(Entry { hour: hour + gap, vane, speed, temperature, sunlight, counter, airfield })
+    hour += Int(gap) + 1
+  }
+
+  opened = read(write(log))
+  expect opened
+    == log.map(entry => Entry { ..entry, vane: if entry.speed < 3 { 0 } else { entry.vane } })
+  expect read_log(opened, start: :running) == read_log(log, start: :running)
+}
+
+test "an invented record loses only its first hour's rain when it's saved and opened" {
+  (seed, lost) = each((1, 0), (25, 3))
+  log = logger.invent_log(seed)
+  (shown, opened) = (read_log(log), read_log(read(write(log)), start: :running))
+  expect opened[1..] == shown[1..] and (shown[0].tips, opened[0].tips) == (lost, 0)
+  expect (opened[0] == shown[0]) == (lost == 0)
 }

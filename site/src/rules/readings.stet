@@ -198,6 +198,25 @@ pub proof fn resets_invent_no_rain(
   }
 }
 
+// A saved file has all of a log but where the vane was left in a calm.
+spec fn as_saved(entry: Entry) -> Entry {
+  if entry.speed < 3 { Entry { ..entry, vane: 0 } } else { entry }
+}
+
+// That changes no reading, apart from an invented record's rain in its first hour.
+pub proof fn reopening_changes_no_reading(log: [Entry], start: CounterStart, at: Int) {
+  require 0 <= at < log.size
+  claim if read_log(log, start: start) returns shown {
+    if read_log(log.map(as_saved), start: :running) returns opened {
+      if at == 0 and shown[0].tips > 0 {
+        start == :at_zero and opened[0] == Reading { ..shown[0], tips: 0, has_baseline: false }
+      } else {
+        opened[at] == shown[at]
+      }
+    }
+  }
+}
+
 fn read_entry(
   entry: Entry,
   expected_hour: Size,

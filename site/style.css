@@ -47,14 +47,22 @@ h2 { margin: 0; font: 700 1.15rem var(--font-heading) }
 
 .masthead { grid-column: 1; align-self: center }
 .masthead h1 { font-size: 2rem; line-height: 1.1; letter-spacing: -0.01em }
-.masthead p { margin-top: 0.15rem; color: var(--faint) }
+.masthead p { margin-top: 0.15rem; color: var(--faint); overflow-wrap: anywhere }
 
 /* Its height is fixed, so that the dials never move while they're being dragged. */
 .verdict { grid-column: 2; height: 4rem; padding-left: 0.9rem; border-left: 3px solid var(--brass) }
 .verdict p { margin: 0 }
 .verdict p:first-child { font: 1.08rem/1.45 var(--font-heading) }
 
+.drop-zone.dropping::after { content: ""; position: fixed; inset: 0.4rem; border: 3px dashed var(--brass); border-radius: 14px; pointer-events: none }
+.log-bar { display: grid; grid-template-columns: minmax(0, 1fr); gap: 0.5rem }
+.log-bar p { margin: 0; overflow-wrap: anywhere }
 .log-buttons { display: flex; flex-wrap: wrap; gap: 0.25rem; align-items: center }
+.log-buttons > .note { margin-left: auto }
+#complaint { display: flex; gap: 0.5rem; align-items: center; justify-content: space-between }
+.log-form { --popover-width: 34rem; font-size: 0.85rem }
+.log-form dl { display: grid; grid-template-columns: auto 1fr; gap: 0.2rem 0.75rem; margin-block: 0.6rem }
+.log-form :is(dt, dd) { margin: 0 }
 
 .questions { display: flex; flex-wrap: wrap; gap: 0.4rem }
 .questions button { flex: none; min-height: 1.9rem; height: auto; border-color: var(--line); border-radius: 1rem; background: var(--panel); font-weight: 400; box-shadow: none }

@@ -1,5 +1,7 @@
 import icons { Icon }
+import uploads
 import widgets/tabs
+import ./own_log
 import ./rules/dials { Dial }
 import ./rules/lens { Lens }
 import ./rules/selection { Selection }
@@ -13,12 +15,26 @@ import ./views/logbook { Logbook }
 import ./views/questions { Questions }
 import ./views/timeline { Timeline }
 import ./views/verdict { HunchVerdict }
+import ./views/words
 
 view Page() {
+  <uploads.DropZone on.files={own_log.open_first(value)}><Dashboard/></uploads.DropZone>
+}
+
+fn origin() -> Text {
+  if station.record is :invented(number) {
+    return "Three years of hourly readings from invented garden no. {number}"
+  }
+
+  (first, last) = (words.date(station.extent.first), words.date(station.extent.end() - 1))
+  "Hourly readings from {station.log.name}, {first} to {last}"
+}
+
+view Dashboard() {
   <main on.keydown.escape={station.cancel_drag()}>
     <hgroup class="masthead">
       <h1>"Backyard Wind and Rain"</h1>
-      <p>"Three years of hourly readings from invented garden no. {station.record}"</p>
+      <p>{origin()}</p>
     </hgroup>
     <HunchVerdict/>
     <LogBar/>

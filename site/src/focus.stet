@@ -7,7 +7,7 @@ pub type Subject = day | storm | hot_spell | fault
 pub data Focus { subject: Subject, span: Span }
 
 // A choice is only good for the record that it was made in.
-var chosen: (Int, Focus)? = none
+var chosen: (station.Record, Focus)? = none
 
 // Until the person chooses, it follows the largest of the selected storms.
 pub live current = if @chosen is some((record, focus)) and record == station.record {

@@ -8,7 +8,9 @@ import ./rules/selection { Selection, Wind }
 
 pub type RecordNumber = Int where 1 <= it <= 9999
 
-pub data Look { record: RecordNumber, lens: Lens, selection: Selection }
+pub type Source = invented(RecordNumber) | own
+
+pub data Look { record: Source, lens: Lens, selection: Selection }
 
 pub fn write(look: Look) -> Href {
   wind = if look.selection.wind == :calm {
@@ -18,7 +20,8 @@ pub fn write(look: Look) -> Href {
   }
 
   (hours, season) = (write_arc(look.selection.hours), write_arc(look.selection.season))
-  "?record={look.record}&show={look.lens.name}&wind={wind}&hours={hours}&season={season}"
+  record = if look.record is :invented(number) { "{number}" } else { "own" }
+  "?record={record}&show={look.lens.name}&wind={wind}&hours={hours}&season={season}"
 }
 
 fn write_arc(chosen: Arc?) -> Text {
@@ -30,7 +33,7 @@ fn write_arc(chosen: Arc?) -> Text {
 // `parameter` gives the value of one of the address's parameters.
 pub fn read(parameter: fn(Str) -> Text?) -> Look {
   Look {
-    record: RecordNumber.of(parameter("record")?.to_int() else 1) else 1,
+    record: read_source(parameter("record") else ""),
     lens: Lens.from_name(parameter("show") else "") else :chance,
     selection: Selection {
       wind: read_wind(parameter("wind")),
@@ -38,6 +41,10 @@ pub fn read(parameter: fn(Str) -> Text?) -> Look {
       season: read_arc(:season, parameter("season") else ""),
     },
   }
+}
+
+fn read_source(text: Str) -> Source {
+  if text == "own" { :own } else { :invented(RecordNumber.of(text.to_int() else 1) else 1) }
 }
 
 // A first visit opens on the hunch.

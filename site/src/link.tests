@@ -12,7 +12,7 @@ type Slot = Int where 0 <= it < 36
 type HourSlot = Int where 0 <= it < 24
 
 test "a look reads back from its address" (
-  record: RecordNumber,
+  record: Source,
   lens: Lens,
   ends: (Slot, Slot),
   hour_ends: (HourSlot, HourSlot)?,
@@ -27,5 +27,5 @@ test "a look reads back from its address" (
 
 test "nonsense in an address selects everything" {
   look = read_query("record=0&show=fog&wind=5-36&hours=24-2&season=-1-3")
-  expect look == Look { record: 1, lens: :chance, selection: Selection {} }
+  expect look == Look { record: :invented(1), lens: :chance, selection: Selection {} }
 }

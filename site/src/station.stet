@@ -1,10 +1,11 @@
 // The page's state: the record, and what the person has chosen to look at.
 import router
 import ./invent/logger
-import ./link { Look, RecordNumber }
+import ./link { Look, RecordNumber, Source }
+import ./own_log
 import ./rules/events
 import ./rules/lens { Lens }
-import ./rules/log_file
+import ./rules/log_file { NamedLog }
 import ./rules/readings { read_log }
 import ./rules/selection { Selection }
 import ./rules/spans { extent_of }
@@ -15,15 +16,29 @@ import ./views/shapes { Point }
 // The address is the only place where the choices are kept.
 live look = link.read(name => router.query(name))
 
-pub live record = @look.record
+pub type Record = invented(RecordNumber) | own(opening: Int)
+
+pub live is_log_missing = @look.record == :own and own_log.current is none
+
+pub live record: Record = match @look.record {
+  :invented(number) => :invented(number)
+  :own => if @is_log_missing { :invented(1) } else { :own(own_log.openings) }
+}
+
+pub live is_own = @record is :own(_)
 pub live lens = @look.lens
 live settled = @look.selection
 
 // A drag only lies over the settled selection until it's let go, so canceling it undoes it.
 pub var held: Grip? = none
 
-live log = logger.invent_log(@record)
-pub live readings = read_log(@log)
+pub live log = if @record is :invented(number) {
+  NamedLog { name: "invented-garden-{number}.csv", entries: logger.invent_log(number) }
+} else {
+  own_log.current else panic("there's no log to show")
+}
+
+pub live readings = read_log(@log.entries, start: if @is_own { :running } else { :at_zero })
 pub live extent = extent_of(@readings)
 
 pub live selection = if @held is some(grip) {
@@ -52,12 +67,15 @@ pub fn adjust(chosen: Selection) {
   go_to(Look { ..@look, selection: chosen }, step_name: "keys")
 }
 
+pub fn show_record(source: Source) { go_to(Look { ..@look, record: source }) }
+
 pub fn invent_another() {
-  go_to(Look { ..@look, record: RecordNumber.of(@record + 1) else 1 })
+  next = if @record is :invented(number) { RecordNumber.of(number + 1) } else { none }
+  show_record(:invented(next else 1))
 }
 
 pub fn save_log() {
-  Files.download(Files.from_bytes("invented-garden-{@record}.csv", "text/csv", log_file.write(@log)))
+  Files.download(Files.from_bytes(@log.name, "text/csv", log_file.write(@log.entries)))
 }
 
 // There's one drag at a time, so a second finger is ignored.

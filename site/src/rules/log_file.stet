@@ -4,6 +4,9 @@ import ./calendar { Hour, date_at }
 import ./cells
 import ./readings { Airfield, Entry, calm_below }
 
+// A log, with its file's name.
+pub data NamedLog { name: Text, entries: List<Entry> }
+
 pub table Column       | holds: Str {
   time                 | "an hour’s start from 2000 to 2099, such as 2019-12-31 23:00"
   direction            | "a number from 0 to 360°"

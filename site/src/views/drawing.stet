@@ -39,7 +39,7 @@ pub view Drawing(dial: Dial, shown: List<Petal>, average: Average, hovered: Int?
 
   <face.Rim dial={dial}/>
   <face.Rings/>
-  if dial == :direction { <GardenPlan/> }
+  if dial == :direction and not station.is_own { <GardenPlan/> }
   if @arc is some(arc) { <face.Brush dial={dial} arc={arc}/> }
   for slot, petal in shown key slot {
     <face.PetalShape

@@ -4,7 +4,7 @@ import ../rules/log_file { header }
 
 with test_tabs
 
-fn saved(tab: BrowserTab) -> Text {
+pub fn saved(tab: BrowserTab) -> Text {
   tab.click("Save this log")
   (tab.downloads().last() else panic("nothing was downloaded")).text()
 }

@@ -103,7 +103,7 @@ test "a storm that fell mostly in an outage isn't given the wind of its last few
 }
 
 // Every row of the table, page by page, with its cells joined.
-fn all_rows(tab: BrowserTab) -> List<Text> {
+pub fn all_rows(tab: BrowserTab) -> List<Text> {
   var rows = List<Text>()
   loop {
     columns = tab.count(css(".logbook thead th"))
@@ -211,7 +211,7 @@ test "a storm that fell in an outage is listed under an arc that has all of the 
   expect without_from(all_rows(tab)).sorted() == expected.sorted()
 }
 
-fn page_shown(tab: BrowserTab) -> Text { tab.texts(css(".logbook nav [aria-current]")).join("") }
+pub fn page_shown(tab: BrowserTab) -> Text { tab.texts(css(".logbook nav [aria-current]")).join("") }
 
 test "clearing the season brings the largest storms back into view" {
   tab = open_tab("/?record=1&wind=all&season=0-8")

@@ -23,9 +23,11 @@ fn Question.selection(self) -> Selection {
   }
 }
 
+fn Question.suits_record(self) -> Bool { not (self == :oak and station.is_own) }
+
 pub view Questions() {
   <div class="questions" role="group" aria-label="Questions to start from">
-    for question in Question.all {
+    for question in Question.all.filter(question => question.suits_record()) {
       <button
         aria-pressed={station.lens == question.lens and station.selection == question.selection()}
         on.click={station.show(question.lens, question.selection())}

@@ -1,0 +1,163 @@
+import test_tabs { BrowserTab, css, open_tab }
+import ./app { open_cleared }
+import ./rules/log_file { awkward_garden, garden, header, spoilt_gardens }
+import ./views/log_bar { saved }
+import ./views/logbook { all_rows, page_shown }
+
+with test_tabs
+
+pub fn choose(tab: BrowserTab, contents: [u8], name: Str = "garden.csv") {
+  tab.add_file(name, "text/csv", contents)
+  tab.type(css("input[type=file]"), name)
+}
+
+pub fn open_with(text: Str) -> BrowserTab {
+  tab = open_cleared()
+  choose(tab, text)
+  tab
+}
+
+fn heading(tab: BrowserTab) -> Text { tab.texts(css("hgroup p")).join("") }
+fn figures(tab: BrowserTab) -> List<Text> { tab.texts(css(".figure")) }
+fn alerts(tab: BrowserTab) -> List<Text> { tab.texts(css(".alert")) }
+
+fn has_storms(tab: BrowserTab, count: Str, rain: Str) -> Bool {
+  note = tab.texts(css(".logbook .note"))[0]
+  note.starts_with("{count} storms ") and note.contains(" or {rain} mm in all.")
+}
+
+const garden_heading = "Hourly readings from garden.csv, 31 Dec 2019 to 1 Jan 2020"
+const garden_figures: List<Text> = ["8", "–", "2.2 mm", "7.0 km/h", "2.3 °C", "2"]
+
+test "a log has its own heading, figures, storms and faults, however its file is laid out" {
+  tab = open_with(if each(false, true) { awkward_garden() } else { garden })
+  expect heading(tab) == garden_heading and figures(tab) == garden_figures
+  expect tab.texts(css(".figures .note"))[2] == "of 2.6 mm in all, counting 0.4 mm in outages"
+  expect all_rows(tab) == [
+    "31 Dec 2019, 22:00 | 6 h | outage reset 2.4 mm | 2.4 mm | N",
+    "1 Jan 2020, 13:00 | 1 h | 0.2 mm | 0.2 mm | E",
+  ]
+
+  tab.click("Outages and resets")
+  expect all_rows(tab) == [
+    "1 Jan 2020, 00:00 | Counter reset | – | 0.6 mm",
+    "1 Jan 2020, 01:00 | Outage | 2 h | 0.4 mm",
+    "1 Jan 2020, 04:00 | Outage | 7 h | 0.0 mm",
+  ]
+}
+
+test "a dropped log keeps the tab and the arcs, and has no house and no oak" {
+  tab = open_tab("/?record=3&show=rainfall&wind=35-1&hours=22-0&season=35-0")
+  expect tab.count(css(".house, .oak")) == 2 and tab.is_visible("Is it the oak’s leaves?")
+  tab.add_file("garden.csv", "text/csv", garden)
+  tab.drop_files(css(".timeline"), ["garden.csv"])
+  expect tab.address() == "/?record=own&show=rainfall&wind=35-1&hours=22-0&season=35-0"
+  expect heading(tab) == garden_heading
+  expect tab.count(css(".house, .oak")) == 0 and not tab.is_visible("Is it the oak’s leaves?")
+}
+
+test "a file with a mistake is refused, and the open log stays" {
+  set_time_limit(120s)
+  tab = open_with(garden)
+  for (text, line, column) in spoilt_gardens() {
+    choose(tab, text, name: "spoilt.csv")
+    place = if column is some(wrong) { "Line {line}, column {wrong.name}" } else { "Line {line}" }
+    expect alerts(tab)[0].starts_with("spoilt.csv wasn’t opened. {place}: ")
+    expect heading(tab) == garden_heading and figures(tab) == garden_figures
+  }
+}
+
+test "a refusal leaves an invented record too, and goes when it's dismissed or the file is mended" {
+  tab = open_with(garden.replace("5003", "-1"))
+  expect tab.address() == "/?wind=all"
+    and alerts(tab) == [
+      "garden.csv wasn’t opened. Line 3, column counter: “-1” isn’t a whole number of tips from 0 to 9,999,999.",
+    ]
+
+  if each(false, true) { tab.click("Dismiss") } else { choose(tab, garden) }
+  expect alerts(tab).is_empty()
+}
+
+test "a column that's ignored needn't be in UTF-8" {
+  tab = open_cleared()
+  choose(tab, concat(["{header},", [0xb0], "F\n2020-01-01 00:00,,0,0,0,0,32"]))
+  expect figures(tab)[0] == "1"
+}
+
+test "the first hour counts in the chance of rain only if its counter is 0" {
+  (start, chance) = each((7, "10%"), (0, "9%"))
+  lines =
+    List.filled_by(11, hour => "2023-06-01 {hour.zero_pad(2)}:00,90,9,15,0,{start + hour / 10}")
+  tab = open_with("{header}\n{lines.join("\n")}")
+  expect figures(tab)[..3] == ["11", chance, "0.2 mm"]
+  expect tab.texts(css(".dial-hour .hub-value")) == [chance]
+  tab.click("Outages and resets")
+  expect tab.is_visible("The logger never failed.")
+}
+
+// Every petal's size on every tab, and what's written about the record.
+fn findings(tab: BrowserTab) -> List<Text> {
+  var found = tab.texts(css(".verdict, .figures, .logbook"))
+  for title in ["Rainfall", "Wind", "Shelter", "False heat", "Chance of rain"] {
+    tab.click(title)
+    found.append(tab.texts(css(".scale, .hub-value, .caption")))
+    for (dial, slots) in [("direction", 36), ("hour", 24), ("season", 36)] {
+      for slot in 0..slots {
+        petal = css(".dial-{dial} [data-slot='{slot}'] .band-0")
+        found.push(tab.attribute(petal, "transform") else panic("a petal has no size"))
+      }
+    }
+  }
+
+  found
+}
+
+test "record 1, saved and opened, has the same petals, figures, verdict, storms and file" {
+  set_time_limit(120s)
+  tab = open_cleared()
+  (invented, text) = (findings(tab), saved(tab))
+  choose(tab, text)
+  expect heading(tab) == "Hourly readings from garden.csv, 1 Jan 2024 to 31 Dec 2026"
+  expect findings(tab) == invented and has_storms(tab, "345", "2,552.8")
+  expect saved(tab) == text
+}
+
+fn all_rain(tab: BrowserTab) -> F64 { app.number_in(figures(tab)[2]) }
+
+test "record 25, saved and opened, lacks the three tips of its first hour" {
+  set_time_limit(120s)
+  tab = open_tab("/?record=25&wind=all")
+  invented = all_rain(tab)
+  choose(tab, saved(tab))
+  expect (invented - all_rain(tab)).is_near(0.6, 0.001)
+}
+
+test "a year cut from a record counts from its first line, and the next log is a new record" {
+  set_time_limit(120s)
+  tab = open_cleared()
+  text = saved(tab)
+  lines = text.lines().filter(line => line.starts_with("time") or line.starts_with("2025"))
+  expect lines[1].split(',').list()[5] == "720"
+  choose(tab, lines.join("\n"), name: "2025.csv")
+  expect figures(tab) == ["8,520", "9%", "802.2 mm", "12.4 km/h", "11.3 °C", "87"]
+  expect has_storms(tab, "114", "828.4")
+    and tab.texts(css(".verdict strong")) == ["The hunch holds."]
+  expect tab.texts(css(".verdict .note"))[0].starts_with(
+    "It rains in 25% of the hours with an east wind (27 storms), and in 8% with any other (100 storms)."
+  )
+
+  tab.click("Page 2")
+  choose(tab, lines.join("\n"), name: "2025.csv")
+  expect page_shown(tab) == "1"
+
+  tab.click("Page 2")
+  tab.click(tab.texts(css(".row-link"))[0])
+  choose(tab, garden, name: "2025.csv")
+  expect tab.texts(css(".close-up h2")) == ["The storm of 31 Dec 2019"]
+}
+
+test "the page explains the form of a log" {
+  tab = open_cleared()
+  tab.click("What’s in a log?")
+  expect tab.texts(css(".log-form dt")).join(",") == "{header},airfield_speed,airfield_temperature"
+}

@@ -76,7 +76,13 @@ view Instruments() {
       <div class="dials">
         for dial in Dial.all { <DialPanel dial={dial}/> }
       </div>
-      <Legend lens={station.lens}/>
+      if station.can_show(station.lens) {
+        <Legend lens={station.lens}/>
+      } else {
+        <p class="legend">
+          "{lenses.title(station.lens)} needs the columns airfield_speed and airfield_temperature, which this log doesn’t have."
+        </p>
+      }
       <p id="dial-help" class="help">
         "Drag round a dial to sweep an arc, then drag its middle or its ends. The rose’s hub picks the calm hours. "
         <span class="key-help">"Keys: ← → turn, ↑ ↓ stretch, Esc clears, and C picks calm."</span>

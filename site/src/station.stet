@@ -40,6 +40,9 @@ pub live log = if @record is :invented(number) {
 
 pub live readings = read_log(@log.entries, start: if @is_own { :running } else { :at_zero })
 pub live extent = extent_of(@readings)
+pub live has_airfield = @log.entries.all(entry => entry.airfield is not none)
+
+pub fn can_show(chosen: Lens) -> Bool { @has_airfield or not chosen.needs_airfield() }
 
 pub live selection = if @held is some(grip) {
   @settled.with_arc(grip.dial, grip.arc())

@@ -140,7 +140,7 @@ pub view CloseUp() {
       <p>"Point at an hour to read it" <span class="key-help">", or use ← →"</span> "."</p>
       <ul>
         <li><i class="key-garden"></i>"Garden"</li>
-        <li><i class="key-usual"></i>"Airfield"</li>
+        if station.has_airfield { <li><i class="key-usual"></i>"Airfield"</li> }
         <li><i class="suspect"></i>"Calm and sunny"</li>
         <li><i class="outage"></i>"Outage"</li>
         <li><i class="key-reset"></i>"Counter reset"</li>

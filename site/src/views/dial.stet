@@ -144,7 +144,9 @@ view Caption(dial: Dial, shown: List<Petal>, average: Average, hovered: Int?) {
   live read_out = if hovered is none { lone_petal(dial, shown) } else { hovered }
 
   <p class="caption">
-    if @read_out is some(slot) {
+    if not station.can_show(station.lens) {
+      "Needs " <b>"airfield_speed"</b> " and " <b>"airfield_temperature"</b>
+    } else if @read_out is some(slot) {
       <b>{words.arc_name(dial, dial.arc(slot, slot))}</b>
       ": {lenses.describe(station.lens, shown[slot])}"
     } else if average.angle() is some(angle) {

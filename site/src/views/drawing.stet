@@ -42,6 +42,7 @@ pub view Drawing(dial: Dial, shown: List<Petal>, average: Average, hovered: Int?
   if dial == :direction and not station.is_own { <GardenPlan/> }
   if @arc is some(arc) { <face.Brush dial={dial} arc={arc}/> }
   for slot, petal in shown key slot {
+    if not station.can_show(@lens) { continue }
     <face.PetalShape
       dial={dial}
       slot={slot}
@@ -52,11 +53,11 @@ pub view Drawing(dial: Dial, shown: List<Petal>, average: Average, hovered: Int?
       class.hovered={hovered == slot}
     />
   }
-  if not @others.is_everything() {
+  if station.can_show(@lens) and not @others.is_everything() {
     <face.Outline dial={dial} values={@usual} most={@most}/>
   }
   if average.angle() is some(angle) { <face.Needle dial={dial} angle={angle}/> }
-  <face.Scale lens={@lens} most={@most}/>
+  if station.can_show(@lens) { <face.Scale lens={@lens} most={@most}/> }
   <Hub dial={dial} others={@others} is_chosen={@is_calm_only}/>
 }
 

@@ -117,13 +117,13 @@ view HotSpells() {
     column("hours", "Lasted"),
     column("peak", "Highest reading"),
     column("excess", "Above the airfield"),
-  ]
+  ].filter(shown => station.has_airfield or shown.field != "excess")
   live table = data_table.table(
     @rows,
     row => "{row.began}",
     @columns,
     @query,
-    default_sort: "-excess",
+    default_sort: if station.has_airfield { "-excess" } else { "-peak" },
     on.query: @query = value,
   )
   live if_empty = if station.selection.arc(:direction) is none {

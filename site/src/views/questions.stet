@@ -23,7 +23,9 @@ fn Question.selection(self) -> Selection {
   }
 }
 
-fn Question.suits_record(self) -> Bool { not (self == :oak and station.is_own) }
+fn Question.suits_record(self) -> Bool {
+  station.can_show(@lens) and not (self == :oak and station.is_own)
+}
 
 pub view Questions() {
   <div class="questions" role="group" aria-label="Questions to start from">

@@ -98,7 +98,8 @@ pub view Temperatures(readings: List<Reading>, days: Span) {
   }
 
   <Frame title="Temperature, °C" row={@row} low="{@row.low / 10}" high="{@row.high / 10}"/>
-  <path class="airfield" d={line(readings, days, @row, reading => reading.airfield?.temperature)}/>
+  airfield = line(readings, days, @row, reading => reading.airfield?.temperature)
+  if not airfield.is_empty() { <path class="airfield" d={airfield}/> }
   <path class="garden" d={line(readings, days, @row, reading => reading.temperature)}/>
 }
 

@@ -202,7 +202,8 @@ h2 { margin: 0; font: 700 1.15rem var(--font-heading) }
 .year svg { width: 100%; height: 72px; cursor: pointer; overflow: visible; shape-rendering: crispEdges }
 .year .reset { shape-rendering: auto }
 .marker { fill: none; stroke: var(--ink); stroke-width: 1.5; vector-effect: non-scaling-stroke }
-.ground { fill: light-dark(#f6f1e3, #1c2931) }
+.ground { fill: light-dark(#f6f1e3, #1c2931); shape-rendering: crispEdges }
+.blank { fill: none; stroke: var(--line); vector-effect: non-scaling-stroke; border: 1px solid var(--line) }
 /* Green is the hue that rain, heat and outages leave free. */
 .selected-dry { fill: var(--selected-dry); background: var(--selected-dry) }
 .veil { fill: light-dark(#fbf8ee, #162027); fill-opacity: 0.8 }
@@ -233,6 +234,7 @@ h2 { margin: 0; font: 700 1.15rem var(--font-heading) }
 .close-up .in-focus { fill: var(--brass); fill-opacity: 0.1 }
 .close-up rect.outage, .unknown-rain { fill: var(--gone); fill-opacity: 0.35 }
 .close-up .recovered { fill: var(--rain-3); font-weight: 700; text-anchor: middle; dominant-baseline: central; paint-order: stroke; stroke: var(--panel); stroke-width: 2px; stroke-linejoin: round }
+.close-up .outside { font-style: italic; text-anchor: middle; dominant-baseline: central }
 .close-up rect.suspect { fill-opacity: 0.26 }
 .close-up .cursor { fill: var(--ink); fill-opacity: 0.1 }
 .arrow, .garden, .airfield, .counter { fill: none; stroke-linecap: round; stroke-linejoin: round }

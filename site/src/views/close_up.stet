@@ -2,7 +2,7 @@
 import icons { Icon }
 import ../focus { Focus, Subject }
 import ../rules/readings { Reading }
-import ../rules/spans { Span, outage_before, readings_in, spans_where }
+import ../rules/spans { Span, outage_before, readings_in, spans_where, unknown_rain }
 import ../station
 import ./traces { Shade }
 import ./words
@@ -28,8 +28,17 @@ fn account(current: Focus) -> Text {
     text.add(" Of that, {words.millimetres(unseen)} fell in an outage.")
   }
 
+  if not during[0].has_baseline {
+    unknown = "The rain of the log’s first hour is unknown."
+    text = if during.size == 1 { unknown } else { "{text} {unknown}" }
+  }
+
   if during.last()?.hour != current.span.end() - 1 {
     text.add(" The station then went out, so any later rain isn’t counted here.")
+  }
+
+  if current.subject == :day and current.span.hours < 24 {
+    text.add(" The log covers only {words.count(current.span.hours, "hour")} of this day.")
   }
 
   if during.any(reading => reading.was_reset) { text.add(" Its counter was reset.") }
@@ -42,6 +51,7 @@ fn account(current: Focus) -> Text {
 
 fn readout(hour: Int) -> Text {
   when = "{words.day(hour)}, {words.clock(hour)}"
+  if not station.extent.has(hour) { return "{when}: outside the log" }
   [reading] =
     readings_in(station.readings, Span { first: hour, hours: 1 }) else return "{when}: an outage"
   wind = if reading.direction is some(from) {
@@ -52,7 +62,17 @@ fn readout(hour: Int) -> Text {
 
   airfield = reading.airfield.map(open => " (airfield {words.tenths(open.temperature)})") else ""
   since = if reading.missed > 0 { " since the outage began" } else { "" }
-  "{when}: {wind}, {words.tenths(reading.temperature)} °C{airfield}, {words.millimetres(reading.tips)}{since}"
+  rain = if reading.has_baseline {
+    "{words.millimetres(reading.tips)}{since}"
+  } else {
+    "rain unknown"
+  }
+
+  "{when}: {wind}, {words.tenths(reading.temperature)} °C{airfield}, {rain}"
+}
+
+fn readings_of_unknown_rain(readings: [Reading], days: Span) -> List<Reading> {
+  readings.filter(reading => unknown_rain(reading) is some(span) and span.overlap(days).hours > 0)
 }
 
 pub view CloseUp() {
@@ -62,6 +82,9 @@ pub view CloseUp() {
   live span = focus.current.span
   live days = focus.days
   live shown: List<Reading> = readings_in(station.readings, @days)
+
+  // An outage that's in view may end at a reading that isn't.
+  live of_unknown_rain = readings_of_unknown_rain(station.readings, @days)
   live pointed_at = if @across is some(share) and 0.0 <= share < 1.0 {
     @days.first + (share * F64(@days.hours)).to_int_clamped(0, @days.hours - 1)
   } else {
@@ -118,7 +141,7 @@ pub view CloseUp() {
       on.blur={@across = none}
     >
       <Shade class="in-focus" span={@span} days={@days}/>
-      for outage in station.readings.filter_map(outage_before) key outage.first {
+      for outage in @of_unknown_rain.filter_map(outage_before) key outage.first {
         <Shade class="outage" span={outage} days={@days}/>
       }
       for spell in spans_where(@shown, reading => reading.is_suspect()) key spell.first {
@@ -131,9 +154,10 @@ pub view CloseUp() {
       <traces.WindArrows readings={@shown} days={@days}/>
       <traces.Temperatures readings={@shown} days={@days}/>
       <traces.RainBars readings={@shown} days={@days}/>
-      for reading in station.readings.filter(reading => reading.missed > 0) key reading.hour {
-        <traces.OutageRain reading={reading} days={@days}/>
+      for reading in @of_unknown_rain key reading.hour {
+        <traces.UnknownRain reading={reading} days={@days}/>
       }
+      <traces.Outside record={station.extent} days={@days}/>
       <traces.Counter readings={@shown} days={@days}/>
     </svg>
     <div class="legend">
@@ -142,7 +166,7 @@ pub view CloseUp() {
         <li><i class="key-garden"></i>"Garden"</li>
         if station.has_airfield { <li><i class="key-usual"></i>"Airfield"</li> }
         <li><i class="suspect"></i>"Calm and sunny"</li>
-        <li><i class="outage"></i>"Outage"</li>
+        <li><i class="outage"></i>{words.grey_hours(@shown)}</li>
         <li><i class="key-reset"></i>"Counter reset"</li>
       </ul>
     </div>

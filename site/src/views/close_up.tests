@@ -1,6 +1,8 @@
 import test_tabs { BrowserTab, css, open_tab }
 import ../app { number_in, open_cleared }
 import ../model { PlainHour, millimetres, plain_hours, plain_storms, tenths }
+import ../own_log { open_with }
+import ../rules/log_file { header }
 
 with test_tabs
 
@@ -263,4 +265,53 @@ test "at both ends of every outage, the rain plot greys what's unknown and gives
       expect F64(max(wet[i].since - first, 0)) < x < F64(min(wet[i].entry.hour + 1 - first, 72))
     }
   }
+}
+
+test "a log's first hour has unknown rain, and the hours outside it are neither dry nor outages" {
+  tab = open_with(log_file.garden)
+  expect tab.texts(css(".outside")) == ["no log", "no log"] and tab.count(css("rect.outage")) == 2
+  expect tab.count(css(".unknown-rain[x='229.25']")) == 1
+  expect (tab.attribute(css(".garden"), "d") else "").words().list().count(word => word == "h0")
+    == 1
+
+  tab.focus(css(".close-up > svg"))
+  for _ in 0..3 { tab.press("left") }
+  expect note(tab) == "31 Dec, 20:00: outside the log"
+  tab.press("right")
+  expect note(tab) == "31 Dec, 21:00: 10 km/h from the N, 1.0 °C, rain unknown"
+  for _ in 0..16 { tab.press("right") }
+  expect note(tab) == "1 Jan, 13:00: 3 km/h from the E, 5.0 °C, 0.2 mm"
+  tab.press("right")
+  expect note(tab) == "1 Jan, 14:00: outside the log"
+}
+
+test "no click or step opens a day outside a log" {
+  tab = open_with(log_file.garden)
+  click_day(tab, 2019, 100)
+  tab.press("left")
+  expect title(tab) == "The day of 31 Dec 2019" and tab.is_disabled("The day before")
+  tab.hover(css("h1"))
+  expect note(tab)
+    == "The bucket recorded 7 tips, or 1.4 mm. The rain of the log’s first hour is unknown. "
+      + "The log covers only 3 hours of this day."
+
+  tab.click("The day after")
+  expect title(tab) == "The day of 1 Jan 2020" and tab.is_disabled("The day after")
+  expect note(tab).contains("covers only 14 hours") and not note(tab).contains("went out")
+  click_day(tab, 2020, 100)
+  expect title(tab) == "The day of 1 Jan 2020"
+  tab.press("right")
+  expect title(tab) == "The day of 1 Jan 2020"
+}
+
+test "a log of one line opens on its day, at either end of the calendar, and isn't called dry" {
+  (time, date) = each(("2000-01-01 00:00", "1 Jan 2000"), ("2099-12-31 23:00", "31 Dec 2099"))
+  tab = open_with("{header}\n{time},,0,0,0,9")
+  expect title(tab) == "The day of {date}"
+  expect tab.is_disabled("The day before") and tab.is_disabled("The day after")
+  expect note(tab)
+    == "The rain of the log’s first hour is unknown. The log covers only 1 hour of this day."
+  tab.click("Rainfall")
+  expect tab.texts(css(".figure"))[..3] == ["1", "–", "–"]
+    and tab.texts(css(".hub-value")) == ["–", "–", "–"]
 }

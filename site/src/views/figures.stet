@@ -7,6 +7,11 @@ fn degrees(tenths: Int?) -> Text { "{words.tenths(tenths else return "–")} °C
 
 fn chance_of_rain(hours: Summary) -> Text { words.percent(hours.wet_percent()) }
 
+// Hours whose rain is all unknown mustn't pass for dry.
+fn rainfall(hours: Summary) -> Text {
+  if hours.gauged_hours == 0 and hours.hours > 0 { "–" } else { words.millimetres(hours.tips) }
+}
+
 pub view Figures() {
   live parts = summary.split(station.readings, station.selection)
   live selected = @parts.selected
@@ -24,7 +29,7 @@ pub view Figures() {
         "against {chance_of_rain(@parts.rest)} in all other hours"
       }
     </Figure>
-    <Figure name="Rainfall" value={words.millimetres(@selected.tips)}>
+    <Figure name="Rainfall" value={rainfall(@selected)}>
       "of {words.millimetres(@all_tips)} in all, counting {words.millimetres(@parts.outage_tips)} in outages"
     </Figure>
     <Figure

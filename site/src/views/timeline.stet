@@ -39,6 +39,11 @@ fn step_through(year: Span, days: Int) {
 }
 
 pub view Timeline() {
+  live first_year = date_at(station.extent.first).year
+  live last_year = date_at(station.extent.end() - 1).year
+  live has_blanks =
+    station.extent.hours < start_of_year(@last_year + 1) - start_of_year(@first_year)
+
   <section class="timeline panel">
     <header>
       <h2>"Every hour of the record"</h2>
@@ -49,9 +54,7 @@ pub view Timeline() {
     <div class="months" aria-hidden="true">
       for number in 1..=12 { <span>{words.month(number)}</span> }
     </div>
-    for number in date_at(station.extent.first).year..=date_at(station.extent.end() - 1).year {
-      <Year number={number}/>
-    }
+    for number in @first_year..=@last_year { <Year number={number}/> }
     <div class="legend">
       <ul>
         if not station.selection.is_everything() {
@@ -59,7 +62,8 @@ pub view Timeline() {
         }
         <li><i class="rain-2"></i>"Rain"</li>
         <li><i class="suspect"></i>"Calm and sunny"</li>
-        <li><i class="outage"></i>"Outage"</li>
+        <li><i class="outage"></i>{words.grey_hours(station.readings)}</li>
+        if @has_blanks { <li><i class="blank"></i>"Outside the log"</li> }
         <li><i class="key-reset"></i>"Counter reset"</li>
       </ul>
     </div>
@@ -80,6 +84,7 @@ view Year(number: Int) {
     hours: start_of_year(number + 1) - start_of_year(number),
   }
 
+  live logged = @year.overlap(station.extent)
   live readings: List<Reading> = readings_in(station.readings, @year)
   live selection = station.selection
   live left_out = hours_left_out(@readings, @selection)
@@ -92,14 +97,16 @@ view Year(number: Int) {
       role="slider"
       tabindex="0"
       aria-label="The hours of {number}"
-      aria-valuemax={@year.hours / 24 - 1}
+      aria-valuemin={@logged.first_day() - @year.first_day()}
+      aria-valuemax={@logged.last_day() - @year.first_day()}
       aria-valuenow={day_in(@year)}
       aria-valuetext={words.date(@year.first + 24 * day_in(@year))}
       on.click={focus.open(focus.day_of(hour_under(event, @year)))}
       on.keydown.left.prevent={step_through(@year, -1)}
       on.keydown.right.prevent={step_through(@year, 1)}
     >
-      <rect class="ground" width={@year.hours / 24} height="24"/>
+      if @logged != @year { <rect class="blank" width={@year.hours / 24} height="24"/> }
+      <path class="ground" d={cells([@logged], @year)}/>
       if not @selection.is_everything() {
         <path class="selected-dry" d={cells(selected_dry_hours(@readings, @selection), @year)}/>
       }

@@ -1,12 +1,17 @@
 import test_tabs { BrowserTab, css, open_tab }
 import ../model { plain_hours }
+import ../own_log { open_with }
+import ../rules/log_file { garden }
 
 with test_tabs
 
-// The hours of the record that one layer of the three strips fills.
-fn filled_hours(tab: BrowserTab, layer: Str) -> List<Int> {
+// Each strip's year, and the number of its first day.
+const invented_years = [(2024, 0), (2025, 366), (2026, 731)]
+
+// The hours of the record that one layer of the strips fills.
+fn filled_hours(tab: BrowserTab, layer: Str, years: [(Int, Int)] = invented_years) -> List<Int> {
   var hours = List<Int>()
-  for (year, first_day) in [(2024, 0), (2025, 366), (2026, 731)] {
+  for (year, first_day) in years {
     path = tab.attribute(css("[aria-label='The hours of {year}'] .{layer}"), "d") else ""
     for cell in path.replace("h1v", " ").replace("h-1z", "").split('M') {
       [day, hour, length] = cell.words().filter_map(word => word.to_int()) else continue
@@ -81,4 +86,22 @@ test "an hour is marked as selected and dry only if it's known to be both" {
 
   tab.click("Clear all")
   expect tab.count(css(".selected-dry")) == 0
+}
+
+// Counted from midnight at New Year.
+fn garden_hours(tab: BrowserTab, layer: Str) -> List<Int> {
+  filled_hours(tab, layer, years: [(2019, -365), (2020, 0)])
+}
+
+test "a log's years are blank outside its hours, and its first hour is dry only on a counter of 0" {
+  is_zero = each(false, true)
+  tab = open_with(if is_zero { garden.replace("5000", "0") } else { garden })
+  tab.press_in("The season dial", "right")
+  expect tab.texts(css(".year > span")) == ["2019", "2020"] and tab.is_visible("Outside the log")
+  expect garden_hours(tab, "ground") == List.filled_by(17, i => i - 3)
+  expect garden_hours(tab, "veil").is_empty()
+
+  outages = List.filled_by(11, i => i + 1)
+  expect garden_hours(tab, "outage") == if is_zero { outages } else { [-3] + outages }
+  expect garden_hours(tab, "selected-dry") == [-3].filter(_ => is_zero) + [12]
 }

@@ -35,6 +35,9 @@ fn line(readings: [Reading], days: Span, row: Row, value: fn(Reading) -> Int?) -
     measured = value(reading) else continue
     pen = if i == 0 or reading.missed > 0 { "M" } else { "L" }
     path.add("{pen}{middle_of(reading.hour, days)} {row.y(measured)} ")
+
+    // A reading that's joined to no other is a dot.
+    if pen == "M" and readings.get(i + 1)?.missed != 0 { path.add("h0 ") }
   }
 
   path
@@ -120,32 +123,42 @@ pub view RainBars(readings: List<Reading>, days: Span) {
   }
 }
 
-// The rain plot's part of the outage that `reading` ends. The reading's hour is grey in this row
-// alone, since its wind and temperature are known. Its tips have no hour, and so no bar.
-pub view OutageRain(reading: Reading, days: Span) {
+// The rain plot's part of a reading that ends an outage or has no baseline. Its hour is grey in this
+// row alone, since its wind and temperature are known. Its tips have no hour, and so no bar.
+pub view UnknownRain(reading: Reading, days: Span) {
   span = unknown_rain(reading) else return
-  (from, to) = (x_of(max(span.first, days.first), days), x_of(min(span.end(), days.end()), days))
 
   if days.has(reading.hour) {
     left = x_of(reading.hour, days)
     <rect
       class="unknown-rain"
       x={left}
-      width={to - left}
+      width={x_of(reading.hour + 1, days) - left}
       y={rain_top}
       height={rain_bottom - rain_top}
     />
   }
-  if reading.tips > 0 and from < to {
-    (x, y) = ((from + to) / 2.0, (rain_top + rain_bottom) / 2.0)
-    <text
-      class="recovered"
-      x={x}
-      y={y}
-      transform={if to - from < amount_width { "rotate(-90 {x} {y})" }}
-    >
-      {words.millimetres(reading.tips)}
-    </text>
+  if reading.tips > 0 {
+    <RainLabel class="recovered" label={words.millimetres(reading.tips)} span={span.overlap(days)} days={days}/>
+  }
+}
+
+// Hours outside the record are blank, which in the rain plot would pass for dry.
+pub view Outside(record: Span, days: Span) {
+  live before = Span { first: days.first, hours: record.first - days.first }
+  live after = Span { first: record.end(), hours: days.end() - record.end() }
+
+  <RainLabel class="outside" label="no log" span={@before} days={days}/>
+  <RainLabel class="outside" label="no log" span={@after} days={days}/>
+}
+
+// Writes across some hours of the rain plot, if there are any.
+view RainLabel(label: Str, span: Span, days: Span, ...text) {
+  (from, to) = (x_of(span.first, days), x_of(span.end(), days))
+  (x, y) = ((from + to) / 2.0, (rain_top + rain_bottom) / 2.0)
+
+  if span.hours > 0 {
+    <text x={x} y={y} transform={if to - from < amount_width { "rotate(-90 {x} {y})" }} ...>{label}</text>
   }
 }
 

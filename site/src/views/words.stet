@@ -4,6 +4,7 @@ import ../rules/arc { Arc }
 import ../rules/average { Angle }
 import ../rules/calendar { date_at }
 import ../rules/dials { Dial }
+import ../rules/readings { Reading }
 import ../rules/selection { Selection }
 
 const compass_points: List<Text> =
@@ -71,6 +72,11 @@ fn last_day(slot: Int) -> Text {
   number = slot / 3 + 1
   if slot % 3 < 2 { return "{slot % 3 * 10 + 10} {month(number)}" }
   if number == 2 { "end of Feb" } else { "{time.days_in_month(2025, number)} {month(number)}" }
+}
+
+// What a legend calls the hours whose rain is unknown.
+pub fn grey_hours(readings: [Reading]) -> Text {
+  if readings.first()?.has_baseline == false { "Outage, or rain unknown" } else { "Outage" }
 }
 
 // What a selection asks of one dial.

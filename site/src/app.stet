@@ -18,7 +18,14 @@ import ./views/verdict { HunchVerdict }
 import ./views/words
 
 view Page() {
-  <uploads.DropZone on.files={own_log.open_first(value)}><Dashboard/></uploads.DropZone>
+  <uploads.DropZone on.files={own_log.open_first(value)}>
+    // Record 1 mustn't stand in for a log that's on its way.
+    if station.is_log_missing and own_log.keeping == :still_looking {
+      <main><p role="status">"Opening your log…"</p></main>
+    } else {
+      <Dashboard/>
+    }
+  </uploads.DropZone>
 }
 
 fn origin() -> Text {

@@ -1,4 +1,4 @@
-import test_tabs { BrowserTab, css, open_tab }
+import test_tabs { BrowserTab, becomes_true, css, open_tab }
 import ./app { open_cleared }
 import ./rules/log_file { awkward_garden, garden, header, spoilt_gardens }
 import ./views/log_bar { saved }
@@ -56,13 +56,15 @@ test "a dropped log keeps the tab and the arcs, and has no house and no oak" {
   expect tab.count(css(".house, .oak")) == 0 and not tab.is_visible("Is it the oak’s leaves?")
 }
 
-test "a file with a mistake is refused, and the open log stays" {
+test "a file with a mistake is refused, and the open log stays, also after a reload" {
   set_time_limit(120s)
   tab = open_with(garden)
   for (text, line, column) in spoilt_gardens() {
     choose(tab, text, name: "spoilt.csv")
     place = if column is some(wrong) { "Line {line}, column {wrong.name}" } else { "Line {line}" }
     expect alerts(tab)[0].starts_with("spoilt.csv wasn’t opened. {place}: ")
+    expect heading(tab) == garden_heading and figures(tab) == garden_figures
+    tab.reload()
     expect heading(tab) == garden_heading and figures(tab) == garden_figures
   }
 }
@@ -200,4 +202,88 @@ test "with no airfield, the highest spell is first, even after a sort by the air
   lines = [(1, 20), (2, 30), (3, 9)].map(((day, peak)) => "2023-06-0{day} 12:00,,0,{peak},800,0")
   choose(tab, "{header}\n{lines.join("\n")}")
   expect tab.texts(css(".logbook td:nth-child(3)")) == ["30.0 °C", "20.0 °C", "9.0 °C"]
+}
+
+const record_1 = "Three years of hourly readings from invented garden no. 1"
+const no_log = "This browser has no log, so this is invented record 1."
+
+test "a log survives a reload, can be saved, and is gone once it's forgotten" {
+  (tab, address) =
+    (open_with(garden), "/?record=own&show=rainfall&wind=35-1&hours=22-0&season=35-0")
+  tab.visit(address)
+  for _ in 0..2 {
+    expect figures(tab) == ["3", "–", "2.0 mm", "11.0 km/h", "−0.1 °C", "0"]
+      and alerts(tab).is_empty()
+    expect tab.texts(css(".caption"))[0] == "Average direction of the rain: 0° N, from only 3 hours"
+    tab.reload()
+  }
+
+  expect saved(tab) == """
+    time,direction,speed,temperature,sunlight,counter
+    2019-12-31 21:00,350,10,1.0,0,5000
+    2019-12-31 22:00,350,12,0.5,0,5003
+    2019-12-31 23:00,0,10,-0.3,0,5007
+    2020-01-01 00:00,10,11,-0.4,0,3
+    2020-01-01 03:00,20,8,-1.0,0,5
+    2020-01-01 11:00,,2,6.0,450,5
+    2020-01-01 12:00,,0,7.5,500,5
+    2020-01-01 13:00,90,3,5.0,420,6
+
+    """
+
+  tab.click("Forget my log")
+  expect heading(tab) == record_1
+    and alerts(tab).is_empty()
+    and tab.stored_file(storage_key) is none
+  expect not tab.is_visible("My log") and not tab.is_visible("Forget my log")
+  tab.back()
+  expect heading(tab) == record_1 and alerts(tab) == [no_log]
+  tab.visit(address)
+  expect heading(tab) == record_1 and alerts(tab) == [no_log] and tab.count(css(".house")) == 1
+  tab.click("Invent another record")
+  expect heading(tab).ends_with("no. 2") and alerts(tab).is_empty()
+}
+
+test "from a log, the next record is the first, and My log or Back returns" {
+  tab = open_tab("/?record=7")
+  choose(tab, garden)
+  tab.click("Invent another record")
+  expect heading(tab) == record_1
+  tab.back()
+  expect heading(tab) == garden_heading
+  tab.click("Invent another record")
+  tab.reload()
+  tab.click("My log")
+  expect heading(tab) == garden_heading
+}
+
+test "a log that can't be kept is shown anyway, and the one that it replaced doesn't come back" {
+  tab = open_with(garden)
+  tab.set_storage_full(true)
+  choose(tab, garden, name: "later.csv")
+  tab.click("Invent another record")
+  tab.click("My log")
+  expect heading(tab).contains("later.csv") and figures(tab) == garden_figures
+  expect alerts(tab) == ["This browser couldn’t keep your log, so it will be gone after a reload."]
+  tab.reload()
+  expect heading(tab) == record_1 and alerts(tab) == [no_log]
+}
+
+test "a kept log that's been damaged isn't shown, and can be forgotten" {
+  tab = open_with(garden)
+  tab.store_file(storage_key, "time,dir".bytes)
+  tab.reload()
+  expect alerts(tab) == ["This browser couldn’t read a kept log, so this is invented record 1."]
+  tab.click("Forget my log")
+  expect tab.stored_file(storage_key) is none
+}
+
+test "two tabs share one log, as each of them opens or forgets it" {
+  one = open_with(garden)
+  other = open_tab("/?record=own")
+  expect heading(other) == garden_heading
+  choose(other, garden, name: "later.csv")
+  expect becomes_true(5s, () => heading(one).contains("later.csv"))
+  one.click("Forget my log")
+  expect becomes_true(5s, () => heading(other) == record_1) and alerts(other) == [no_log]
 }

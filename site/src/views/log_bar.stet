@@ -6,6 +6,13 @@ import ../own_log
 import ../rules/log_file { Column }
 import ../station
 
+fn warning() -> Text? {
+  if own_log.keeping == :unkept { return "This browser couldn’t keep your log, so it will be gone after a reload." }
+  if not station.is_log_missing { return none }
+  why = if own_log.keeping == :unreadable { "couldn’t read a kept log" } else { "has no log" }
+  "This browser {why}, so this is invented record 1."
+}
+
 pub view LogBar() {
   <section class="log-bar" aria-label="Logs">
     <div class="log-buttons">
@@ -16,6 +23,16 @@ pub view LogBar() {
       <button class="ghost small" on.click={station.save_log()}>
         <Icon name={icons.download}/>"Save this log"
       </button>
+      if own_log.current is not none and not station.is_own {
+        <button class="ghost small" on.click={station.show_record(:own)}>
+          <Icon name={icons.file_text}/>"My log"
+        </button>
+      }
+      if own_log.keeping is :kept | :unkept | :unreadable {
+        <button class="ghost small" on.click={own_log.forget()}>
+          <Icon name={icons.trash_2}/>"Forget my log"
+        </button>
+      }
       <p class="note wide-only">"Choose or drop your own station’s CSV file. It never leaves this browser."</p>
     </div>
     if own_log.complaint is some(complaint) {
@@ -26,9 +43,7 @@ pub view LogBar() {
         </button>
       </div>
     }
-    if station.is_log_missing {
-      <p class="alert warning" role="status">"This browser has no log, so this is invented record 1."</p>
-    }
+    if warning() is some(text) { <p class="alert warning" role="status">{text}</p> }
   </section>
 }
 

@@ -1,6 +1,8 @@
 import test_tabs { BrowserTab, becomes_true, css, open_tab }
+import time { Date }
 import ./app { open_cleared }
 import ./rules/log_file { awkward_garden, garden, header, spoilt_gardens }
+import ./views/dial { sweep }
 import ./views/log_bar { saved }
 import ./views/logbook { all_rows, page_shown }
 
@@ -286,4 +288,36 @@ test "two tabs share one log, as each of them opens or forgets it" {
   expect becomes_true(5s, () => heading(one).contains("later.csv"))
   one.click("Forget my log")
   expect becomes_true(5s, () => heading(other) == record_1) and alerts(other) == [no_log]
+}
+
+test "ten years of hours open, survive a reload and can be swept, and one more is refused" {
+  set_time_limit(240s)
+  var text = "{header}\n", counter = 100
+  for date in Date { year: 2011, month: 1, day: 1 }.through(Date {
+    year: 2020,
+    month: 12,
+    day: 31,
+  }) {
+    for clock in 0..24 {
+      if clock == 12 { counter += 1 }
+      text.add("{date} {clock.zero_pad(2)}:00,90,10,12.5,0,{counter}\n")
+    }
+  }
+
+  tab = open_with(text)
+  tab.reload()
+  expect figures(tab)[0] == "87,672" and has_storms(tab, "3,653", "730.6")
+  expect tab.texts(css(".year > span")) == List.filled_by(10, i => "{2011 + i}")
+  sweep(tab, "season", [55.0])
+  expect tab.address().ends_with("season=5-5") and figures(tab)[..3] == ["1,992", "4%", "16.6 mm"]
+
+  choose(tab, "{text}2021-01-01 00:00,90,10,12.5,0,{counter}\n")
+  expect alerts(tab)[0].starts_with("garden.csv wasn’t opened. Line 87,674, column time: ")
+}
+
+test "a counter may leap to its limit in one hour" {
+  tab = open_with("{header}\n2020-01-01 00:00,90,9,0,0,0\n2020-01-01 01:00,90,9,0,0,9999999")
+  tab.click("Rainfall")
+  expect all_rows(tab) == ["1 Jan 2020, 01:00 | 1 h | 1,999,999.8 mm | 1,999,999.8 mm | E"]
+  expect tab.texts(css(".caption"))[0] == "Average direction of the rain: 90° E, from only 1 hour"
 }

@@ -47,8 +47,9 @@ pub fn Average.agreement(self) -> F64 {
 
 // Whether the arrows get more than half as far as they would if they all agreed.
 fn Average.is_confident(self) -> Bool {
-  reach = @weight * arrow_length
-  4 * (@across * @across + @up * @up) > reach * reach
+  // A few million tips are enough for these squares to outgrow an Int.
+  (across, up, reach) = (i128(@across), i128(@up), i128(@weight * arrow_length))
+  4 * (across * across + up * up) > reach * reach
 }
 
 // `weight` arrows that point at `angle`, as the claims see them.

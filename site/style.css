@@ -229,6 +229,7 @@ h2 { margin: 0; font: 700 1.15rem var(--font-heading) }
 .close-up > svg { width: 100%; overflow: visible }
 .close-up .legend { margin-top: auto; padding-top: 0.6rem }
 .close-up text { fill: var(--faint); font-size: 11.5px }
+.close-up .axis.long { font-size: 10.5px }
 .close-up .row-title { fill: var(--ink); font-weight: 600 }
 .close-up .grid { fill: none; stroke: var(--line) }
 .close-up .in-focus { fill: var(--brass); fill-opacity: 0.1 }

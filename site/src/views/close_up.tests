@@ -315,3 +315,13 @@ test "a log of one line opens on its day, at either end of the calendar, and isn
   expect tab.texts(css(".figure"))[..3] == ["1", "–", "–"]
     and tab.texts(css(".hub-value")) == ["–", "–", "–"]
 }
+
+test "on a phone, the close-up has room for months of outage and a counter of seven digits" {
+  tab = open_with("{header}\n2020-01-01 05:00,,0,0,0,9990000\n2020-05-01 01:00,,0,0,0,9991234")
+  tab.resize(360, 740)
+  expect tab.count(css("line.grid")) == 7 and tab.texts(css(".recovered")) == ["246.8 mm"]
+  (panel, label) =
+    (tab.bounding_box(css(".close-up")), tab.bounding_box(css(".axis", text: "9991234")))
+  expect label.x + label.width < panel.x + panel.width
+  expect not tab.overflows_horizontally(css("html, .logbook :has(> table)"))
+}

@@ -53,12 +53,18 @@ pub view Shade(span: Span, days: Span, ...rect) {
   }
 }
 
+// A storm that spans a long outage may last for months, whose lines would fill the chart.
+const most_day_lines = 60
+
 pub view DayLines(days: Span) {
   live pieces = days.by_day()
 
   for i, day in @pieces key i {
-    <line class="grid" x1={x_of(day.first, days)} x2={x_of(day.first, days)} y2={height}/>
-    if i % @pieces.size.ceil_div(7) == 0 {
+    is_dated = i % @pieces.size.ceil_div(7) == 0
+    if is_dated or @pieces.size <= most_day_lines {
+      <line class="grid" x1={x_of(day.first, days)} x2={x_of(day.first, days)} y2={height}/>
+    }
+    if is_dated {
       <text x={x_of(day.first, days) + 4.0} y={height - 5.0}>{words.day(day.first)}</text>
     }
   }
@@ -67,8 +73,9 @@ pub view DayLines(days: Span) {
 view Frame(title: Str, row: Row, low: Str, high: Str) {
   <text class="row-title" x="4" y={row.top - 8.0}>{title}</text>
   <path class="grid" d="M0 {row.top} H{plot_width} M0 {row.bottom} H{plot_width}"/>
-  <text class="axis" x={plot_width + 5.0} y={row.top + 4.0}>{high}</text>
-  <text class="axis" x={plot_width + 5.0} y={row.bottom + 4.0}>{low}</text>
+  for (label, y) in [(high, row.top), (low, row.bottom)] key label {
+    <text class="axis" class.long={label.size > 5} x={plot_width + 5.0} y={y + 4.0}>{label}</text>
+  }
 }
 
 // Each arrow flies with the wind, and a ring marks a calm.

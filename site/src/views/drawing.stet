@@ -68,7 +68,9 @@ view Hub(dial: Dial, others: Selection, is_chosen: Bool) {
 
   <g class="hub" class.chosen={is_chosen}>
     <circle r={hub_radius}/>
-    <text class="hub-value" y="-7">{if @is_unknown { "–" } else { lenses.reading(station.lens, @total) }}</text>
+    <text class="hub-value" y="-7">
+      {if @is_unknown { "–" } else { lenses.reading(station.lens, @total) }}
+    </text>
     <text class="hub-label" y="13">
       if dial == :direction { "when calm" } else { {words.choice(others, dial)} }
     </text>

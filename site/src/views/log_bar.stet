@@ -7,7 +7,10 @@ import ../rules/log_file { Column }
 import ../station
 
 fn warning() -> Text? {
-  if own_log.keeping == :unkept { return "This browser couldn’t keep your log, so it will be gone after a reload." }
+  if own_log.keeping == :unkept {
+    return "This browser couldn’t keep your log, so it will be gone after a reload."
+  }
+
   if not station.is_log_missing { return none }
   why = if own_log.keeping == :unreadable { "couldn’t read a kept log" } else { "has no log" }
   "This browser {why}, so this is invented record 1."
@@ -16,7 +19,12 @@ fn warning() -> Text? {
 pub view LogBar() {
   <section class="log-bar" aria-label="Logs">
     <div class="log-buttons">
-      <uploads.FileButton class="small" accept=".csv,text/csv" multiple={false} on.files={own_log.open_first(value)}>
+      <uploads.FileButton
+        class="small"
+        accept=".csv,text/csv"
+        multiple={false}
+        on.files={own_log.open_first(value)}
+      >
         <Icon name={icons.folder_open}/>"Open a log"
       </uploads.FileButton>
       <FormHelp/>
@@ -33,12 +41,18 @@ pub view LogBar() {
           <Icon name={icons.trash_2}/>"Forget my log"
         </button>
       }
-      <p class="note wide-only">"Choose or drop your own station’s CSV file. It never leaves this browser."</p>
+      <p class="note wide-only">
+        "Choose or drop your own station’s CSV file. It never leaves this browser."
+      </p>
     </div>
     if own_log.complaint is some(complaint) {
       <div id="complaint" class="alert danger">
         <p role="alert">{complaint}</p>
-        <button class="ghost icon small" aria-label="Dismiss" on.click={own_log.dismiss_complaint()}>
+        <button
+          class="ghost icon small"
+          aria-label="Dismiss"
+          on.click={own_log.dismiss_complaint()}
+        >
           <Icon name={icons.x}/>
         </button>
       </div>

@@ -211,7 +211,9 @@ test "a storm that fell in an outage is listed under an arc that has all of the 
   expect without_from(all_rows(tab)).sorted() == expected.sorted()
 }
 
-pub fn page_shown(tab: BrowserTab) -> Text { tab.texts(css(".logbook nav [aria-current]")).join("") }
+pub fn page_shown(tab: BrowserTab) -> Text {
+  tab.texts(css(".logbook nav [aria-current]")).join("")
+}
 
 test "clearing the season brings the largest storms back into view" {
   tab = open_tab("/?record=1&wind=all&season=0-8")

@@ -108,7 +108,9 @@ pub view Temperatures(readings: List<Reading>, days: Span) {
   }
 
   <Frame title="Temperature, °C" row={@row} low="{@row.low / 10}" high="{@row.high / 10}"/>
+
   airfield = line(readings, days, @row, reading => reading.airfield?.temperature)
+
   if not airfield.is_empty() { <path class="airfield" d={airfield}/> }
   <path class="garden" d={line(readings, days, @row, reading => reading.temperature)}/>
 }
@@ -130,8 +132,8 @@ pub view RainBars(readings: List<Reading>, days: Span) {
   }
 }
 
-// The rain plot's part of a reading that ends an outage or has no baseline. Its hour is grey in this
-// row alone, since its wind and temperature are known. Its tips have no hour, and so no bar.
+// The rain plot's part of a reading that ends an outage or has no baseline. Its hour is grey in
+// this row alone, since its wind and temperature are known. Its tips have no hour, and so no bar.
 pub view UnknownRain(reading: Reading, days: Span) {
   span = unknown_rain(reading) else return
 
@@ -146,7 +148,12 @@ pub view UnknownRain(reading: Reading, days: Span) {
     />
   }
   if reading.tips > 0 {
-    <RainLabel class="recovered" label={words.millimetres(reading.tips)} span={span.overlap(days)} days={days}/>
+    <RainLabel
+      class="recovered"
+      label={words.millimetres(reading.tips)}
+      span={span.overlap(days)}
+      days={days}
+    />
   }
 }
 
@@ -165,7 +172,9 @@ view RainLabel(label: Str, span: Span, days: Span, ...text) {
   (x, y) = ((from + to) / 2.0, (rain_top + rain_bottom) / 2.0)
 
   if span.hours > 0 {
-    <text x={x} y={y} transform={if to - from < amount_width { "rotate(-90 {x} {y})" }} ...>{label}</text>
+    <text x={x} y={y} transform={if to - from < amount_width { "rotate(-90 {x} {y})" }} ...>
+      {label}
+    </text>
   }
 }
 

@@ -126,6 +126,11 @@ pub proof fn storms_add_up_from_the_first_line(log: [Entry]) {
       }
     }
   }
+
+  if read_log(log, start: :running) returns readings {
+    the_logbook_has_every_tip(readings, Selection {})
+    prove readings.sum(reading => reading.tips) == tips_after_first_line(log)
+  }
 }
 
 // A storm's row runs from just after the last line of the log before its rain, which takes in any

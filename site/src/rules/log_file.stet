@@ -27,6 +27,7 @@ pub data Mistake { line: Int, column: Column? = none, reason: Text }
 
 // Where each column is in a row, from left to right. `width` counts the ignored ones too.
 type Header { places: Map<Column, Int>, width: Int }
+  claim @places.has(:time)
 
 // A log has an airfield in all of its lines, or in none.
 pub fn write(log: [Entry]) -> Text {
@@ -54,16 +55,41 @@ fn Column.write(self, entry: Entry) -> Text {
 
 fn airfield_of(entry: Entry) -> Airfield { entry.airfield else panic("the log has no airfield") }
 
+spec fn is_within_limits(entry: Entry) -> Bool {
+  entry.speed <= 500
+    and -900 <= entry.temperature <= 900
+    and entry.sunlight <= 2000
+    and entry.counter <= 9_999_999
+    and if entry.airfield is some(open) {
+      open.speed <= 500 and -900 <= open.temperature <= 900
+    } else {
+      true
+    }
+}
+
 // Fails with the first mistake, going down the file and then along the line.
 pub fn read(text: Str) -> List<Entry> fails Mistake {
-  claim if succeeds { result.size > 0 }
+  claim if succeeds { result.size > 0 and result.all(is_within_limits) }
+  claim if succeeds {
+    every at in 1..result.size {
+      result[at - 1].hour < result[at].hour
+        and date_at(result[at].hour).year <= date_at(result[0].hour).year + 9
+        and (result[at].airfield is none) == (result[0].airfield is none)
+    }
+  }
 
   strict =
     csv.repair(text, ',', leniency: csv.Leniency { quotes: :allow_bare, trim_around_quotes: true })
   var rows = csv.reader(strict, ','), log = List<Entry>()
   if not next_row(edit rows) { fail Mistake { line: 1, reason: "the file is empty" } }
   (header, header_line) = (read_header(rows.row, rows.line), rows.line)
-  while next_row(edit rows) { log.push(read_entry(rows.row, rows.line, header, log)) }
+  while next_row(edit rows) {
+    invariant every entry in log {
+      (entry.airfield is not none) == header.places.has(:airfield_speed)
+    }
+
+    log.push(read_entry(rows.row, rows.line, header, log))
+  }
 
   if log.is_empty() {
     fail Mistake { line: header_line, reason: "no readings follow the header" }
@@ -111,6 +137,14 @@ fn read_header(names: [Text], line: Int) -> Header {
 }
 
 fn read_entry(row: [Text], line: Int, header: Header, earlier: [Entry]) -> Entry {
+  claim if succeeds {
+    is_within_limits(result) and may_follow(result.hour, earlier)
+  }
+
+  claim if succeeds {
+    (result.airfield is not none) == header.places.has(:airfield_speed)
+  }
+
   // After a cell that's been dropped or split, the rest would be read as the wrong columns.
   if row.size != header.width {
     fail Mistake {
@@ -177,7 +211,14 @@ fn is_windy(cell: Str) -> Bool {
   Column.speed.read(cell) is some(speed) and speed >= calm_below
 }
 
+spec fn may_follow(hour: Hour, earlier: [Entry]) -> Bool {
+  last = earlier.last() else return true
+  last.hour < hour and date_at(hour).year <= date_at(earlier[0].hour).year + 9
+}
+
 fn why_out_of_place(hour: Hour, earlier: [Entry]) -> Text? {
+  claim (result is none) == may_follow(hour, earlier)
+
   if hour <= (try earlier.last()).hour { return "it isn’t later than the line before" }
   first_year = date_at(earlier[0].hour).year
   if date_at(hour).year - first_year < most_years { return none }

@@ -223,6 +223,8 @@ fn read_entry(
   last_counter: Size,
   has_baseline: Bool,
 ) -> Reading {
+  proved require has_baseline or (entry.hour == expected_hour and entry.counter == last_counter)
+
   Reading {
     hour: entry.hour,
     missed: entry.hour - expected_hour,

@@ -321,3 +321,23 @@ test "a counter may leap to its limit in one hour" {
   expect all_rows(tab) == ["1 Jan 2020, 01:00 | 1 h | 1,999,999.8 mm | 1,999,999.8 mm | E"]
   expect tab.texts(css(".caption"))[0] == "Average direction of the rain: 90° E, from only 1 hour"
 }
+
+test "record 1 never stands in while a kept log is being read" {
+  tab = open_with(garden)
+  always(() => heading(tab) != record_1 and alerts(tab).is_empty(), () => tab.reload())
+  expect heading(tab) == garden_heading
+}
+
+test "a log that's opened elsewhere in the middle of a sweep gets that arc" {
+  tab = open_with(garden)
+  dial.point(tab, "hour", 335.0)
+  tab.pointer_down()
+  tab.store_file(storage_key, garden.replace("5003", "5001").bytes)
+  tab.pointer_up()
+  expect becomes_true(5s, () => figures(tab)[..3] == ["1", "–", "0.2 mm"])
+}
+
+test "a log stands up to random use" {
+  set_time_limit(120s)
+  open_with(garden).run_random_steps(40)
+}

@@ -29,7 +29,11 @@ pub view HunchVerdict() {
     </p>
     <p class="note">
       if @evidence.verdict() == :too_few_hours {
-        "There’s too little wind or rain here to judge. Try a wider arc of hours or of the year."
+        if @when.is_everything() {
+          "The record has too little wind or rain to judge."
+        } else {
+          "There’s too little wind or rain here to judge. Try a wider arc of hours or of the year."
+        }
       } else {
         "It rains in {share(@evidence.east)} of the hours with an east wind ({words.count(@evidence.east_storms, "storm")}), "
         "and in {share(@evidence.others)} with any other ({words.count(@evidence.other_storms, "storm")}). "

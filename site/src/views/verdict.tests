@@ -3,6 +3,8 @@ import ../app { open_cleared }
 import ../model {
   PlainHour, millimetres, partition, plain_hours, plain_storms, timed_tips, wet_percent,
 }
+import ../own_log { open_with }
+import ../rules/log_file { garden }
 import ./dial { sweep }
 
 with test_tabs
@@ -52,6 +54,21 @@ test "east winds that are about as wet as the others give no verdict either way"
   (east, others) = partition(summer, hour => hour.is_from(45, 135))
   expect 1.0 / 1.5 < wet_percent(east) / wet_percent(others) < 1.5
   expect tab.texts(css(".verdict strong")) == ["No clear sign of it at these times."]
+}
+
+test "with too few hours, a wider arc is advised only if there's one of hours or of the year" {
+  tab = open_with(garden)
+  for arcs in ["wind=all", "wind=5-13", "wind=calm"] {
+    tab.visit("/?record=own&{arcs}")
+    expect tab.texts(css(".verdict strong, .verdict .note"))
+      == ["Too few hours to tell.", "The record has too little wind or rain to judge."]
+  }
+
+  for arcs in ["hours=22-0", "season=35-0", "hours=22-0&season=35-0"] {
+    tab.visit("/?record=own&wind=all&{arcs}")
+    expect tab.texts(css(".verdict .note"))
+      == ["There’s too little wind or rain here to judge. Try a wider arc of hours or of the year."]
+  }
 }
 
 test "one February storm doesn't back a hunch that's wrong" {

@@ -292,6 +292,11 @@ h2 { margin: 0; font: 700 1.15rem var(--font-heading) }
   .logbook th:first-child button { flex-direction: column-reverse; align-items: start }
 }
 
+/* The five tabs share out what room there is, and take a second row sooner than be cut off. */
+@media (max-width: 27rem) {
+  #lens { flex-wrap: wrap; justify-content: space-between; column-gap: 0.4rem }
+}
+
 @media (hover: none) {
   .key-help { display: none }
 }

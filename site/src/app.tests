@@ -177,3 +177,22 @@ test "at any width, with a mouse or a finger, the longest chips touch no label a
     }
   }
 }
+
+test "on a phone, all five tabs show whole, whichever is chosen" {
+  set_time_limit(120s)
+  tab = open_blank_tab()
+  if each(false, true) { tab.add_touch_screen() }
+  tab.visit("/")
+  for width in [320, 360, 433] {
+    tab.resize(width, 740)
+    for title in ["False heat", "Shelter", "Wind", "Rainfall", "Chance of rain"] {
+      tab.click(title)
+      (row, labels) = (tab.bounding_box(css("#lens")), tab.bounding_boxes(css("#lens [role=tab]")))
+      expect labels.size == 5 and not tab.overflows_horizontally(css("html, #lens, #lens *"))
+      for label in labels {
+        expect row.x <= label.x and label.x + label.width <= row.x + row.width + 0.1
+        expect label.y == labels[0].y or width < 360
+      }
+    }
+  }
+}

@@ -6,7 +6,7 @@ import ./own_log
 import ./rules/events
 import ./rules/lens { Lens }
 import ./rules/log_file { NamedLog }
-import ./rules/readings { read_log }
+import ./rules/readings { read_hours }
 import ./rules/selection { Selection }
 import ./rules/spans { extent_of }
 import ./rules/storms { find_storms }
@@ -38,7 +38,7 @@ pub live log = if @record is :invented(number) {
   own_log.current else panic("there's no log to show")
 }
 
-pub live readings = read_log(@log.entries, start: if @is_own { :running } else { :at_zero })
+pub live readings = read_hours(@log.entries, start: if @is_own { :running } else { :at_zero })
 pub live extent = extent_of(@readings)
 pub live has_airfield = @log.entries.all(entry => entry.airfield is not none)
 

@@ -11,7 +11,7 @@ pub const sunny_from = 400
 // The airfield down the road is in the open, so it shows what the garden does to the readings.
 pub data Airfield { speed: Size = 0, temperature: Int = 0 }
 
-// One line of the log, which covers one hour. The hours of an outage have no line.
+// One line of the log, which belongs to the hour that it's in. The hours of an outage have no line.
 pub data Entry {
   hour: Hour,
   vane: Angle = 0,
@@ -116,7 +116,7 @@ spec fn is_as_logged(reading: Reading, entry: Entry) -> Bool {
     and reading.airfield == entry.airfield
 }
 
-// Reads a log whose entries are in order of time.
+// Gives a reading for each line of a log that's in order of time.
 pub fn read_log(log: [Entry], start: CounterStart = :at_zero) -> List<Reading> {
   claim result.size == log.size
   claim every at in 0..log.size { is_as_logged(result[at], log[at]) }
@@ -127,7 +127,7 @@ pub fn read_log(log: [Entry], start: CounterStart = :at_zero) -> List<Reading> {
 
   // An outage is just the hours that have no line, and a reset is just a fall in the counter.
   claim every at in 0..log.size {
-    result[at].missed == log[at].hour - hour_before(log, at) - 1
+    result[at].missed == max(log[at].hour - hour_before(log, at) - 1, 0)
       and result[at].was_reset == (log[at].counter < counter_before(log, start, at))
   }
 
@@ -136,10 +136,7 @@ pub fn read_log(log: [Entry], start: CounterStart = :at_zero) -> List<Reading> {
     result[at].has_baseline == (at > 0 or start == :at_zero or log[0].counter == 0)
   }
 
-  // Each hour from the first line to the last is counted once, as a reading or as missed.
-  claim if log.size > 0 {
-    result.size + result.sum(reading => reading.missed) == log[log.size - 1].hour - log[0].hour + 1
-  }
+  claim every at in 1..log.size { log[at - 1].hour <= log[at].hour }
 
   // Unless there's a reset, the tips add up to just what the counter rose by.
   claim if result.all(reading => not reading.was_reset) {
@@ -157,6 +154,38 @@ pub fn read_log(log: [Entry], start: CounterStart = :at_zero) -> List<Reading> {
   }
 
   readings
+}
+
+// Gives a reading for each hour that has a line.
+pub fn read_hours(log: [Entry], start: CounterStart = :at_zero) -> List<Reading> {
+  // Each hour from the first line to the last is counted once, as a reading or as missed.
+  claim if log.size > 0 {
+    result.size + result.sum(reading => reading.missed) == log[log.size - 1].hour - log[0].hour + 1
+  }
+
+  var hours = List<Reading>()
+  for reading in read_log(log, start: start) {
+    if hours.last()?.hour == reading.hour {
+      hours[hours.size - 1] = reading.joined_to(hours[hours.size - 1])
+    } else {
+      hours.push(reading)
+    }
+  }
+
+  hours
+}
+
+// The later line stands for the hour, which keeps the rain and the faults of both.
+fn Reading.joined_to(self, earlier: Reading) -> Reading {
+  proved require @hour == earlier.hour
+
+  Reading {
+    ..self,
+    missed: earlier.missed,
+    tips: earlier.tips + @tips,
+    was_reset: earlier.was_reset or @was_reset,
+    has_baseline: earlier.has_baseline or @has_baseline,
+  }
 }
 
 // The tips that truly came between two lines of the log. If the counter was reset in that time,
@@ -224,10 +253,11 @@ fn read_entry(
   has_baseline: Bool,
 ) -> Reading {
   proved require has_baseline or (entry.hour == expected_hour and entry.counter == last_counter)
+  require entry.hour >= expected_hour - 1
 
   Reading {
     hour: entry.hour,
-    missed: entry.hour - expected_hour,
+    missed: max(entry.hour - expected_hour, 0),
     direction: if entry.speed < calm_below { none } else { entry.vane },
     speed: entry.speed,
     temperature: entry.temperature,

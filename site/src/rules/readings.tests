@@ -50,3 +50,23 @@ test running_tips {
   5000, 2    => [none, some(2)]
   0, 3       => [some(0), some(3)]
 }
+
+test "an hour with several lines has its last line's weather, and the rain and faults of them all" {
+  log = [
+    Entry { hour: 7, counter: 50 },
+    Entry { hour: 10, vane: 90, speed: 9, counter: 55 },
+    Entry { hour: 10, vane: 80, speed: 8, counter: 0 },
+    Entry { hour: 10, vane: 70, speed: 2, counter: 2 },
+    Entry { hour: 11, vane: 60, speed: 6, counter: 3 },
+  ]
+
+  hours = read_hours(log, start: :running)
+  expect hours.map(reading => (reading.hour, reading.missed, reading.tips, reading.was_reset))
+    == [(7, 0, 0, false), (10, 2, 7, true), (11, 0, 1, false)]
+  expect (hours[1].direction, hours[1].speed, hours[1].counter) == (none, 2, 2)
+}
+
+test "the first hour has the tips that came after its first line" {
+  log = [Entry { hour: 9, counter: 40 }, Entry { hour: 9, counter: 43 }]
+  expect read_hours(log, start: :running).map(reading => reading.timed_tips()) == [some(3)]
+}

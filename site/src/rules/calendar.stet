@@ -7,6 +7,9 @@ const first_day = Date { year: 2000, month: 1, day: 1 }.day_number()
 // An hour from 2000 to 2099, counted from their first.
 pub type Hour = Int where 0 <= it < 36_525 * 24
 
+// How far into its hour a time is.
+pub type Minute = Int where 0 <= it < 60
+
 pub fn date_at(hour: Hour) -> Date {
   claim Date { year: 2000, month: 1, day: 1 }.plus_days(hour / 24) == result
 

@@ -1,6 +1,6 @@
 // What the station logs, and what can fairly be read from it.
 import ./average { Angle }
-import ./calendar { Hour }
+import ./calendar { Hour, Minute }
 
 // The vane needs this many km/h to turn. In less, it points wherever it was left.
 pub const calm_below = 3
@@ -14,6 +14,7 @@ pub data Airfield { speed: Size = 0, temperature: Int = 0 }
 // One line of the log, which belongs to the hour that it's in. The hours of an outage have no line.
 pub data Entry {
   hour: Hour,
+  minute: Minute = 0,
   vane: Angle = 0,
   speed: Size = 0,       // In km/h.
   temperature: Int = 0,  // In tenths of a degree.

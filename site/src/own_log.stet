@@ -1,6 +1,7 @@
 // The person's own log, which the browser keeps as the file that was opened.
 import storage
 import ./rules/log_file { Mistake, NamedLog }
+import ./rules/thinning { thin }
 import ./station
 
 const storage_key = "own-log"
@@ -95,7 +96,7 @@ fn read_kept(file: File) -> NamedLog? {
 
 // A column that's ignored may be in any encoding.
 fn read(name: Str, bytes: [u8]) -> NamedLog {
-  NamedLog { name, entries: log_file.read(bytes.utf8_lossy()) }
+  NamedLog { name, entries: thin(log_file.read(bytes.utf8_lossy())) }
 }
 
 fn describe(mistake: Mistake) -> Text {

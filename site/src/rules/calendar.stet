@@ -10,6 +10,9 @@ pub type Hour = Int where 0 <= it < 36_525 * 24
 // How far into its hour a time is.
 pub type Minute = Int where 0 <= it < 60
 
+// A minute from 2000 to 2099, counted from their first.
+pub type Time = Int where 0 <= it < 36_525 * 24 * 60
+
 pub fn date_at(hour: Hour) -> Date {
   claim Date { year: 2000, month: 1, day: 1 }.plus_days(hour / 24) == result
 

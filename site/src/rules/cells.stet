@@ -1,17 +1,20 @@
 // How a log's file writes its times and its numbers.
 import time { Date }
-import ./calendar { Hour, date_at, start_of_day }
+import ./calendar { Time, date_at, start_of_day }
 
-// Reads the start of an hour, such as "2019-12-31 23:00".
-pub fn read_time(text: Str) -> Hour? {
+// Reads a time such as "2019-12-31 23:50".
+pub fn read_time(text: Str) -> Time? {
   (day, some(clock)) = text.cut(' ') else return none
-  digits = try clock.strip_suffix(":00")
-  hour = try digits.parse_digits(10)
-  if digits.size != 2 or hour > 23 { return none }
-  Hour.of(start_of_day(try Date.parse(day)) + hour)
+  (hours, some(minutes)) = clock.cut(':') else return none
+  (hour, minute) = (try hours.parse_digits(10), try minutes.parse_digits(10))
+  if hours.size != 2 or minutes.size != 2 or hour > 23 or minute > 59 { return none }
+  Time.of((start_of_day(try Date.parse(day)) + hour) * 60 + minute)
 }
 
-pub fn write_time(hour: Hour) -> Text { "{date_at(hour)} {(hour % 24).zero_pad(2)}:00" }
+pub fn write_time(time: Time) -> Text {
+  hour = time / 60
+  "{date_at(hour)} {(hour % 24).zero_pad(2)}:{(time % 60).zero_pad(2)}"
+}
 
 pub fn read_whole(text: Str) -> Int? { read_rounded(text, 0) }
 pub fn read_tenths(text: Str) -> Int? { read_rounded(text, 1) }

@@ -47,16 +47,21 @@ test "every temperature reads back" {
   for tenths in -900..=900 { expect read_tenths(write_tenths(tenths)) == tenths }
 }
 
-test "any hour reads back" (hour: Hour) { expect read_time(write_time(hour)) == hour }
+test "any time reads back" (time: Time) { expect read_time(write_time(time)) == time }
 
 test read_time {
   "2000-01-01 00:00"    => 0
-  "2000-02-29 05:00"    => 1421
-  "2099-12-31 23:00"    => 876_599
-  "1999-12-31 23:00"    => none
+  "2000-02-29 05:00"    => 85_260
+  "2099-12-31 23:59"    => 52_595_999
+  "1999-12-31 23:59"    => none
   "2100-01-01 00:00"    => none
   "2019-02-29 21:00"    => none
-  "2020-01-01 03:30"    => none
+  "2000-01-01 03:30"    => 210
+  "2020-01-01 03:60"    => none
+  "2020-01-01 03:5"     => none
+  "2020-01-01 03:005"   => none
+  "2020-01-01 03:+5"    => none
+  "2020-01-01 03"       => none
   "2020-01-01 24:00"    => none
   "2020-01-01 3:00"     => none
   "2020-01-01 +3:00"    => none

@@ -1,14 +1,14 @@
 // A log as a CSV file.
 import csv
-import ./calendar { Hour, date_at }
+import ./calendar { Time, date_at }
 import ./cells
 import ./readings { Airfield, Entry, calm_below }
 
-// A log, with its file's name.
+// A log that's been thinned, with its file's name.
 pub data NamedLog { name: Text, entries: List<Entry> }
 
 pub table Column       | holds: Str {
-  time                 | "an hour’s start from 2000 to 2099, such as 2019-12-31 23:00"
+  time                 | "a time from 2000 to 2099, such as 2019-12-31 23:50"
   direction            | "a number from 0 to 360°"
   speed                | "a number from 0 to 500 km/h"
   temperature          | "a number from -90 to 90 °C"
@@ -42,7 +42,7 @@ pub fn write(log: [Entry]) -> Text {
 
 fn Column.write(self, entry: Entry) -> Text {
   match self {
-    :time => cells.write_time(entry.hour)
+    :time => cells.write_time(entry.time())
     :direction => if entry.speed < calm_below { "" } else { "{entry.vane}" }
     :speed => "{entry.speed}"
     :temperature => cells.write_tenths(entry.temperature)
@@ -67,12 +67,12 @@ spec fn is_within_limits(entry: Entry) -> Bool {
     }
 }
 
-// Fails with the first mistake, going down the file and then along the line.
+// Gives every line, or fails with the first mistake, going down the file and then along the line.
 pub fn read(text: Str) -> List<Entry> fails Mistake {
   claim if succeeds { result.size > 0 and result.all(is_within_limits) }
   claim if succeeds {
     every at in 1..result.size {
-      result[at - 1].hour < result[at].hour
+      result[at - 1].time() < result[at].time()
         and date_at(result[at].hour).year <= date_at(result[0].hour).year + 9
         and (result[at].airfield is none) == (result[0].airfield is none)
     }
@@ -138,7 +138,7 @@ fn read_header(names: [Text], line: Int) -> Header {
 
 fn read_entry(row: [Text], line: Int, header: Header, earlier: [Entry]) -> Entry {
   claim if succeeds {
-    is_within_limits(result) and may_follow(result.hour, earlier)
+    is_within_limits(result) and may_follow(result.time(), earlier)
   }
 
   claim if succeeds {
@@ -174,7 +174,7 @@ fn read_entry(row: [Text], line: Int, header: Header, earlier: [Entry]) -> Entry
           fail Mistake { line, column, reason }
         }
 
-        entry.hour = value
+        (entry.hour, entry.minute) = (value / 60, value % 60)
       }
       :direction => entry.vane = value % 360
       :speed => entry.speed = value
@@ -211,17 +211,17 @@ fn is_windy(cell: Str) -> Bool {
   Column.speed.read(cell) is some(speed) and speed >= calm_below
 }
 
-spec fn may_follow(hour: Hour, earlier: [Entry]) -> Bool {
+spec fn may_follow(time: Time, earlier: [Entry]) -> Bool {
   last = earlier.last() else return true
-  last.hour < hour and date_at(hour).year <= date_at(earlier[0].hour).year + 9
+  last.time() < time and date_at(time / 60).year <= date_at(earlier[0].hour).year + 9
 }
 
-fn why_out_of_place(hour: Hour, earlier: [Entry]) -> Text? {
-  claim (result is none) == may_follow(hour, earlier)
+fn why_out_of_place(time: Time, earlier: [Entry]) -> Text? {
+  claim (result is none) == may_follow(time, earlier)
 
-  if hour <= (try earlier.last()).hour { return "it isn’t later than the line before" }
+  if time <= (try earlier.last()).time() { return "it isn’t later than the line before" }
   first_year = date_at(earlier[0].hour).year
-  if date_at(hour).year - first_year < most_years { return none }
+  if date_at(time / 60).year - first_year < most_years { return none }
   "a log has to lie within {most_years} calendar years, and this one began in {first_year}"
 }
 

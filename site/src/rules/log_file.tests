@@ -1,6 +1,7 @@
 import ../invent/logger
 import ./average { Angle }
-import ./readings { read_log }
+import ./readings { read_hours, read_log }
+import ./thinning { thin }
 
 pub const header = "time,direction,speed,temperature,sunlight,counter"
 
@@ -16,7 +17,22 @@ pub const garden = """
   2020-01-01 13:00,90,2.5,5.0,420,6
   """
 
-// The same log with its columns reversed, a note, CRLF and a byte order mark.
+pub const often = """
+  time,direction,speed,temperature,sunlight,counter
+  2023-06-01 09:40,200,6,14.0,300,40
+  2023-06-01 09:50,210,7,14.5,350,40
+  2023-06-01 10:00,80,12,14.0,100,41
+  2023-06-01 10:30,120,14,13.0,50,44
+  2023-06-01 10:50,90,16,12.0,50,46
+  2023-06-01 11:10,,1,13.0,600,47
+  2023-06-01 11:59,100,8,13.5,200,47
+  2023-06-01 14:20,250,9,16.0,500,49
+  2023-06-01 14:50,260,5,16.5,550,49
+  2023-06-01 15:00,270,4,17.0,600,49
+  2023-06-01 15:30,,2,19.0,700,49
+  """
+
+// The garden's log with its columns reversed, a note, CRLF and a byte order mark.
 pub fn awkward_garden() -> Text {
   var text = "\u{feff}"
   for i, line in garden.lines() {
@@ -27,15 +43,20 @@ pub fn awkward_garden() -> Text {
   text
 }
 
-// Changes to it, each with the line and the column at which it's refused.
-pub fn spoilt_gardens() -> List<(Text, Int, Column?)> {
+// Changes to those logs, each with the line and the column at which it's refused.
+pub fn spoilt_logs() -> List<(Text, Int, Column?)> {
   [
     (garden.replace("31 23:00", "31 22:00"), 4, :time),
-    (garden.replace("03:00", "03:30"), 6, :time),
     (garden.replace("12-31 21:00", "02-29 21:00"), 2, :time),
     (garden.replace(",90,", ",,"), 9, :direction),
     (garden.replace("5003", "-1"), 3, :counter),
     (garden.replace("counter", "rain"), 1, :counter),
+    (often.replace("10:30", "10:00"), 5, :time),
+    (often.replace("10:30", "10:60"), 5, :time),
+    (often.replace("10:30", "10:30:00"), 5, :time),
+    (often.replace("10:50", "10:20"), 6, :time),
+    (often.replace(",120,14,", ",120,501,"), 5, :speed),
+    (often.replace(",80,", ",,"), 4, :direction),
     ("", 1, none),
     ("{header}\n", 1, none),
   ]
@@ -67,7 +88,7 @@ test "the order of the columns, other columns, spaces, quotes and blank lines ch
 }
 
 test "a file with a mistake is refused at its line and column" {
-  for (text, line, column) in spoilt_gardens() {
+  for (text, line, column) in spoilt_logs() {
     expect outcome(text) == "{line} {column?.name else "-"}"
   }
 }
@@ -116,6 +137,7 @@ test "the first mistake is the highest in the file, and then the furthest left" 
 
 test "ten calendar years are allowed, however little there is of an eleventh" {
   begun = "{header}\n2011-12-31 23:00,,0,0,0,0\n2020-12-31 23:00,,0,0,0,0\n"
+  expect outcome("{begun}2020-12-31 23:59,,0,0,0,0") == "opens"
   expect outcome(begun) == "opens" and outcome("{begun}2021-01-01 00:00,,0,0,0,0") == "4 time"
 }
 
@@ -161,6 +183,21 @@ test "any log is the same once it's been saved and opened, but for a calm's vane
   expect opened
     == log.map(entry => Entry { ..entry, vane: if entry.speed < 3 { 0 } else { entry.vane } })
   expect read_log(opened, start: :running) == read_log(log, start: :running)
+}
+
+test "a log with several lines an hour has the same readings once it's been saved and opened" (
+  steps: List<(u8, u8)>,
+) {
+  var lines: List<Entry> = [Entry { hour: 0, counter: 2 }]
+  for temperature, (gap, counter) in steps {
+    time = lines[lines.size - 1].time() + 1 + Int(gap) % 90
+    lines.push(Entry { hour: time / 60, minute: time % 60, temperature, counter: counter % 4 })
+  }
+
+  expect read(write(lines)) == lines
+  shown = thin(lines)
+  opened = thin(read(write(shown)))
+  expect read_hours(opened, start: :running) == read_hours(shown, start: :running)
 }
 
 test "an invented record loses only its first hour's rain when it's saved and opened" {

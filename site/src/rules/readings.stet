@@ -1,6 +1,6 @@
 // What the station logs, and what can fairly be read from it.
 import ./average { Angle }
-import ./calendar { Hour, Minute }
+import ./calendar { Hour, Minute, Time }
 
 // The vane needs this many km/h to turn. In less, it points wherever it was left.
 pub const calm_below = 3
@@ -22,6 +22,8 @@ pub data Entry {
   counter: Size = 0,     // The rain bucket's tips since the counter was last at zero.
   airfield: Airfield? = none,
 }
+
+pub fn Entry.time(self) -> Time { @hour * 60 + @minute }
 
 // An invented station's counter is at zero when its log begins, and a real one is already running.
 pub type CounterStart = at_zero | running

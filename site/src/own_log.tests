@@ -438,3 +438,45 @@ test "rain within the first hour, or before a reset within an hour, is counted a
   choose(tab, shown[8], name: "saved.csv")
   expect heading(tab).contains("saved.csv") and logbook_and_file(tab) == shown
 }
+
+// A log with lines this many minutes apart. `counter` is given the minutes since the first.
+fn evenly_spaced(start: Date, step: Int, lines: Int, counter: fn(Int) -> Int) -> Text {
+  var text = "{header}\n"
+  for minutes in 0..lines * step by step {
+    date = start.plus_days(minutes / 1440) else panic("the log is too long")
+    clock = "{(minutes / 60 % 24).zero_pad(2)}:{(minutes % 60).zero_pad(2)}"
+    text.add("{date} {clock},90,10,12.5,0,{counter(minutes)}\n")
+  }
+
+  text
+}
+
+test "three years of lines ten minutes apart open, and survive a reload" {
+  set_time_limit(240s)
+
+  // The counter rises at each 12:30, which is 690 minutes before midnight.
+  tab = open_with(evenly_spaced(Date { year: 2021, month: 1, day: 1 }, 10, 1095 * 144, minutes => {
+    100 + (minutes + 690) / 1440
+  }))
+
+  expect figures(tab)[0] == "26,280" and has_storms(tab, "1,095", "219.0")
+  tab.reload()
+  expect heading(tab).ends_with("1 Jan 2021 to 31 Dec 2023")
+  expect figures(tab)[0] == "26,280" and has_storms(tab, "1,095", "219.0")
+  storms = all_rows(tab)
+  expect storms.size == 1095
+    and storms.all(row => row.ends_with(", 12:00 | 1 h | 0.2 mm | 0.2 mm | E"))
+  tab.click("Outages and resets")
+  expect tab.is_visible("The logger never failed.")
+}
+
+test "600,000 lines open, not counting a blank one, and one more is refused" {
+  set_time_limit(480s)
+  text = evenly_spaced(Date { year: 2020, month: 1, day: 1 }, 1, 600_000, _ => 0)
+  tab = open_with("{text} \n")
+  expect figures(tab)[0] == "10,000"
+  choose(tab, "{text}2021-02-20 16:00,90,10,12.5,0,0\n", name: "longer.csv")
+  expect alerts(tab)
+    == ["longer.csv wasn’t opened. Line 600,002: a log may have up to 600,000 lines of readings."]
+  expect heading(tab) == "Hourly readings from garden.csv, 1 Jan 2020 to 20 Feb 2021"
+}

@@ -21,6 +21,7 @@ pub table Column       | holds: Str {
 fn Column.is_airfield(self) -> Bool { self is :airfield_speed | :airfield_temperature }
 
 const most_years = 10
+const most_lines = 600_000
 
 // `line` counts every line of the file from 1, even the blank ones.
 pub data Mistake { line: Int, column: Column? = none, reason: Text }
@@ -69,7 +70,7 @@ spec fn is_within_limits(entry: Entry) -> Bool {
 
 // Gives every line, or fails with the first mistake, going down the file and then along the line.
 pub fn read(text: Str) -> List<Entry> fails Mistake {
-  claim if succeeds { result.size > 0 and result.all(is_within_limits) }
+  claim if succeeds { 0 < result.size <= 600_000 and result.all(is_within_limits) }
   claim if succeeds {
     every at in 1..result.size {
       result[at - 1].time() < result[at].time()
@@ -86,6 +87,13 @@ pub fn read(text: Str) -> List<Entry> fails Mistake {
   while next_row(edit rows) {
     invariant every entry in log {
       (entry.airfield is not none) == header.places.has(:airfield_speed)
+    }
+
+    if log.size == most_lines {
+      fail Mistake {
+        line: rows.line,
+        reason: "a log may have up to {most_lines.with_commas()} lines of readings",
+      }
     }
 
     log.push(read_entry(rows.row, rows.line, header, log))

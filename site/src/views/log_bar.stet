@@ -65,7 +65,7 @@ view FormHelp() {
   <menus.Popover class="ghost small" popup_label="The form of a log" popup_class="log-form">
     view label() { <Icon name={icons.info}/>"What’s in a log?" }
     <p>
-      "A log is a CSV file with a line for each hour, within ten calendar years. It never leaves this browser. "
+      "A log is a CSV file with up to 600,000 lines of readings, within ten calendar years. It never leaves this browser. "
       "Its header names these columns, in any order, and any others are ignored."
     </p>
     <dl>

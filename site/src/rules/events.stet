@@ -3,10 +3,11 @@
 import fields { Fields }
 import ./average { Angle }
 import ./petals
-import ./readings { CounterStart, Entry, Reading, read_log }
+import ./readings { CounterStart, Entry, Reading, falls_in, read_hours, tips_after_first_line }
 import ./selection { Selection }
 import ./spans { Span, outage_before, readings_in, spans_where }
 import ./storms { Storm, find_storms }
+import ./thinning { thin }
 
 pub data StormEvent {
   began: Int,
@@ -108,32 +109,28 @@ pub proof fn the_logbook_has_every_tip(readings: [Reading], selection: Selection
   }
 }
 
-// Each later line records its counter's rise, or all that it shows after a fall.
-spec fn tips_after_first_line(log: [Entry]) -> Int {
-  range_list(0, log.size).sum(at => {
-    if not (1 <= at < log.size) { return 0 }
-    rise = log[at].counter - log[at - 1].counter
-    if rise >= 0 { rise } else { log[at].counter }
-  })
-}
-
-// A real log's storms add up to just the tips after its first line, whatever its counter began at.
-pub proof fn storms_add_up_from_the_first_line(log: [Entry]) {
-  claim if read_log(log, start: :running) returns readings {
-    if find_storms(readings) returns found {
-      if storm_events(readings, found, Selection {}) returns listed {
-        listed.sum(event => event.tips) == tips_after_first_line(log)
+// A real log's storms add up to just the tips after its file's first line, whatever its counter
+// began at and whichever lines were dropped.
+pub proof fn storms_add_up_from_the_first_line(lines: [Entry]) {
+  claim if thin(lines) returns log {
+    if read_hours(log, start: :running) returns readings {
+      if find_storms(readings) returns found {
+        if storm_events(readings, found, Selection {}) returns listed {
+          listed.sum(event => event.tips) == tips_after_first_line(lines)
+        }
       }
     }
   }
 
-  if read_log(log, start: :running) returns readings {
-    the_logbook_has_every_tip(readings, Selection {})
-    prove readings.sum(reading => reading.tips) == tips_after_first_line(log)
+  if thin(lines) returns log {
+    if read_hours(log, start: :running) returns readings {
+      the_logbook_has_every_tip(readings, Selection {})
+      prove readings.sum(reading => reading.tips) == tips_after_first_line(log)
+    }
   }
 }
 
-// A storm's row runs from just after the last line of the log before its rain, which takes in any
+// A storm's row runs from just after the last logged hour before its rain, which takes in any
 // outage, to the end of its last wet hour.
 pub proof fn a_row_spans_its_storm(
   log: [Entry],
@@ -141,11 +138,13 @@ pub proof fn a_row_spans_its_storm(
   storm: Storm,
   selection: Selection,
 ) {
-  require storm.first <= storm.last < log.size
-  claim if read_log(log, start: start) returns readings {
-    if storm_event(readings, storm, selection) returns row {
-      row.began == (if storm.first == 0 { log[0].hour } else { log[storm.first - 1].hour + 1 })
-        and row.began + row.hours == log[storm.last].hour + 1
+  claim if read_hours(log, start: start) returns readings {
+    if storm.first <= storm.last < readings.size {
+      if storm_event(readings, storm, selection) returns row {
+        row.began
+            == (if storm.first == 0 { log[0].hour } else { readings[storm.first - 1].hour + 1 })
+          and row.began + row.hours == readings[storm.last].hour + 1
+      }
     }
   }
 }
@@ -158,18 +157,21 @@ pub proof fn a_row_warns_of_its_faults(
   storm: Storm,
   selection: Selection,
 ) {
-  require storm.first <= storm.last < log.size
-  claim if read_log(log, start: start) returns readings {
-    if storm_event(readings, storm, selection) returns row {
-      row.has_outage
-        == (any at in storm.first..=storm.last { at > 0 and log[at].hour > log[at - 1].hour + 1 })
+  claim if read_hours(log, start: start) returns readings {
+    if storm.first <= storm.last < readings.size {
+      if storm_event(readings, storm, selection) returns row {
+        row.has_outage == (any at in storm.first..=storm.last {
+          at > 0 and readings[at].hour > readings[at - 1].hour + 1
+        })
+      }
     }
   }
 
-  claim if read_log(log, start: start) returns readings {
-    if storm_event(readings, storm, selection) returns row {
-      row.has_reset
-        == (any at in storm.first..=storm.last { at > 0 and log[at].counter < log[at - 1].counter })
+  claim if read_hours(log, start: start) returns readings {
+    if storm.first <= storm.last < readings.size {
+      if storm_event(readings, storm, selection) returns row {
+        row.has_reset == (any at in storm.first..=storm.last { falls_in(log, readings[at].hour) })
+      }
     }
   }
 }

@@ -119,6 +119,15 @@ spec fn is_as_logged(reading: Reading, entry: Entry) -> Bool {
     and reading.airfield == entry.airfield
 }
 
+// Each later line records its counter's rise, or all that it shows after a fall.
+pub spec fn tips_after_first_line(log: [Entry]) -> Int {
+  range_list(0, log.size).sum(at => {
+    if not (1 <= at < log.size) { return 0 }
+    rise = log[at].counter - log[at - 1].counter
+    if rise >= 0 { rise } else { log[at].counter }
+  })
+}
+
 // Gives a reading for each line of a log that's in order of time.
 pub fn read_log(log: [Entry], start: CounterStart = :at_zero) -> List<Reading> {
   claim result.size == log.size
@@ -159,6 +168,12 @@ pub fn read_log(log: [Entry], start: CounterStart = :at_zero) -> List<Reading> {
   readings
 }
 
+pub spec fn falls_in(log: [Entry], hour: Hour) -> Bool {
+  any at in 1..log.size {
+    log[at].hour == hour and log[at].counter < log[at - 1].counter
+  }
+}
+
 // Gives a reading for each hour that has a line.
 pub fn read_hours(log: [Entry], start: CounterStart = :at_zero) -> List<Reading> {
   // Each hour from the first line to the last is counted once, as a reading or as missed.
@@ -166,8 +181,103 @@ pub fn read_hours(log: [Entry], start: CounterStart = :at_zero) -> List<Reading>
     result.size + result.sum(reading => reading.missed) == log[log.size - 1].hour - log[0].hour + 1
   }
 
+  claim every reading in result { reading.was_reset == falls_in(log, reading.hour) }
+  claim if start == :running {
+    result.sum(reading => reading.tips) == tips_after_first_line(log)
+  }
+
+  // A log with a line an hour is read line for line.
+  claim if every at in 1..log.size { log[at - 1].hour < log[at].hour } {
+    if read_log(log, start: start) returns each_line { result == each_line }
+  }
+
+  lines = read_log(log, start: start)
+  prove if start == :running { lines.sum(line => line.tips) == tips_after_first_line(log) }
+  hours = join_hours(lines)
+  prove every hour in hours {
+    every at in 0..log.size {
+      if lines[at].hour == hour.hour and lines[at].was_reset { hour.was_reset }
+    }
+  }
+
+  hours
+}
+
+spec fn is_last_of_its_hour(lines: [Reading], at: Int) -> Bool {
+  require 0 <= at < lines.size
+
+  at == lines.size - 1 or lines[at + 1].hour > lines[at].hour
+}
+
+// Whether two readings are the same in all but their rain and their faults.
+spec fn has_weather_of(hour: Reading, line: Reading) -> Bool {
+  (hour.hour, hour.direction, hour.speed, hour.temperature)
+      == (line.hour, line.direction, line.speed, line.temperature)
+    and (hour.sunlight, hour.counter, hour.airfield) == (line.sunlight, line.counter, line.airfield)
+}
+
+// Whether an hour has the tips of just its own lines, and a reset or a baseline if any of them has.
+spec fn has_rain_of(hour: Reading, lines: [Reading]) -> Bool {
+  hour.tips == lines.sum(line => if line.hour == hour.hour { line.tips } else { 0 })
+    and hour.was_reset == lines.any(line => line.hour == hour.hour and line.was_reset)
+    and hour.has_baseline == lines.any(line => line.hour == hour.hour and line.has_baseline)
+}
+
+fn join_hours(lines: [Reading]) -> List<Reading> {
+  proved require every at in 1..lines.size {
+    lines[at - 1].hour <= lines[at].hour
+      and lines[at].missed == max(lines[at].hour - lines[at - 1].hour - 1, 0)
+  }
+
+  claim result.is_empty() == lines.is_empty()
+  claim if lines.size > 0 {
+    (result[0].hour, result[0].missed) == (lines[0].hour, lines[0].missed)
+      and result[result.size - 1].hour == lines[lines.size - 1].hour
+      and result.size + result.sum(hour => hour.missed)
+        == lines[lines.size - 1].hour - lines[0].hour + 1 + lines[0].missed
+  }
+
+  claim every at in 1..result.size {
+    result[at].missed == result[at].hour - result[at - 1].hour - 1
+  }
+
+  claim if every at in 1..lines.size { lines[at - 1].hour < lines[at].hour } { result == lines }
+
+  // The readings are just the hours that have a line, and each has its last line's weather.
+  claim every line in lines {
+    any hour in result { hour.hour == line.hour }
+  }
+
+  claim every hour in result {
+    any at in 0..lines.size {
+      is_last_of_its_hour(lines, at) and has_weather_of(hour, lines[at])
+    }
+  }
+
+  // No tip is lost or moved to another hour, and nor is a reset.
+  claim result.sum(hour => hour.tips) == lines.sum(line => line.tips)
+  claim every hour in result { has_rain_of(hour, lines) }
+
   var hours = List<Reading>()
-  for reading in read_log(log, start: start) {
+  for at, reading in lines {
+    invariant hours.is_empty() == (at == 0)
+    invariant if at > 0 {
+      has_weather_of(hours[hours.size - 1], lines[at - 1])
+        and hours.size + hours.sum(hour => hour.missed)
+          == lines[at - 1].hour - lines[0].hour + 1 + lines[0].missed
+    }
+
+    invariant every i in 0..at { lines[i].hour <= lines[at - 1].hour }
+    invariant every i in 0..hours.size - 1 { hours[i].hour < hours[hours.size - 1].hour }
+    invariant every i in 1..hours.size { hours[i].missed == hours[i].hour - hours[i - 1].hour - 1 }
+    invariant every i in 0..hours.size - 1 {
+      any last in 0..at {
+        is_last_of_its_hour(lines, last) and has_weather_of(hours[i], lines[last])
+      }
+    }
+
+    invariant every hour in hours { has_rain_of(hour, lines[..at]) }
+
     if hours.last()?.hour == reading.hour {
       hours[hours.size - 1] = reading.joined_to(hours[hours.size - 1])
     } else {

@@ -183,6 +183,7 @@ fn read_entry(row: [Text], line: Int, header: Header, earlier: [Entry]) -> Entry
         }
 
         (entry.hour, entry.minute) = (value / 60, value % 60)
+        prove entry.time() == value
       }
       :direction => entry.vane = value % 360
       :speed => entry.speed = value

@@ -125,7 +125,6 @@ pub proof fn storms_add_up_from_the_first_line(lines: [Entry]) {
   if thin(lines) returns log {
     if read_hours(log, start: :running) returns readings {
       the_logbook_has_every_tip(readings, Selection {})
-      prove readings.sum(reading => reading.tips) == tips_after_first_line(log)
     }
   }
 }

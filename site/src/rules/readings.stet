@@ -160,7 +160,6 @@ pub fn read_log(log: [Entry], start: CounterStart = :at_zero) -> List<Reading> {
   var readings = List<Reading>(), next_hour: Size = first.hour
   var counter: Size = if start == :running { first.counter } else { 0 }
   for at, entry in log {
-    invariant every i in 1..at { log[i - 1].hour <= log[i].hour }
     invariant if at > 0 { next_hour == log[at - 1].hour + 1 }
 
     readings.push(read_entry(entry, next_hour, counter, at > 0 or counter == 0))

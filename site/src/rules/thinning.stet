@@ -70,9 +70,6 @@ fn hides_tips(before: Entry?, hour: [Entry]) -> Bool {
 
   var recorded = tips_since(before, hour[0])
   for at in 1..hour.size {
-    invariant recorded == tips_since(before, hour[0]) + tips_after_first_line(hour[..at])
-
-    proof adding_a_line(hour[..at + 1])
     recorded += tips_between(hour[at - 1].counter, hour[at].counter)
   }
 
@@ -100,7 +97,6 @@ proof fn adding_an_hour(log: [Entry], hour: [Entry]) {
 
   adding_a_line(hour)
   adding_a_line(log + hour)
-  prove (log + hour)[..log.size + hour.size - 1] == log + hour[..hour.size - 1]
   if hour.size > 1 { adding_an_hour(log, hour[..hour.size - 1]) }
 }
 

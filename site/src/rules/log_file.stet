@@ -164,6 +164,8 @@ fn read_entry(row: [Text], line: Int, header: Header, earlier: [Entry]) -> Entry
 
   var entry = Entry { hour: 0 }, airfield = Airfield {}
   for column, place in header.places {
+    invariant _rest.has(:time) or may_follow(entry.time(), earlier)
+
     cell = row[place].trim()
     if column == :direction and cell.is_empty() {
       if not is_windy(row[header.places[:speed]].trim()) { continue }
@@ -183,7 +185,6 @@ fn read_entry(row: [Text], line: Int, header: Header, earlier: [Entry]) -> Entry
         }
 
         (entry.hour, entry.minute) = (value / 60, value % 60)
-        prove entry.time() == value
       }
       :direction => entry.vane = value % 360
       :speed => entry.speed = value

@@ -76,9 +76,7 @@ view FormHelp() {
     </dl>
     <p>
       "The airfield’s columns are optional, but give both or neither. A calm’s direction may be empty. "
-      "Lines go in order of time, and hours that are missing between them are outages."
-    </p>
-    <p>
+      "Lines go in order of time, and hours that are missing between them are outages. "
       "Lines may come more often than hourly. Then each hour’s last line is used, and nothing is averaged. "
       "Its earlier lines are dropped, unless they recorded rain that would be lost."
     </p>

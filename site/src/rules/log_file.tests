@@ -32,6 +32,14 @@ pub const often = """
   2023-06-01 15:30,,2,19.0,700,49
   """
 
+// Ten days of outage, in which 50 mm fell.
+pub const gap_log = """
+  time,direction,speed,temperature,sunlight,counter
+  2023-06-10 22:00,90,10,15,0,0
+  2023-06-10 23:00,90,10,15,0,0
+  2023-06-21 00:00,90,10,15,0,250
+  """
+
 // The garden's log with its columns reversed, a note, CRLF and a byte order mark.
 pub fn awkward_garden() -> Text {
   var text = "\u{feff}"

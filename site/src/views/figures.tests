@@ -40,7 +40,7 @@ test "a selection with no hours in it shows no made-up figures" {
   sweep(tab, "direction", [20.0])
   sweep(tab, "hour", [5.0])
   sweep(tab, "season", [5.0])
-  expect tab.texts(css(".figure")) == ["0", "–", "0.0 mm", "–", "–", "0"]
+  expect tab.texts(css(".figure")) == ["0", "–", "–", "–", "–", "0"]
   expect tab.texts(css(".caption")) == List.filled(3, Text("Nothing to average"))
 }
 

@@ -1,6 +1,8 @@
 // What the page shows for a log that has few hours, or long gaps between them.
 import test_tabs { BrowserTab, css }
+import time { Date }
 import ./own_log { open_with }
+import ./rules/lens { Lens }
 import ./rules/log_file { gap_log, header }
 import ./views/dial { point }
 
@@ -49,4 +51,118 @@ test "a log that measured no rain at all has no total under Rainfall" {
   )
   tab = open_at("{header}\n2023-06-01 09:00,90,10,15,0,{counter}", "wind=all")
   expect tab.texts(css(".figures .note"))[2] == note
+}
+
+// A patchy log is made of runs of hourly lines, each of which follows a pause.
+table Pause | hours: Int {
+  no_pause  | 0
+  an_hour   | 1
+  a_day     | 24
+  ten_days  | 240
+}
+
+// `slot` is its petal on the rose, which a calm doesn't have.
+table Breeze | cells: Str | slot: Int? {
+  east       | "90,6"     | 9
+  north      | "0,6"      | 0
+  calm       | ",1"       | none
+}
+
+type RunLength = Int where 1 <= it <= 14
+data Run { pause: Pause, hours: RunLength, breeze: Breeze, is_wet: Bool }
+type Runs = List<Run> where 1 <= it.size <= 6
+
+// One line, by its petal on each dial.
+data Logged { wind: Int?, clock: Int, third: Int, is_rain_known: Bool }
+
+fn patchy_log(runs: [Run], is_counter_running: Bool) -> (Text, List<Logged>) {
+  var text = "{header},airfield_speed,airfield_temperature\n", lines = List<Logged>()
+  var hour = 0, counter = if is_counter_running { 50 } else { 0 }
+  for run in runs {
+    hour += run.pause.hours
+    for i in 0..run.hours {
+      if run.is_wet { counter += 1 }
+      date = Date { year: 2023, month: 12, day: 30 }.plus_days(hour / 24) else panic("no date")
+      text.add("{date} {(hour % 24).zero_pad(2)}:00,{run.breeze.cells},15,0,{counter},12,13\n")
+      lines.push(Logged {
+        wind: run.breeze.slot,
+        clock: hour % 24,
+        third: 3 * (date.month - 1) + min((date.day - 1) / 10, 2),
+        is_rain_known: if lines.is_empty() { counter == 0 } else { i > 0 or run.pause.hours == 0 },
+      })
+
+      hour += 1
+    }
+  }
+
+  (text, lines)
+}
+
+// Which dials have an arc: of east winds, of the morning, and of early January.
+data Arcs { wind: Bool = false, hours: Bool = false, season: Bool = false }
+
+fn Arcs.query(self) -> Text {
+  "wind={if @wind { "9-9" } else { "all" }}&hours={if @hours { "0-11" } else { "all" }}"
+    + "&season={if @season { "0-0" } else { "all" }}"
+}
+
+fn Arcs.pick(self, lines: [Logged]) -> List<Logged> {
+  lines.filter(line => {
+    (not @wind or line.wind == 9)
+      and (not @hours or line.clock < 12)
+      and (not @season or line.third == 0)
+  })
+}
+
+fn Arcs.without(self, dial: Str) -> Arcs {
+  Arcs {
+    wind: @wind and dial != "direction",
+    hours: @hours and dial != "hour",
+    season: @season and dial != "season",
+  }
+}
+
+const dials: List<(Text, Int)> = [("direction", 36), ("hour", 24), ("season", 36)]
+
+fn in_petal(lines: [Logged], dial: Str, slot: Int) -> List<Logged> {
+  lines.filter(line => match dial {
+    "direction" => line.wind == slot
+    "hour" => line.clock == slot
+    else => line.third == slot
+  })
+}
+
+// Whether these hours are enough for what a tab measures.
+fn are_enough(lines: [Logged], lens: Lens) -> Bool {
+  match lens {
+    :chance => lines.count(line => line.is_rain_known) >= 10
+    :rainfall => lines.any(line => line.is_rain_known)
+    :wind => true
+    :shelter | :heat => lines.size >= 10
+  }
+}
+
+test "in any log, a figure, a hub or a petal has a value just when it has the hours for one" (
+  runs: Runs,
+  is_counter_running: Bool,
+  arcs: Arcs,
+) {
+  (text, lines) = patchy_log(runs, is_counter_running)
+  (tab, picked) = (open_with(text), arcs.pick(lines))
+  for lens in Lens.all {
+    tab.visit("/?record=own&show={lens.name}&{arcs.query()}")
+    for (dial, slots) in dials {
+      others = arcs.without(dial).pick(lines)
+      in_hub = others.filter(line => dial != "direction" or line.wind is none)
+      expect (tab.texts(css(".dial-{dial} .hub-value")) != ["–"]) == are_enough(in_hub, lens)
+      for slot in 0..slots {
+        expect has_ring(tab, dial, slot) != are_enough(in_petal(others, dial, slot), lens)
+      }
+    }
+  }
+
+  [_, chance, rainfall, speed, temperature, _] =
+    tab.texts(css(".figure")).map(figure => figure != "–") else panic("there should be six figures")
+  expect (chance, rainfall) == (are_enough(picked, :chance), are_enough(picked, :rainfall))
+  expect speed == (picked.size > 0) and temperature == (picked.size > 0)
 }

@@ -26,7 +26,11 @@ fn Petal.add(edit self, sample: Sample) {
 // What the lens reads, counting only the bands from `lowest` up. That's a percentage or a total,
 // and it's none if there's too little to take a share of.
 pub fn Petal.value(self, lens: Lens, lowest: Band = 0) -> F64? {
-  claim (result is none) == (lens is :chance | :shelter | :heat and (@hours < 10 or @base == 0))
+  claim (result is none) == match lens {
+    :chance | :shelter | :heat => @hours < 10 or @base == 0
+    :rainfall => @hours == 0
+    :wind => false
+  }
 
   amount = F64(@bands[lowest..].sum())
   if not lens.is_share() { return amount }
@@ -100,6 +104,22 @@ pub fn total(readings: [Reading], selection: Selection, lens: Lens) -> Petal {
   }
 
   petal
+}
+
+// On every tab but Wind, which counts hours, a petal only reads if one of its hours was measured.
+pub proof fn no_petal_reads_what_was_never_measured(
+  readings: [Reading],
+  selection: Selection,
+  dial: Dial,
+  lens: Lens,
+  slot: Int,
+) {
+  require lens != :wind, 0 <= slot < dial.slots
+  claim if petals(readings, selection, dial, lens) returns found {
+    if found[slot].value(lens) returns some(_) {
+      readings.any(reading => dial.slot_of(reading) == slot and lens.can_measure(reading))
+    }
+  }
 }
 
 // What a reading adds to a needle. One that isn't selected, or isn't on the dial, weighs nothing.

@@ -133,8 +133,15 @@ test "a petal with too few hours for a share is marked, and isn't drawn as zero"
   expect thin.has(true)
   expect List.filled_by(24, slot => tab.count(css(".dial-hour [data-slot='{slot}'] .unknown")) == 1)
     == thin
+
+  // An amount of rain needs just one hour, which is wanting from some thirds of months.
   tab.click("Rainfall")
-  expect tab.count(css(".unknown")) == 0
+  gauged = plain_hours().filter(hour => hour.is_from(85, 95) and not hour.follows_outage)
+  thirds = Set.of(gauged.map(hour => (hour.date.month, min((hour.date.day - 1) / 10, 2))))
+  clocks = Set.of(gauged.filter(hour => hour.date.month <= 3).map(hour => hour.clock))
+  expect thirds.size < 36 and tab.count(css(".dial-season .unknown")) == 36 - thirds.size
+  expect tab.count(css(".dial-hour .unknown")) == 24 - clocks.size
+  expect tab.count(css(".dial-direction .unknown")) == 0
 }
 
 test "the page stands up to random use" {

@@ -1,21 +1,29 @@
 // What the page shows for a log that has few hours, or long gaps between them.
-import test_tabs { BrowserTab, css }
+import test_tabs { BrowserTab, css, open_tab }
 import time { Date }
-import ./own_log { open_with }
+import ./own_log { choose }
 import ./rules/lens { Lens }
 import ./rules/log_file { gap_log, header }
 import ./views/dial { point }
+import ./views/lenses
 
 with test_tabs
 
 fn open_at(text: Str, query: Str) -> BrowserTab {
-  tab = open_with(text)
-  tab.visit("/?record=own&{query}")
+  tab = open_tab("/?{query}")
+  choose(tab, text)
   tab
 }
 
-fn has_ring(tab: BrowserTab, dial: Str, slot: Int) -> Bool {
-  tab.count(css(".dial-{dial} [data-slot='{slot}'] .unknown")) == 1
+// Whether just these petals have the ring for too few hours.
+fn has_rings(tab: BrowserTab, dial: Str, slots: [Int]) -> Bool {
+  listed = slots.map(slot => "[data-slot='{slot}']").join(", ")
+  tab.count(css(".dial-{dial} .unknown")) == slots.size
+    and (slots.is_empty() or tab.count(css(".dial-{dial} :is({listed}) .unknown")) == slots.size)
+}
+
+fn slots_where(count: Size, is_wanted: fn(Int) -> Bool) -> List<Int> {
+  List.filled_by(count, slot => Int(slot)).filter(slot => is_wanted(slot))
 }
 
 test "ten days of outage have no amount of rain, in the figures, a hub or a petal" {
@@ -23,7 +31,7 @@ test "ten days of outage have no amount of rain, in the figures, a hub or a peta
   expect tab.texts(css(".figure")) == ["0", "–", "–", "–", "–", "0"]
   expect tab.texts(css(".figures .note"))[2] == "of 50.0 mm in all, counting 50.0 mm in outages"
   expect tab.texts(css(".hub-value")) == ["–", "–", "0 mm"]
-  expect tab.count(css(".dial-season .unknown")) == 35 and not has_ring(tab, "season", 15)
+  expect has_rings(tab, "season", slots_where(36, slot => slot != 15))
   expect tab.has_text(css(".instruments .legend"), "Too few hours")
 
   // It reads out the same whether it's chosen alone or pointed at.
@@ -148,16 +156,15 @@ test "in any log, a figure, a hub or a petal has a value just when it has the ho
   arcs: Arcs,
 ) {
   (text, lines) = patchy_log(runs, is_counter_running)
-  (tab, picked) = (open_with(text), arcs.pick(lines))
+  (tab, picked) = (open_at(text, arcs.query()), arcs.pick(lines))
   for lens in Lens.all {
-    tab.visit("/?record=own&show={lens.name}&{arcs.query()}")
+    tab.click(lenses.title(lens))
     for (dial, slots) in dials {
       others = arcs.without(dial).pick(lines)
       in_hub = others.filter(line => dial != "direction" or line.wind is none)
       expect (tab.texts(css(".dial-{dial} .hub-value")) != ["–"]) == are_enough(in_hub, lens)
-      for slot in 0..slots {
-        expect has_ring(tab, dial, slot) != are_enough(in_petal(others, dial, slot), lens)
-      }
+      thin = slots_where(slots, slot => not are_enough(in_petal(others, dial, slot), lens))
+      expect has_rings(tab, dial, thin)
     }
   }
 

@@ -21,6 +21,15 @@ const unmeasured = Sample { amount: 0, hours: 0 }
 pub fn Lens.is_share(self) -> Bool { self is :chance | :shelter | :heat }
 pub fn Lens.needs_airfield(self) -> Bool { self is :shelter | :heat }
 
+// How many measured hours it takes to say anything. Only a count of hours can do with none.
+pub fn Lens.hours_needed(self) -> Int {
+  match self {
+    :chance | :shelter | :heat => fewest_hours
+    :rainfall => 1
+    :wind => 0
+  }
+}
+
 // Whether a reading tells a tab anything. Just after an outage, or with no baseline, the hour's
 // own rain is unknown.
 pub spec fn Lens.can_measure(self, reading: Reading) -> Bool {

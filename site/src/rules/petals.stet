@@ -5,12 +5,12 @@ import ./average {
   surplus, unopposed, weightless_arrows_add_nothing,
 }
 import ./dials { Dial }
-import ./lens { Band, Lens, Sample, band_count, fewest_hours }
+import ./lens { Band, Lens, Sample, band_count }
 import ./readings { Reading }
 import ./selection { Selection }
 
 // `hours` leaves out any that the lens can't measure.
-pub data Petal { hours: Int = 0, base: Int = 0, bands: [Int; band_count] = [0; band_count] }
+pub data Petal { hours: Size = 0, base: Int = 0, bands: [Int; band_count] = [0; band_count] }
 
 pub fn Petal.amount(self) -> Int { @bands.sum() }
 
@@ -24,7 +24,7 @@ fn Petal.add(edit self, sample: Sample) {
 }
 
 // What the lens reads, counting only the bands from `lowest` up. That's a percentage or a total,
-// and it's none if there's too little to take a share of.
+// and it's none if too little was measured.
 pub fn Petal.value(self, lens: Lens, lowest: Band = 0) -> F64? {
   claim (result is none) == match lens {
     :chance | :shelter | :heat => @hours < 10 or @base == 0
@@ -32,9 +32,10 @@ pub fn Petal.value(self, lens: Lens, lowest: Band = 0) -> F64? {
     :wind => false
   }
 
+  if @hours < lens.hours_needed() { return none }
   amount = F64(@bands[lowest..].sum())
   if not lens.is_share() { return amount }
-  if @hours < fewest_hours or @base == 0 { none } else { 100.0 * amount / F64(@base) }
+  if @base == 0 { none } else { 100.0 * amount / F64(@base) }
 }
 
 // What a reading gives to the petal in one slot, where `others` is the other two dials' selection.

@@ -37,12 +37,14 @@ test "an arc reshapes the other dials, and not its own" {
   expect petals(sample_readings(), northerly, :direction, :rainfall)[18].amount() == 10
 }
 
-test "a share needs enough hours, and a total doesn't" {
+test "a share needs ten hours, an amount of rain needs one, and a count needs none" {
   few = Petal { hours: 9, base: 9, bands: [0, 2, 1, 0] }
   enough = Petal { ..few, hours: 10, base: 10 }
   expect few.value(:chance) is none and few.value(:rainfall) == 3.0
   expect enough.value(:chance) == 30.0 and enough.value(:chance, lowest: 2) == 10.0
   expect Petal { hours: 50 }.value(:shelter) is none
+  expect Petal { hours: 1 }.value(:rainfall) == 0.0 and Petal {}.value(:rainfall) is none
+  expect Petal {}.value(:wind) == 0.0
 }
 
 test "the needle leaves out calms, and gives up when the rain comes from both sides" {

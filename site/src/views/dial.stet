@@ -132,10 +132,12 @@ pub view DialPanel(dial: Dial) {
   </section>
 }
 
-// The petal that's chosen by itself, if it has anything to read out.
+// The petal that's chosen by itself, if it has anything to read out. One of Rainfall always has,
+// since no hours mustn't be taken for no rain.
 fn lone_petal(dial: Dial, shown: [Petal]) -> Int? {
   arc = try station.selection.arc(dial)
-  if arc.length == 1 and shown[arc.first].hours > 0 { arc.first } else { none }
+  has_readout = shown[arc.first].hours > 0 or station.lens == :rainfall
+  if arc.length == 1 and has_readout { arc.first } else { none }
 }
 
 // Says what one petal reads, or else where the needle points. Keys and fingers can't hover, so they

@@ -64,13 +64,10 @@ pub view Drawing(dial: Dial, shown: List<Petal>, average: Average, hovered: Int?
 view Hub(dial: Dial, others: Selection, is_chosen: Bool) {
   live inside = if dial == :direction { Selection { ..others, wind: :calm } } else { others }
   live total = petals.total(station.readings, @inside, station.lens)
-  live is_unknown = @total.hours == 0 and station.readings.any(reading => @inside.has(reading))
 
   <g class="hub" class.chosen={is_chosen}>
     <circle r={hub_radius}/>
-    <text class="hub-value" y="-7">
-      {if @is_unknown { "–" } else { lenses.reading(station.lens, @total) }}
-    </text>
+    <text class="hub-value" y="-7">{lenses.reading(station.lens, @total)}</text>
     <text class="hub-label" y="13">
       if dial == :direction { "when calm" } else { {words.choice(others, dial)} }
     </text>

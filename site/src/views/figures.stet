@@ -7,9 +7,9 @@ fn degrees(tenths: Int?) -> Text { "{words.tenths(tenths else return "–")} °C
 
 fn chance_of_rain(hours: Summary) -> Text { words.percent(hours.wet_percent()) }
 
-// Hours whose rain is all unknown mustn't pass for dry.
+// Without an hour whose rain is known, a selection mustn't pass for dry.
 fn rainfall(hours: Summary) -> Text {
-  if hours.gauged_hours == 0 and hours.hours > 0 { "–" } else { words.millimetres(hours.tips) }
+  if hours.gauged_hours == 0 { "–" } else { words.millimetres(hours.tips) }
 }
 
 pub view Figures() {
@@ -30,7 +30,11 @@ pub view Figures() {
       }
     </Figure>
     <Figure name="Rainfall" value={rainfall(@selected)}>
-      "of {words.millimetres(@all_tips)} in all, counting {words.millimetres(@parts.outage_tips)} in outages"
+      if station.readings.any(reading => reading.has_baseline) {
+        "of {words.millimetres(@all_tips)} in all, counting {words.millimetres(@parts.outage_tips)} in outages"
+      } else {
+        "since this log’s rain is unknown"
+      }
     </Figure>
     <Figure
       name="Wind speed"

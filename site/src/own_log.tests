@@ -1,7 +1,7 @@
 import test_tabs { BrowserTab, becomes_true, css, open_tab }
 import time { Date }
 import ./app { open_cleared }
-import ./rules/log_file { awkward_garden, garden, header, often, spoilt_logs }
+import ./rules/log_file { awkward_garden, garden, header, often, spoilt_logs, with_notes }
 import ./views/dial { sweep }
 import ./views/log_bar { saved }
 import ./views/logbook { all_rows, page_shown }
@@ -80,6 +80,18 @@ test "a refusal leaves an invented record too, and goes when it's dismissed or t
 
   if each(false, true) { tab.click("Dismiss") } else { choose(tab, garden) }
   expect alerts(tab).is_empty()
+}
+
+test "a stray quote is refused with its reason, and a quote within a cell is fine" {
+  tab = open_with(with_notes([`"heavy`, "", "", `hail 1"`, ""]))
+  expect alerts(tab)
+    == ["garden.csv wasn’t opened. Line 2: a quoted cell must close on the line where it opens."]
+
+  choose(tab, with_notes([`"heavy, cold"`, "", "", `hail 1"`, ""]))
+  expect figures(tab)[0] == "5"
+    and all_rows(tab) == ["1 Jun 2023, 01:00 | 4 h | 0.8 mm | 0.8 mm | E"]
+  tab.click("Outages and resets")
+  expect tab.is_visible("The logger never failed.")
 }
 
 test "a column that's ignored needn't be in UTF-8" {
@@ -168,6 +180,7 @@ test "the page explains the form of a log" {
     css(".log-form"),
     "more often than hourly. Then each hour’s last line is used",
   )
+  expect tab.has_text(css(".log-form"), "A quoted cell must close on the line where it opens")
 }
 
 fn mentions_airfield(tab: BrowserTab) -> Bool {
@@ -277,7 +290,7 @@ test "a log that can't be kept is shown anyway, and the one that it replaced doe
 
 test "a kept log that's been damaged isn't shown, and can be forgotten" {
   tab = open_with(garden)
-  tab.store_file(storage_key, "time,dir".bytes)
+  tab.store_file(storage_key, each(Text("time,dir"), with_notes([`"heavy`, `hail 1"`])).bytes)
   tab.reload()
   expect alerts(tab) == ["This browser couldn’t read a kept log, so this is invented record 1."]
   tab.click("Forget my log")

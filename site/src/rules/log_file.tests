@@ -51,6 +51,16 @@ pub fn awkward_garden() -> Text {
   text
 }
 
+// A line an hour for each note, with a tip in every hour but the first.
+pub fn with_notes(notes: [Str]) -> Text {
+  var text = "{header},notes\n"
+  for hour, note in notes {
+    text.add("2023-06-01 {hour.zero_pad(2)}:00,90,10,15,0,{hour},{note}\n")
+  }
+
+  text
+}
+
 // Changes to those logs, each with the line and the column at which it's refused.
 pub fn spoilt_logs() -> List<(Text, Int, Column?)> {
   [
@@ -65,6 +75,8 @@ pub fn spoilt_logs() -> List<(Text, Int, Column?)> {
     (often.replace("10:50", "10:20"), 6, :time),
     (often.replace(",120,14,", ",120,501,"), 5, :speed),
     (often.replace(",80,", ",,"), 4, :direction),
+    (with_notes([`"heavy`, "", "", `hail 1"`, ""]), 2, none),
+    (with_notes(["rain", `"`, `"`, `"`, `"`]), 3, none),
     ("", 1, none),
     ("{header}\n", 1, none),
   ]
@@ -138,9 +150,31 @@ test "a header names each column once, and both of the airfield's or neither" {
 test "the first mistake is the highest in the file, and then the furthest left" {
   expect outcome(garden.replace("0.5,0,5003", "x,0,x") + "\n\"") == "3 temperature"
   expect outcome(awkward_garden().replace("5003,0,0.5", "x,0,x")) == "3 counter"
-  expect outcome("{header},note\n\n2020-01-01 00:00,,0,0,0,0,\"two\nlines\"\n \nx,,0,0,0,0,")
-    == "6 time"
+  expect outcome("{header},note\n\n2020-01-01 00:00,,0,0,0,0,\"one line\"\n \nx,,0,0,0,0,")
+    == "5 time"
   expect outcome(garden.replace("5003", "\"5003")) == "3 -"
+}
+
+fn mistake_in(text: Str) -> Mistake? {
+  _ = read(text) catch mistake { return mistake }
+  none
+}
+
+test "a quoted cell that doesn't close on its own line is refused there, whatever follows it" {
+  ending = each("\n", "\r\n", "\r")
+  for (text, line) in [
+    (with_notes([`"heavy`, "", "", `hail 1"`, ""]), 2),
+    (with_notes([`"heavy`, "", "", `"hail"`, ""]), 2),
+    (with_notes([` "heavy`, "", ""]), 2),
+    (with_notes([`"heavy`, "one,too many", `hail 1"`]), 2),
+    (with_notes(["", "\"two\nlines\"", ""]), 3),
+    (with_notes(["", "", `"cut short`]).trim(), 4),
+    (with_notes(["", `hail 1"`, ""]).replace("notes", `"notes`), 1),
+    ("{garden}\n\n\"\n\"\n", 11),
+  ] {
+    expect mistake_in(text.replace("\n", ending))
+      == Mistake { line, reason: "a quoted cell must close on the line where it opens" }
+  }
 }
 
 test "ten calendar years are allowed, however little there is of an eleventh" {

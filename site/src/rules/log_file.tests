@@ -177,6 +177,32 @@ test "a quoted cell that doesn't close on its own line is refused there, whateve
   }
 }
 
+table Scrap | text: Str {
+  quote     | `"`
+  quoted    | `"wet, cold"`
+  word      | "hail"
+  space     | " "
+  comma     | ","
+}
+
+type Note = List<Scrap> where it.size <= 3
+type Notes = List<Note> where 1 <= it.size <= 8
+
+test "no line hides another: a file opens with every line, or is refused as its first bad one is" (
+  notes: Notes,
+) {
+  ending = each("\n", "\r\n", "\r")
+  written = notes.map(note => note.map(scrap => Text(scrap.text)).join(""))
+  lines = with_notes(written.map(note => note[..])).lines().map(line => "{line}{ending}")
+  for at in 1..lines.size {
+    alone = mistake_in(lines[0] + lines[at]) else continue
+    expect mistake_in(lines.join("")) == Mistake { ..alone, line: at + 1 }
+    return
+  }
+
+  expect read(lines.join("")).map(entry => entry.counter) == List.filled_by(notes.size, at => at)
+}
+
 test "ten calendar years are allowed, however little there is of an eleventh" {
   begun = "{header}\n2011-12-31 23:00,,0,0,0,0\n2020-12-31 23:00,,0,0,0,0\n"
   expect outcome("{begun}2020-12-31 23:59,,0,0,0,0") == "opens"

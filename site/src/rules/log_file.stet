@@ -106,14 +106,29 @@ pub fn read(text: Str) -> List<Entry> fails Mistake {
   log
 }
 
-// Moves to the next row that isn't blank, and returns false if there's none.
+// A stray quote would swallow the lines below it, and can't be told from a note of several lines.
+const open_quote = "a quoted cell must close on the line where it opens"
+
+const line_breaks = ascii_set("\r\n")
+
+fn has_line_break(row: [Text]) -> Bool {
+  row.any(cell => cell.bytes.find_in(line_breaks) is not none)
+}
+
+// Moves to the next line that isn't blank, and returns false if there's none.
 fn next_row(edit rows: csv.Reader) -> Bool {
   loop {
     has_row = rows.next() catch error {
-      fail Mistake { line: error.line, reason: "{error.kind.message()}" }
+      // The row has what was read before the error, which an open quote may have put lines later.
+      is_open = error.kind == :unclosed_quote or has_line_break(rows.row)
+      fail Mistake {
+        line: rows.line,
+        reason: if is_open { open_quote } else { "{error.kind.message()}" },
+      }
     }
 
     if not has_row { return false }
+    if has_line_break(rows.row) { fail Mistake { line: rows.line, reason: open_quote } }
     if not (rows.row is [only] and only.is_blank()) { return true }
   }
 }

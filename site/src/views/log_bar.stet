@@ -66,7 +66,8 @@ view FormHelp() {
     view label() { <Icon name={icons.info}/>"What’s in a log?" }
     <p>
       "A log is a CSV file with up to 600,000 lines of readings, within ten calendar years. It never leaves this browser. "
-      "Its header names these columns, in any order, and any others are ignored."
+      "Its header names these columns, in any order, and any others are ignored. "
+      "A quoted cell must close on the line where it opens, even in an ignored column, so a note can’t take two lines."
     </p>
     <dl>
       for column in Column.all {

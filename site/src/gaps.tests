@@ -1,6 +1,8 @@
 // What the page shows for a log that has few hours, or long gaps between them.
 import test_tabs { BrowserTab, css, open_tab }
 import time { Date }
+import ./app { number_in }
+import ./model
 import ./own_log { choose }
 import ./rules/lens { Lens }
 import ./rules/log_file { gap_log, header }
@@ -59,6 +61,59 @@ test "a log that measured no rain at all has no total under Rainfall" {
   )
   tab = open_at("{header}\n2023-06-01 09:00,90,10,15,0,{counter}", "wind=all")
   expect tab.texts(css(".figures .note"))[2] == note
+}
+
+// The petals that the dashed line passes over, each with the value that it has at their middle.
+fn dashed_line(tab: BrowserTab, dial: Str) -> Map<Int, F64?> {
+  (width, lead) = if dial == "hour" {
+    (15.0, 0.0)
+  } else if dial == "season" {
+    (10.0, 0.0)
+  } else {
+    (10.0, 5.0)
+  }
+
+  most = number_in(tab.texts(css(".dial-{dial} .scale"))[1])
+  var found = Map<Int, F64?>()
+  for i in 1..=tab.count(css(".dial-{dial} .usual")) {
+    points = tab.attribute(css(".dial-{dial} :nth-child({i} of .usual)"), "points") else ""
+    corners = points.words().map(corner => {
+      [x, y] =
+        corner.split(',').filter_map(part => part.to_float()) else panic("{corner} is no point")
+      ((x.atan2(-y).to_degrees() + lead).floor_mod(360.0) / width, x.hypot(y))
+    })
+
+    // A piece has some length, and never jumps over a petal.
+    expect corners.size > 1
+    for at, (place, radius) in corners {
+      expect at == 0 or 0.4 < (place - corners[at - 1].0).floor_mod(360.0 / width) < 1.1
+      edit value = found.get_or_insert(place.floor().to_int_clamped(), none)
+      if (place - place.floor()).is_near(0.5, 0.01) { value = most * (radius - 38.0) / 114.0 }
+    }
+  }
+
+  found
+}
+
+test "where it never stops raining, the dashed line is at 100% or isn't there" {
+  var text = "{header}\n"
+  for hour in 0..768 {
+    date = Date { year: 2023, month: 6, day: 1 }.plus_days(hour / 24) else panic("no date")
+    text.add("{date} {(hour % 24).zero_pad(2)}:00,{hour / 24 * 45 % 360},10,15,0,{hour}\n")
+  }
+
+  tab = open_at(text, "show=chance&wind=all&hours=0-11")
+  (rose, season) = (dashed_line(tab, "direction"), dashed_line(tab, "season"))
+  expect rose.keys().sorted() == [0, 5, 9, 14, 18, 23, 27, 32]
+  expect season.keys().sorted() == [15, 16, 17, 18]
+
+  // The first hour, whose counter is 0, is the only dry one.
+  for (line, first, hours) in [(rose, 0, 96), (season, 15, 240)] {
+    for slot, value in line {
+      expected = if slot == first { model.share(hours - 1, hours) } else { 100.0 }
+      expect value is some(drawn) and drawn.is_near(expected, 0.02)
+    }
+  }
 }
 
 // A patchy log is made of runs of hourly lines, each of which follows a pause.

@@ -1,6 +1,8 @@
 import test_tabs { css, open_tab }
 import ../app { open_cleared }
 import ../model { millimetres, partition, share, plain_hours, timed_tips, wet_percent }
+import ../own_log { open_with }
+import ../rules/log_file { header }
 import ./dial { sweep }
 
 with test_tabs
@@ -72,4 +74,16 @@ test "a chance of rain needs ten hours" {
 test "the reading that ends an outage isn't one of those ten hours" {
   tab = open_tab("/?record=2&wind=19-19&season=10-10")
   expect tab.texts(css(".figure"))[..2] == ["10", "–"]
+}
+
+test "one hour's wind speed has no share of the airfield's" {
+  tab = open_tab("/?record=1&show=shelter&wind=9-9&hours=3-3&season=3-5")
+  expect tab.texts(css(".figure"))[3] == "17.0 km/h" and tab.texts(css(".figures .note"))[3] == ""
+}
+
+test "a share of the airfield's wind needs ten hours" {
+  (count, note) = each((9, ""), (10, "50% of the airfield’s"))
+  lines = List.filled_by(count, hour => "2023-06-01 {hour.zero_pad(2)}:00,90,6,15,0,0,12,15")
+  tab = open_with("{header},airfield_speed,airfield_temperature\n{lines.join("\n")}")
+  expect tab.texts(css(".figure"))[3] == "6.0 km/h" and tab.texts(css(".figures .note"))[3] == note
 }

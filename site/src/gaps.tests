@@ -205,7 +205,7 @@ fn are_enough(lines: [Logged], lens: Lens) -> Bool {
   }
 }
 
-test "in any log, a figure, a hub or a petal has a value just when it has the hours for one" (
+test "in any log, each part of the page has a value just when it has the hours for one" (
   runs: Runs,
   is_counter_running: Bool,
   arcs: Arcs,
@@ -220,6 +220,12 @@ test "in any log, a figure, a hub or a petal has a value just when it has the ho
       expect (tab.texts(css(".dial-{dial} .hub-value")) != ["–"]) == are_enough(in_hub, lens)
       thin = slots_where(slots, slot => not are_enough(in_petal(others, dial, slot), lens))
       expect has_rings(tab, dial, thin)
+
+      // Only another dial's arc brings the dashed line, which goes by all of the log's hours.
+      is_compared = arcs.without(dial) != Arcs {}
+      expect dashed_line(tab, dial).keys().sorted() == slots_where(slots, slot => {
+        is_compared and are_enough(in_petal(lines, dial, slot), lens)
+      })
     }
   }
 
@@ -227,4 +233,9 @@ test "in any log, a figure, a hub or a petal has a value just when it has the ho
     tab.texts(css(".figure")).map(figure => figure != "–") else panic("there should be six figures")
   expect (chance, rainfall) == (are_enough(picked, :chance), are_enough(picked, :rainfall))
   expect speed == (picked.size > 0) and temperature == (picked.size > 0)
+
+  // The one share that isn't of the selected hours is the chance of rain in all the others.
+  known_in_rest = lines.count(line => line.is_rain_known) - picked.count(line => line.is_rain_known)
+  expect tab.texts(css(".figures .note")).map(note => note.has('%'))
+    == [false, known_in_rest >= 10, false, picked.size >= 10, false, false]
 }

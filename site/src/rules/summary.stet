@@ -89,13 +89,24 @@ pub fn mean(total: Int, count: Int) -> Int? {
   if count <= 0 { none } else { (2 * total + count).floor_div(2 * count) }
 }
 
-pub fn percent(part: Int, whole: Int) -> Int? { mean(100 * part, whole) }
+// A share that rests on this many hours. As on the dials, a few aren't enough.
+pub fn percent(part: Int, whole: Int, hours: Int) -> Int? {
+  claim (result is none) == (hours < 10 or whole <= 0)
 
-// As on the dials, a few hours aren't enough to give a chance.
+  if hours < fewest_hours { none } else { mean(100 * part, whole) }
+}
+
 pub fn Summary.wet_percent(self) -> Int? {
   claim (result is none) == (@gauged_hours < 10)
 
-  if @gauged_hours < fewest_hours { none } else { percent(@wet_hours, @gauged_hours) }
+  percent(@wet_hours, @gauged_hours, @gauged_hours)
+}
+
+// The garden's wind as a share of the airfield's, which a log has in every hour or in none.
+pub fn Summary.airfield_percent(self) -> Int? {
+  claim (result is none) == (@hours < 10 or (@airfield_speed else 0) <= 0)
+
+  percent(@speed, try @airfield_speed, @hours)
 }
 
 // The mean temperature in tenths of a degree, leaving out the hours that probably read high.

@@ -1,5 +1,5 @@
 // The figures for the selected hours.
-import ../rules/summary { Summary, mean, percent }
+import ../rules/summary { Summary, mean }
 import ../station
 import ./words
 
@@ -46,9 +46,7 @@ pub view Figures() {
         }
       }
     >
-      if @selected.airfield_speed is some(open) and percent(@selected.speed, open) is some(share) {
-        "{share}% of the airfield’s"
-      }
+      if @selected.airfield_percent() is some(share) { "{share}% of the airfield’s" }
     </Figure>
     <Figure name="Temperature" value={degrees(mean(@selected.temperature, @selected.hours))}>
       if @selected.suspect_hours == 0 {

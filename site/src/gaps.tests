@@ -116,6 +116,15 @@ test "where it never stops raining, the dashed line is at 100% or isn't there" {
   }
 }
 
+test "the dashed line isn't broken at midnight or New Year" {
+  tab = open_at(
+    "{header}\n2023-12-31 23:00,90,10,15,0,0\n2024-01-01 00:00,90,10,15,0,5",
+    "show=rainfall&wind=9-9",
+  )
+  expect dashed_line(tab, "hour").keys() == [23, 0] and tab.count(css(".dial-hour .usual")) == 1
+  expect dashed_line(tab, "season").keys() == [35, 0] and tab.count(css(".dial-season .usual")) == 1
+}
+
 // A patchy log is made of runs of hourly lines, each of which follows a pause.
 table Pause | hours: Int {
   no_pause  | 0

@@ -333,6 +333,10 @@ test "the dashed outline is the whole record's shape, which for a total is shrun
   expect tab.count(css(".usual")) == 2
   expect outline_at_midnight(tab).is_near(wet_percent(midnight), 0.02)
 
+  // With no gap, it goes right round and back to where it began.
+  corners = tab.attribute(css(".dial-hour .usual"), "points") else ""
+  expect corners.words().list().size == 25 and corners.ends_with(corners.cut(' ').0)
+
   tab.click("Wind")
   easterly = hours.count(hour => hour.is_from(45, 135))
   expect outline_at_midnight(tab).is_near(F64(midnight.size * easterly) / F64(hours.size), 0.05)

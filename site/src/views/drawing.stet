@@ -14,14 +14,14 @@ import ./words
 
 // The whole record's shape, to compare a selection with. A total is shrunk until it adds up to the
 // same as the petals do, since otherwise it would dwarf them.
-fn usual_shape(lens: Lens, whole: [Petal], shown: [Petal]) -> List<F64> {
+fn usual_shape(lens: Lens, whole: [Petal], shown: [Petal]) -> List<F64?> {
   shrink = if lens.is_share() {
     1.0
   } else {
     F64(shown.sum(petal => petal.amount())) / F64(max(whole.sum(petal => petal.amount()), 1))
   }
 
-  whole.map(petal => shrink * (lenses.measure(lens, petal) else 0.0))
+  whole.map(petal => lenses.measure(lens, petal).map(value => shrink * value))
 }
 
 pub view Drawing(dial: Dial, shown: List<Petal>, average: Average, hovered: Int?) {
@@ -35,7 +35,7 @@ pub view Drawing(dial: Dial, shown: List<Petal>, average: Average, hovered: Int?
 
   // Shelter is always drawn against all of the airfield's wind, so that a dent is plain to see.
   live least = if @lens == :shelter { 100.0 } else { 0.0 }
-  live most = shapes.round_up(max((@values + @usual).max() else 0.0, @least))
+  live most = shapes.round_up(max((@values + @usual.filter_map(value => value)).max() else 0.0, @least))
 
   <face.Rim dial={dial}/>
   <face.Rings/>

@@ -1,12 +1,12 @@
 // The parts of a dial that only show things: its labels, its scale and its petals.
-import ../rules/arc { Arc }
+import ../rules/arc { Arc, step }
 import ../rules/average { Angle }
 import ../rules/dials { Dial }
 import ../rules/lens { Lens, band_count }
 import ../rules/petals { Petal }
 import ./layout { hub_radius, label_radius, petal_radius, rim_radius, start_of }
 import ./lenses
-import ./shapes
+import ./shapes { Point }
 import ./words
 
 fn labels(dial: Dial) -> List<(F64, Text)> {
@@ -46,11 +46,14 @@ pub view Scale(lens: Lens, most: F64) {
   }
 }
 
+// The degrees that a petal leaves free on each side of its slot.
+const petal_margin = 0.5
+
 // Each band is a wedge from the centre, which the next band and the hub cover in part. It's drawn
 // at full size and scaled down, so that the style sheet can animate it.
 pub view PetalShape(dial: Dial, slot: Int, petal: Petal, lens: Lens, most: F64, ...g) {
   live wedge =
-    shapes.wedge(start_of(dial, slot) + 0.5, start_of(dial, slot + 1) - 0.5, petal_radius)
+    shapes.wedge(start_of(dial, slot) + petal_margin, start_of(dial, slot + 1) - petal_margin, petal_radius)
 
   <g class="petal" data-slot={slot} ...>
     for band in 0..band_count {
@@ -81,14 +84,33 @@ pub view Brush(dial: Dial, arc: Arc) {
   </g>
 }
 
-// A line through a value for the middle of each slot.
-pub view Outline(dial: Dial, values: List<F64>, most: F64) {
-  live corners = List.filled_by(values.size, slot => {
-    place = shapes.point(layout.middle_of(dial, slot), radius_of(values[slot], most))
-    "{place.x},{place.y}"
-  })
+// The corners of a line through a value for the middle of each slot, in pieces if some have none.
+// Beside a gap, a piece goes on to its petal's edge, so that even a lone petal's can be seen.
+fn outline_pieces(dial: Dial, values: [F64?], most: F64) -> List<List<Point>> {
+  // Starting at a gap keeps a piece whole across the top. With no gap, the line closes on itself.
+  first = values.find(none) else 0
+  var pieces = List<List<Point>>(), piece = List<Point>()
+  for steps in 0..=dial.slots {
+    slot = step(first, steps, dial.slots)
+    radius = radius_of(values[slot] else continue, most)
+    if values[step(slot, -1, dial.slots)] is none {
+      piece.push(shapes.point(start_of(dial, slot) + petal_margin, radius))
+    }
 
-  <polygon class="usual" points={@corners.join(" ")}/>
+    piece.push(shapes.point(layout.middle_of(dial, slot), radius))
+    if values[step(slot, 1, dial.slots)] is none {
+      piece.push(shapes.point(start_of(dial, slot + 1) - petal_margin, radius))
+      pieces.push(replace(edit piece, []))
+    }
+  }
+
+  if piece.is_empty() { pieces } else { [piece] }
+}
+
+pub view Outline(dial: Dial, values: List<F64?>, most: F64) {
+  for i, piece in outline_pieces(dial, values, most) key i {
+    <polyline class="usual" points={piece.map(place => "{place.x},{place.y}").join(" ")}/>
+  }
 }
 
 pub view Needle(dial: Dial, angle: Angle) {

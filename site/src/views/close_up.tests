@@ -325,3 +325,38 @@ test "on a phone, the close-up has room for months of outage and a counter of se
   expect label.x + label.width < panel.x + panel.width
   expect not tab.overflows_horizontally(css("html, .logbook :has(> table)"))
 }
+
+// Each mark in the Wind row of a chart of this many hours, as its hour and its bearing or "calm".
+fn wind_marks(tab: BrowserTab, hours: Int) -> List<(Int, Text)> {
+  List.filled_by(tab.count(css(".arrow")), i => {
+    mark = css(".close-up svg :nth-child({i + 1} of .arrow)")
+    (x, wind) = if (tab.attribute(mark, "transform") else "").words().list() is [x, _, turn, _] {
+      (number_in(x), number_in(turn).to_fixed(0))
+    } else {
+      (number_in(tab.attribute(mark, "cx") else ""), Text("calm"))
+    }
+
+    ((F64(hours) * x / 524.0).floor().to_int_clamped(), wind)
+  })
+}
+
+fn june_at(hour: Int) -> Text {
+  "2023-06-{(1 + hour / 24).zero_pad(2)} {(hour % 24).zero_pad(2)}:00"
+}
+
+test "lines two hours apart each have an arrow, whether their hours are odd or even" {
+  first = each(0, 1)
+  lines = List.filled_by(60, i => "{june_at(first + 2 * i)},90,10,15,0,0")
+  tab = open_with("{header}\n{lines.join("\n")}")
+  expect wind_marks(tab, 72) == List.filled_by(36, i => (first + 2 * i, Text("90")))
+}
+
+test "a line each day at 09:00 has its arrow, or its ring for a calm" {
+  tab = open_with("""
+    {header}
+    2023-06-01 09:00,90,10,15,0,0
+    2023-06-02 09:00,,0,15,0,0
+    2023-06-03 09:00,270,10,15,0,0
+    """)
+  expect wind_marks(tab, 72) == [(9, "90"), (33, "calm"), (57, "270")]
+}

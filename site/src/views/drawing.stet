@@ -35,7 +35,8 @@ pub view Drawing(dial: Dial, shown: List<Petal>, average: Average, hovered: Int?
 
   // Shelter is always drawn against all of the airfield's wind, so that a dent is plain to see.
   live least = if @lens == :shelter { 100.0 } else { 0.0 }
-  live most = shapes.round_up(max((@values + @usual.filter_map(value => value)).max() else 0.0, @least))
+  live most =
+    shapes.round_up(max((@values + @usual.filter_map(value => value)).max() else 0.0, @least))
 
   <face.Rim dial={dial}/>
   <face.Rings/>

@@ -52,8 +52,11 @@ const petal_margin = 0.5
 // Each band is a wedge from the centre, which the next band and the hub cover in part. It's drawn
 // at full size and scaled down, so that the style sheet can animate it.
 pub view PetalShape(dial: Dial, slot: Int, petal: Petal, lens: Lens, most: F64, ...g) {
-  live wedge =
-    shapes.wedge(start_of(dial, slot) + petal_margin, start_of(dial, slot + 1) - petal_margin, petal_radius)
+  live wedge = shapes.wedge(
+    start_of(dial, slot) + petal_margin,
+    start_of(dial, slot + 1) - petal_margin,
+    petal_radius,
+  )
 
   <g class="petal" data-slot={slot} ...>
     for band in 0..band_count {

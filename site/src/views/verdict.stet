@@ -13,7 +13,9 @@ table headline(verdict: Verdict) -> Str {
   :too_few_storms => "Too few storms to tell"
 }
 
-fn share(chance: Chance) -> Text { words.percent(summary.percent(chance.wet, chance.hours, chance.hours)) }
+fn share(chance: Chance) -> Text {
+  words.percent(summary.percent(chance.wet, chance.hours, chance.hours))
+}
 
 pub view HunchVerdict() {
   live when = station.selection.without(:direction)

@@ -72,6 +72,22 @@ pub fn readings_in(readings: [Reading], span: Span) -> [Reading] {
   readings[from..readings.partition_point(reading => reading.hour < span.end())]
 }
 
+// The readings that get a mark, where each mark needs this many hours of room.
+pub fn spaced_out(readings: [Reading], room: Int) -> List<Reading> {
+  require room >= 1
+  claim every mark in result { readings.has(mark) }
+  claim every at in 1..result.size { result[at].hour - result[at - 1].hour >= room }
+
+  // In a record that's in order, a reading only goes without where it would crowd a mark.
+  claim if every at in 1..readings.size { readings[at - 1].hour < readings[at].hour } {
+    every reading in readings {
+      any mark in result { (reading.hour - mark.hour).abs() < room }
+    }
+  }
+
+  readings.filter(reading => reading.hour % room == 0)
+}
+
 // Cuts a span at each midnight.
 pub fn Span.by_day(self) -> List<Span> {
   var pieces = List<Span>(), first = @first

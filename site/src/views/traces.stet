@@ -1,7 +1,7 @@
 // The close-up's chart: wind, temperature, rain and the raw counter, hour by hour.
 import ../rules/lens { rain_band }
 import ../rules/readings { Reading }
-import ../rules/spans { Span, unknown_rain }
+import ../rules/spans { Span, spaced_out, unknown_rain }
 import ./words
 
 pub const width = 560.0
@@ -78,11 +78,13 @@ view Frame(title: Str, row: Row, low: Str, high: Str) {
   }
 }
 
+// This many arrows fit side by side.
+const most_arrows = 36
+
 // Each arrow flies with the wind, and a ring marks a calm.
 pub view WindArrows(readings: List<Reading>, days: Span) {
   <text class="row-title" x="4" y="14">"Wind"</text>
-  for reading in readings.filter(reading => reading.hour % days.hours.ceil_div(36) == 0)
-      key reading.hour {
+  for reading in spaced_out(readings, days.hours.ceil_div(most_arrows)) key reading.hour {
     x = middle_of(reading.hour, days)
     if reading.direction is some(from) {
       size = 0.55 + F64(min(reading.speed, 36)) / 45.0

@@ -85,7 +85,20 @@ pub fn spaced_out(readings: [Reading], room: Int) -> List<Reading> {
     }
   }
 
-  readings.filter(reading => reading.hour % room == 0)
+  var marks = List<Reading>()
+  for done, reading in readings {
+    invariant if every at in 1..readings.size { readings[at - 1].hour < readings[at].hour } {
+      (marks.is_empty() or (done > 0 and marks[marks.size - 1].hour <= readings[done - 1].hour))
+        and every seen in readings[..done] {
+          any mark in marks { (seen.hour - mark.hour).abs() < room }
+        }
+    }
+
+    if marks.last() is some(last) and reading.hour - last.hour < room { continue }
+    marks.push(reading)
+  }
+
+  marks
 }
 
 // Cuts a span at each midnight.

@@ -360,3 +360,12 @@ test "a line each day at 09:00 has its arrow, or its ring for a calm" {
     """)
   expect wind_marks(tab, 72) == [(9, "90"), (33, "calm"), (57, "270")]
 }
+
+test "in a longer close-up, only a line that would crowd the mark before it is skipped" {
+  // The rain makes one storm of four days, in which a mark needs three hours.
+  hours = [1, 2, 3, 4, 8, 10, 11, 50, 95]
+  tab = open_with(
+    "{header}\n{hours.map(hour => "{june_at(hour)},{hour},10,15,0,{hour}").join("\n")}"
+  )
+  expect wind_marks(tab, 96) == [1, 4, 8, 11, 50, 95].map(hour => (hour, "{hour}"))
+}

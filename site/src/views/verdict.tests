@@ -4,7 +4,7 @@ import ../model {
   PlainHour, millimetres, partition, plain_hours, plain_storms, timed_tips, wet_percent,
 }
 import ../own_log { open_with }
-import ../rules/log_file { garden }
+import ../rules/log_file { gap_log, garden }
 import ./dial { sweep }
 
 with test_tabs
@@ -69,6 +69,24 @@ test "with too few hours, a wider arc is advised only if there's one of hours or
     expect tab.texts(css(".verdict .note"))
       == ["There’s too little wind or rain here to judge. Try a wider arc of hours or of the year."]
   }
+}
+
+test "an arc of the whole day or the whole year counts as none in the verdict's wording" {
+  tab = open_with(gap_log)
+  for arcs in ["hours=0-23&season=0-35", "hours=0-23", "season=0-35", "hours=5-4&season=20-19"] {
+    tab.visit("/?record=own&wind=all&{arcs}")
+    expect tab.texts(css(".verdict strong, .verdict .note"))
+      == ["Too few hours to tell.", "The record has too little wind or rain to judge."]
+  }
+
+  for arcs in ["hours=0-22&season=0-35", "hours=0-23&season=0-34"] {
+    tab.visit("/?record=own&wind=all&{arcs}")
+    expect tab.texts(css(".verdict strong")) == ["Too few hours to tell at these times."]
+    expect tab.has_text(css(".verdict .note"), "Try a wider arc")
+  }
+
+  tab.visit("/?record=1&hours=0-23&season=0-35")
+  expect tab.texts(css(".verdict strong")) == ["The hunch holds."]
 }
 
 test "one February storm doesn't back a hunch that's wrong" {

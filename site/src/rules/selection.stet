@@ -50,6 +50,15 @@ pub fn Selection.uses(self, dial: Dial) -> Bool { @without(dial) != self }
 
 pub fn Selection.is_everything(self) -> Bool { self == Selection {} }
 
+// Whether the arcs leave out some hour of the day or some part of the year.
+pub fn Selection.limits_time(self) -> Bool {
+  claim result
+    == ((@hours is some(day) and (any clock in 0..24 { not day.has(clock) }))
+      or (@season is some(year) and (any third in 0..36 { not year.has(third) })))
+
+  not @without(:direction).is_everything()
+}
+
 // Whether every hour is selected, whatever its weather. An arc right round the day or the year
 // leaves nothing out, but one right round the rose still leaves out the calms.
 pub spec fn Selection.leaves_nothing_out(self) -> Bool {

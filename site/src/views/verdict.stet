@@ -26,15 +26,15 @@ pub view HunchVerdict() {
     <p>
       "Do east winds bring rain? "
       <strong>
-        "{headline(@evidence.verdict())}{if @when.is_everything() { "" } else { " at these times" }}."
+        "{headline(@evidence.verdict())}{if @when.limits_time() { " at these times" } else { "" }}."
       </strong>
     </p>
     <p class="note">
       if @evidence.verdict() == :too_few_hours {
-        if @when.is_everything() {
-          "The record has too little wind or rain to judge."
-        } else {
+        if @when.limits_time() {
           "There’s too little wind or rain here to judge. Try a wider arc of hours or of the year."
+        } else {
+          "The record has too little wind or rain to judge."
         }
       } else {
         "It rains in {share(@evidence.east)} of the hours with an east wind ({words.count(@evidence.east_storms, "storm")}), "

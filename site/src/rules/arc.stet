@@ -34,6 +34,8 @@ pub fn Arc.between(first: Int, last: Int, slots: SlotCount) -> Arc {
 
 pub fn Arc.last(self) -> Int { step(@first, @length - 1, @slots) }
 
+pub fn Arc.is_whole(self) -> Bool { @length == @slots }
+
 pub fn Arc.has(self, slot: Int) -> Bool {
   require 0 <= slot < @slots
 

@@ -56,7 +56,7 @@ pub fn Selection.limits_time(self) -> Bool {
     == ((@hours is some(day) and (any clock in 0..24 { not day.has(clock) }))
       or (@season is some(year) and (any third in 0..36 { not year.has(third) })))
 
-  not @without(:direction).is_everything()
+  (@hours is some(arc) and not arc.is_whole()) or (@season is some(arc) and not arc.is_whole())
 }
 
 // Whether every hour is selected, whatever its weather. An arc right round the day or the year

@@ -52,7 +52,7 @@ fn date_name(degree: Int, number: Int) -> Text {
 }
 
 pub fn arc_name(dial: Dial, arc: Arc) -> Text {
-  if arc.length == arc.slots { return whole_circle(dial) }
+  if arc.is_whole() { return whole_circle(dial) }
   match dial {
     :direction => "{dial.start_of(arc.first).floor_mod(360)}° to {dial.start_of(arc.last() + 1)}°"
     :hour => "{clock(arc.first)} to {clock(arc.last() + 1)}"

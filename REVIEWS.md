@@ -1,5 +1,7 @@
 # Reviews
 
+Each review is as it was written. Bugs 1, 2, 3 and 6 have since been fixed, and a quoted cell may no longer run over several lines. The owner has settled the other questions and left bugs 4, 5 and 7, as README.md's "Known limits" says.
+
 ## 9 January 2027, at bd24d02
 
 I drove the built page in Chromium, and tried:

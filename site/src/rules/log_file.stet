@@ -119,7 +119,7 @@ fn has_line_break(row: [Text]) -> Bool {
 fn next_row(edit rows: csv.Reader) -> Bool {
   loop {
     has_row = rows.next() catch error {
-      // The row has what was read before the error, which an open quote may have put lines later.
+      // An open quote may run on to an error some lines down. The row has what was read till then.
       is_open = error.kind == :unclosed_quote or has_line_break(rows.row)
       fail Mistake {
         line: rows.line,

@@ -132,8 +132,8 @@ pub view DialPanel(dial: Dial) {
   </section>
 }
 
-// The petal that's chosen by itself, if it has anything to read out. One of Rainfall always has,
-// since no hours mustn't be taken for no rain.
+// The petal that's chosen by itself, if it has anything to read out. On Rainfall, one with no
+// hours says so, or it could be taken for dry.
 fn lone_petal(dial: Dial, shown: [Petal]) -> Int? {
   arc = try station.selection.arc(dial)
   has_readout = shown[arc.first].hours > 0 or station.lens == :rainfall

@@ -1,5 +1,5 @@
 import test_tabs { BoundingBox, BrowserTab, css, open_blank_tab, open_tab }
-import ./model { share, plain_hours, timed_tips, wet_percent }
+import ./testing/model { share, plain_hours, timed_tips, wet_percent }
 
 with test_tabs
 

@@ -2,10 +2,10 @@
 import test_tabs { BrowserTab, css, open_tab }
 import time { Date }
 import ./app { number_in }
-import ./model
+import ./testing/model
 import ./own_log { choose }
 import ./rules/lens { Lens }
-import ./rules/log_file { gap_log, header }
+import ./testing/logs { airfield_header, gap_log, header }
 import ./views/dial { point }
 import ./views/lenses
 
@@ -148,7 +148,7 @@ type Runs = List<Run> where 1 <= it.size <= 6
 data Logged { wind: Int?, clock: Int, third: Int, is_rain_known: Bool }
 
 fn patchy_log(runs: [Run], is_counter_running: Bool) -> (Text, List<Logged>) {
-  var text = "{header},airfield_speed,airfield_temperature\n", lines = List<Logged>()
+  var text = "{airfield_header}\n", lines = List<Logged>()
   var hour = 0, counter = if is_counter_running { 50 } else { 0 }
   for run in runs {
     hour += run.pause.hours

@@ -1,7 +1,10 @@
 import test_tabs { BrowserTab, becomes_true, css, open_tab }
 import time { Date }
 import ./app { open_cleared }
-import ./rules/log_file { awkward_garden, garden, header, often, spoilt_logs, with_notes }
+import ./testing/logs {
+  airfield_header, awkward_new_year_log, new_year_log, header, frequent_log, spoilt_logs,
+  with_notes,
+}
 import ./views/dial { sweep }
 import ./views/log_bar { saved }
 import ./views/logbook { all_rows, page_shown }
@@ -28,12 +31,12 @@ fn has_storms(tab: BrowserTab, count: Str, rain: Str) -> Bool {
   note.starts_with("{count} storms ") and note.contains(" or {rain} mm in all.")
 }
 
-const garden_heading = "Hourly readings from garden.csv, 31 Dec 2019 to 1 Jan 2020"
-const garden_figures: List<Text> = ["8", "–", "2.2 mm", "7.0 km/h", "2.3 °C", "2"]
+const new_year_heading = "Hourly readings from garden.csv, 31 Dec 2019 to 1 Jan 2020"
+const new_year_figures: List<Text> = ["8", "–", "2.2 mm", "7.0 km/h", "2.3 °C", "2"]
 
 test "a log has its own heading, figures, storms and faults, however its file is laid out" {
-  tab = open_with(if each(false, true) { awkward_garden() } else { garden })
-  expect heading(tab) == garden_heading and figures(tab) == garden_figures
+  tab = open_with(if each(false, true) { awkward_new_year_log() } else { new_year_log })
+  expect heading(tab) == new_year_heading and figures(tab) == new_year_figures
   expect tab.texts(css(".figures .note"))[2] == "of 2.6 mm in all, counting 0.4 mm in outages"
   expect all_rows(tab) == [
     "31 Dec 2019, 22:00 | 6 h | outage reset 2.4 mm | 2.4 mm | N",
@@ -51,34 +54,34 @@ test "a log has its own heading, figures, storms and faults, however its file is
 test "a dropped log keeps the tab and the arcs, and has no house and no oak" {
   tab = open_tab("/?record=3&show=rainfall&wind=35-1&hours=22-0&season=35-0")
   expect tab.count(css(".house, .oak")) == 2 and tab.is_visible("Is it the oak’s leaves?")
-  tab.add_file("garden.csv", "text/csv", garden)
+  tab.add_file("garden.csv", "text/csv", new_year_log)
   tab.drop_files(css(".timeline"), ["garden.csv"])
   expect tab.address() == "/?record=own&show=rainfall&wind=35-1&hours=22-0&season=35-0"
-  expect heading(tab) == garden_heading
+  expect heading(tab) == new_year_heading
   expect tab.count(css(".house, .oak")) == 0 and not tab.is_visible("Is it the oak’s leaves?")
 }
 
 test "a file with a mistake is refused, and the open log stays, also after a reload" {
   set_time_limit(120s)
-  tab = open_with(garden)
+  tab = open_with(new_year_log)
   for (text, line, column) in spoilt_logs() {
     choose(tab, text, name: "spoilt.csv")
     place = if column is some(wrong) { "Line {line}, column {wrong.name}" } else { "Line {line}" }
     expect alerts(tab)[0].starts_with("spoilt.csv wasn’t opened. {place}: ")
-    expect heading(tab) == garden_heading and figures(tab) == garden_figures
+    expect heading(tab) == new_year_heading and figures(tab) == new_year_figures
     tab.reload()
-    expect heading(tab) == garden_heading and figures(tab) == garden_figures
+    expect heading(tab) == new_year_heading and figures(tab) == new_year_figures
   }
 }
 
 test "a refusal leaves an invented record too, and goes when it's dismissed or the file is mended" {
-  tab = open_with(garden.replace("5003", "-1"))
+  tab = open_with(new_year_log.replace("5003", "-1"))
   expect tab.address() == "/?wind=all"
     and alerts(tab) == [
       "garden.csv wasn’t opened. Line 3, column counter: “-1” isn’t a whole number of tips from 0 to 9,999,999.",
     ]
 
-  if each(false, true) { tab.click("Dismiss") } else { choose(tab, garden) }
+  if each(false, true) { tab.click("Dismiss") } else { choose(tab, new_year_log) }
   expect alerts(tab).is_empty()
 }
 
@@ -168,14 +171,14 @@ test "a year cut from a record counts from its first line, and the next log is a
 
   tab.click("Page 2")
   tab.click(tab.texts(css(".row-link"))[0])
-  choose(tab, garden, name: "2025.csv")
+  choose(tab, new_year_log, name: "2025.csv")
   expect tab.texts(css(".close-up h2")) == ["The storm of 31 Dec 2019"]
 }
 
 test "the page explains the form of a log" {
   tab = open_cleared()
   tab.click("What’s in a log?")
-  expect tab.texts(css(".log-form dt")).join(",") == "{header},airfield_speed,airfield_temperature"
+  expect tab.texts(css(".log-form dt")).join(",") == airfield_header
   expect tab.has_text(
     css(".log-form"),
     "more often than hourly. Then each hour’s last line is used",
@@ -192,19 +195,19 @@ test "with no airfield, nothing is compared with one, and its questions go" {
   tab = open_cleared()
   tab.click("Calm, sunny spells")
   expect mentions_airfield(tab)
-  choose(tab, garden)
+  choose(tab, new_year_log)
   expect not mentions_airfield(tab) and all_rows(tab) == ["1 Jan 2020, 11:00 | 2 h | 7.5 °C"]
   expect tab.texts(css(".questions button"))
     == ["When are east winds wet?", "What brings rain on winter nights?"]
 
-  choose(tab, "{header},airfield_speed,airfield_temperature\n2020-01-01 12:00,,1,9,500,0,2,7")
+  choose(tab, "{airfield_header}\n2020-01-01 12:00,,1,9,500,0,2,7")
   expect all_rows(tab) == ["1 Jan 2020, 12:00 | 1 h | 9.0 °C | 2.0 °C"]
   expect tab.texts(css(".questions button"))[2..]
     == ["What blocks the wind?", "When does it read too warm?"]
 }
 
 test "Shelter and False heat say which columns they need, and their dials still select" {
-  tab = open_with(garden)
+  tab = open_with(new_year_log)
   tab.click(each("Shelter", "False heat"))
   tab.press_in("The hour dial", "right")
   expect figures(tab)[0] == "2" and tab.count(css(".petal, .needle, .usual, .scale")) == 0
@@ -228,7 +231,7 @@ const no_log = "This browser has no log, so this is invented record 1."
 
 test "a log survives a reload, can be saved, and is gone once it's forgotten" {
   (tab, address) =
-    (open_with(garden), "/?record=own&show=rainfall&wind=35-1&hours=22-0&season=35-0")
+    (open_with(new_year_log), "/?record=own&show=rainfall&wind=35-1&hours=22-0&season=35-0")
   tab.visit(address)
   for _ in 0..2 {
     expect figures(tab) == ["3", "–", "2.0 mm", "11.0 km/h", "−0.1 °C", "0"]
@@ -265,31 +268,31 @@ test "a log survives a reload, can be saved, and is gone once it's forgotten" {
 
 test "from a log, the next record is the first, and My log or Back returns" {
   tab = open_tab("/?record=7")
-  choose(tab, garden)
+  choose(tab, new_year_log)
   tab.click("Invent another record")
   expect heading(tab) == record_1
   tab.back()
-  expect heading(tab) == garden_heading
+  expect heading(tab) == new_year_heading
   tab.click("Invent another record")
   tab.reload()
   tab.click("My log")
-  expect heading(tab) == garden_heading
+  expect heading(tab) == new_year_heading
 }
 
 test "a log that can't be kept is shown anyway, and the one that it replaced doesn't come back" {
-  tab = open_with(garden)
+  tab = open_with(new_year_log)
   tab.set_storage_full(true)
-  choose(tab, garden, name: "later.csv")
+  choose(tab, new_year_log, name: "later.csv")
   tab.click("Invent another record")
   tab.click("My log")
-  expect heading(tab).contains("later.csv") and figures(tab) == garden_figures
+  expect heading(tab).contains("later.csv") and figures(tab) == new_year_figures
   expect alerts(tab) == ["This browser couldn’t keep your log, so it will be gone after a reload."]
   tab.reload()
   expect heading(tab) == record_1 and alerts(tab) == [no_log]
 }
 
 test "a kept log that's been damaged isn't shown, and can be forgotten" {
-  tab = open_with(garden)
+  tab = open_with(new_year_log)
   tab.store_file(storage_key, each(Text("time,dir"), with_notes([`"heavy`, `hail 1"`])).bytes)
   tab.reload()
   expect alerts(tab) == ["This browser couldn’t read a kept log, so this is invented record 1."]
@@ -298,10 +301,10 @@ test "a kept log that's been damaged isn't shown, and can be forgotten" {
 }
 
 test "two tabs share one log, as each of them opens or forgets it" {
-  one = open_with(garden)
+  one = open_with(new_year_log)
   other = open_tab("/?record=own")
-  expect heading(other) == garden_heading
-  choose(other, garden, name: "later.csv")
+  expect heading(other) == new_year_heading
+  choose(other, new_year_log, name: "later.csv")
   expect becomes_true(5s, () => heading(one).contains("later.csv"))
   one.click("Forget my log")
   expect becomes_true(5s, () => heading(other) == record_1) and alerts(other) == [no_log]
@@ -340,27 +343,27 @@ test "a counter may leap to its limit in one hour" {
 }
 
 test "record 1 never stands in while a kept log is being read" {
-  tab = open_with(garden)
+  tab = open_with(new_year_log)
   always(() => heading(tab) != record_1 and alerts(tab).is_empty(), () => tab.reload())
-  expect heading(tab) == garden_heading
+  expect heading(tab) == new_year_heading
 }
 
 test "a log that's opened elsewhere in the middle of a sweep gets that arc" {
-  tab = open_with(garden)
+  tab = open_with(new_year_log)
   dial.point(tab, "hour", 335.0)
   tab.pointer_down()
-  tab.store_file(storage_key, garden.replace("5003", "5001").bytes)
+  tab.store_file(storage_key, new_year_log.replace("5003", "5001").bytes)
   tab.pointer_up()
   expect becomes_true(5s, () => figures(tab)[..3] == ["1", "–", "0.2 mm"])
 }
 
 test "a log stands up to random use" {
   set_time_limit(120s)
-  open_with(garden).run_random_steps(40)
+  open_with(new_year_log).run_random_steps(40)
 }
 
 test "with several lines an hour, each hour's last line stands for it" {
-  tab = open_with(often)
+  tab = open_with(frequent_log)
   expect figures(tab) == ["5", "–", "1.4 mm", "7.6 km/h", "15.1 °C", "1"]
   expect tab.texts(css(".figures .note"))[2] == "of 1.8 mm in all, counting 0.4 mm in outages"
   expect tab.texts(css(".verdict strong, .verdict .note"))
@@ -373,7 +376,7 @@ test "with several lines an hour, each hour's last line stands for it" {
 }
 
 test "a thinned log survives a reload, and is saved in whole hours" {
-  tab = open_with(often)
+  tab = open_with(frequent_log)
   tab.visit("/?record=own&wind=all&hours=10-10")
   for _ in 0..2 {
     expect figures(tab) == ["1", "–", "1.2 mm", "16.0 km/h", "12.0 °C", "0"]
@@ -401,9 +404,9 @@ fn logbook_and_file(tab: BrowserTab) -> List<Text> {
 }
 
 test "a line at half past reads just as one on the hour does" {
-  tab = open_with(garden)
+  tab = open_with(new_year_log)
   on_the_hour = logbook_and_file(tab)
-  choose(tab, garden.replace("03:00", "03:30"), name: "half-past.csv")
+  choose(tab, new_year_log.replace("03:00", "03:30"), name: "half-past.csv")
   expect heading(tab).contains("half-past.csv") and logbook_and_file(tab) == on_the_hour
 }
 

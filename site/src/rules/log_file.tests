@@ -1,95 +1,24 @@
 import ../invent/logger
+import ../testing/logs {
+  airfield_header, awkward_new_year_log, header, new_year_log, spoilt_logs, with_notes,
+}
 import ./average { Angle }
 import ./readings { read_hours, read_log }
 import ./thinning { thin }
 
-pub const header = "time,direction,speed,temperature,sunlight,counter"
-
-pub const garden = """
-  time,direction,speed,temperature,sunlight,counter
-  2019-12-31 21:00,350,10,1.0,0,5000
-  2019-12-31 22:00,350,12,0.5,0,5003
-  2019-12-31 23:00,360,9.5,-0.25,0,5007
-  2020-01-01 00:00,10,11,-0.4,0,3
-  2020-01-01 03:00,20,8,-1.0,0,5
-  2020-01-01 11:00,200,2.4,6.0,450,5
-  2020-01-01 12:00,,0,7.5,500,5
-  2020-01-01 13:00,90,2.5,5.0,420,6
-  """
-
-pub const often = """
-  time,direction,speed,temperature,sunlight,counter
-  2023-06-01 09:40,200,6,14.0,300,40
-  2023-06-01 09:50,210,7,14.5,350,40
-  2023-06-01 10:00,80,12,14.0,100,41
-  2023-06-01 10:30,120,14,13.0,50,44
-  2023-06-01 10:50,90,16,12.0,50,46
-  2023-06-01 11:10,,1,13.0,600,47
-  2023-06-01 11:59,100,8,13.5,200,47
-  2023-06-01 14:20,250,9,16.0,500,49
-  2023-06-01 14:50,260,5,16.5,550,49
-  2023-06-01 15:00,270,4,17.0,600,49
-  2023-06-01 15:30,,2,19.0,700,49
-  """
-
-// Ten days of outage, in which 50 mm fell.
-pub const gap_log = """
-  time,direction,speed,temperature,sunlight,counter
-  2023-06-10 22:00,90,10,15,0,0
-  2023-06-10 23:00,90,10,15,0,0
-  2023-06-21 00:00,90,10,15,0,250
-  """
-
-// The garden's log with its columns reversed, a note, CRLF and a byte order mark.
-pub fn awkward_garden() -> Text {
-  var text = "\u{feff}"
-  for i, line in garden.lines() {
-    note = if i == 0 { "note" } else { `"wet, cold"` }
-    text.add("{line.split(',').list().reversed().join(",")},{note}\r\n")
-  }
-
-  text
-}
-
-// A line an hour for each note, with a tip in every hour but the first.
-pub fn with_notes(notes: [Str]) -> Text {
-  var text = "{header},notes\n"
-  for hour, note in notes {
-    text.add("2023-06-01 {hour.zero_pad(2)}:00,90,10,15,0,{hour},{note}\n")
-  }
-
-  text
-}
-
-// Changes to those logs, each with the line and the column at which it's refused.
-pub fn spoilt_logs() -> List<(Text, Int, Column?)> {
-  [
-    (garden.replace("31 23:00", "31 22:00"), 4, :time),
-    (garden.replace("12-31 21:00", "02-29 21:00"), 2, :time),
-    (garden.replace(",90,", ",,"), 9, :direction),
-    (garden.replace("5003", "-1"), 3, :counter),
-    (garden.replace("counter", "rain"), 1, :counter),
-    (often.replace("10:30", "10:00"), 5, :time),
-    (often.replace("10:30", "10:60"), 5, :time),
-    (often.replace("10:30", "10:30:00"), 5, :time),
-    (often.replace("10:50", "10:20"), 6, :time),
-    (often.replace(",120,14,", ",120,501,"), 5, :speed),
-    (often.replace(",80,", ",,"), 4, :direction),
-    (with_notes([`"heavy`, "", "", `hail 1"`, ""]), 2, none),
-    (with_notes(["rain", `"`, `"`, `"`, `"`]), 3, none),
-    ("", 1, none),
-    ("{header}\n", 1, none),
-  ]
+fn mistake_in(text: Str) -> Mistake? {
+  _ = read(text) catch mistake { return mistake }
+  none
 }
 
 // The line and any column at which a file is refused.
 fn outcome(text: Str) -> Text {
-  _ = read(text) catch mistake { return "{mistake.line} {mistake.column?.name else "-"}" }
-  "opens"
+  mistake = mistake_in(text) else return "opens"
+  "{mistake.line} {mistake.column?.name else "-"}"
 }
 
 test "a log's numbers are rounded, and 360° is north" {
-  log = read(garden)
+  log = read(new_year_log)
   expect log.map(entry => entry.hour - calendar.start_of_year(2020))
     == [-3, -2, -1, 0, 3, 11, 12, 13]
   expect log[2] == Entry { hour: log[2].hour, vane: 0, speed: 10, temperature: -3, counter: 5007 }
@@ -98,13 +27,14 @@ test "a log's numbers are rounded, and 360° is north" {
 }
 
 test "the order of the columns, other columns, spaces, quotes and blank lines change nothing" {
-  expect read(awkward_garden()) == read(garden)
-  expect read("\n \n{garden.replace(",", " ,\t").replace("\n", " \n\n  \r\n ")}\n\n")
-    == read(garden)
-  in_quotes = garden.lines().map(line => ` "` + line.replace(",", `" , " `) + `" `).join("\n")
-  expect read("\u{feff}{in_quotes}") == read(garden)
-    and read("\u{feff}{in_quotes.trim()}") == read(garden)
-  expect read(garden.lines().map(line => `,,5" gauge,` + line).join("\n")) == read(garden)
+  expect read(awkward_new_year_log()) == read(new_year_log)
+  expect read("\n \n{new_year_log.replace(",", " ,\t").replace("\n", " \n\n  \r\n ")}\n\n")
+    == read(new_year_log)
+  in_quotes = new_year_log.lines().map(line => ` "` + line.replace(",", `" , " `) + `" `).join("\n")
+  expect read("\u{feff}{in_quotes}") == read(new_year_log)
+    and read("\u{feff}{in_quotes.trim()}") == read(new_year_log)
+  expect read(new_year_log.lines().map(line => `,,5" gauge,` + line).join("\n"))
+    == read(new_year_log)
 }
 
 test "a file with a mistake is refused at its line and column" {
@@ -114,7 +44,7 @@ test "a file with a mistake is refused at its line and column" {
 }
 
 fn outcome_of_cells(after_time: Str) -> Text {
-  outcome("{header},airfield_speed,airfield_temperature\n2020-01-01 00:00,{after_time}")
+  outcome("{airfield_header}\n2020-01-01 00:00,{after_time}")
 }
 
 test outcome_of_cells {
@@ -148,16 +78,11 @@ test "a header names each column once, and both of the airfield's or neither" {
 }
 
 test "the first mistake is the highest in the file, and then the furthest left" {
-  expect outcome(garden.replace("0.5,0,5003", "x,0,x") + "\n\"") == "3 temperature"
-  expect outcome(awkward_garden().replace("5003,0,0.5", "x,0,x")) == "3 counter"
+  expect outcome(new_year_log.replace("0.5,0,5003", "x,0,x") + "\n\"") == "3 temperature"
+  expect outcome(awkward_new_year_log().replace("5003,0,0.5", "x,0,x")) == "3 counter"
   expect outcome("{header},note\n\n2020-01-01 00:00,,0,0,0,0,\"one line\"\n \nx,,0,0,0,0,")
     == "5 time"
-  expect outcome(garden.replace("5003", "\"5003")) == "3 -"
-}
-
-fn mistake_in(text: Str) -> Mistake? {
-  _ = read(text) catch mistake { return mistake }
-  none
+  expect outcome(new_year_log.replace("5003", "\"5003")) == "3 -"
 }
 
 test "a quoted cell that doesn't close on its own line is refused there, whatever follows it" {
@@ -170,7 +95,7 @@ test "a quoted cell that doesn't close on its own line is refused there, whateve
     (with_notes(["", "\"two\nlines\"", ""]), 3),
     (with_notes(["", "", `"cut short`]).trim(), 4),
     (with_notes(["", `hail 1"`, ""]).replace("notes", `"notes`), 1),
-    ("{garden}\n\n\"\n\"\n", 11),
+    ("{new_year_log}\n\n\"\n\"\n", 11),
   ] {
     expect mistake_in(text.replace("\n", ending))
       == Mistake { line, reason: "a quoted cell must close on the line where it opens" }
@@ -214,8 +139,9 @@ test "a damaged file is refused, or else gives a log that can be read" (
   cut: u8,
   patch: Text,
 ) {
-  from = Int(at) % garden.size
-  text = "{garden[..from]}{patch}{garden[min(from + Int(cut) % 4, garden.size)..]}"
+  from = Int(at) % new_year_log.size
+  text =
+    "{new_year_log[..from]}{patch}{new_year_log[min(from + Int(cut) % 4, new_year_log.size)..]}"
   log = read(text) catch mistake {
     expect 1 <= mistake.line <= text.bytes.count(byte => byte is '\n' | '\r') + 1
     return

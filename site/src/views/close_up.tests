@@ -1,8 +1,8 @@
 import test_tabs { BrowserTab, css, open_tab }
 import ../app { number_in, open_cleared }
-import ../model { PlainHour, millimetres, plain_hours, plain_storms, tenths }
+import ../testing/model { PlainHour, millimetres, plain_hours, plain_storms, tenths }
 import ../own_log { open_with }
-import ../rules/log_file { header }
+import ../testing/logs { header, new_year_log }
 
 with test_tabs
 
@@ -268,7 +268,7 @@ test "at both ends of every outage, the rain plot greys what's unknown and gives
 }
 
 test "a log's first hour has unknown rain, and the hours outside it are neither dry nor outages" {
-  tab = open_with(log_file.garden)
+  tab = open_with(new_year_log)
   expect tab.texts(css(".outside")) == ["no log", "no log"] and tab.count(css("rect.outage")) == 2
   expect tab.count(css(".unknown-rain[x='229.25']")) == 1
   expect (tab.attribute(css(".garden"), "d") else "").words().list().count(word => word == "h0")
@@ -286,7 +286,7 @@ test "a log's first hour has unknown rain, and the hours outside it are neither 
 }
 
 test "no click or step opens a day outside a log" {
-  tab = open_with(log_file.garden)
+  tab = open_with(new_year_log)
   click_day(tab, 2019, 100)
   tab.press("left")
   expect title(tab) == "The day of 31 Dec 2019" and tab.is_disabled("The day before")

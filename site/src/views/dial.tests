@@ -1,7 +1,7 @@
 import test_tabs { BrowserTab, css, open_tab }
 import time
 import ../app { choices, drawn_value, number_in, open_cleared }
-import ../model { PlainHour, degrees_apart, plain_average, plain_hours, wet_percent }
+import ../testing/model { PlainHour, degrees_apart, plain_average, plain_hours, wet_percent }
 import ../rules/lens { Lens }
 
 with test_tabs

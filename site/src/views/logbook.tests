@@ -1,6 +1,6 @@
 import test_tabs { BrowserTab, css, open_tab }
 import ../app { open_cleared }
-import ../model {
+import ../testing/model {
   PlainHour, date_and_time, tenths, millimetres, plain_hours, plain_storms, timed_tips,
 }
 import ./dial { sweep }

@@ -1,7 +1,7 @@
 import test_tabs { BrowserTab, css, open_tab }
-import ../model { plain_hours }
+import ../testing/model { plain_hours }
 import ../own_log { open_with }
-import ../rules/log_file { garden }
+import ../testing/logs { new_year_log }
 
 with test_tabs
 
@@ -89,19 +89,19 @@ test "an hour is marked as selected and dry only if it's known to be both" {
 }
 
 // Counted from midnight at New Year.
-fn garden_hours(tab: BrowserTab, layer: Str) -> List<Int> {
+fn new_year_hours(tab: BrowserTab, layer: Str) -> List<Int> {
   filled_hours(tab, layer, years: [(2019, -365), (2020, 0)])
 }
 
 test "a log's years are blank outside its hours, and its first hour is dry only on a counter of 0" {
   is_zero = each(false, true)
-  tab = open_with(if is_zero { garden.replace("5000", "0") } else { garden })
+  tab = open_with(if is_zero { new_year_log.replace("5000", "0") } else { new_year_log })
   tab.press_in("The season dial", "right")
   expect tab.texts(css(".year > span")) == ["2019", "2020"] and tab.is_visible("Outside the log")
-  expect garden_hours(tab, "ground") == List.filled_by(17, i => i - 3)
-  expect garden_hours(tab, "veil").is_empty()
+  expect new_year_hours(tab, "ground") == List.filled_by(17, i => i - 3)
+  expect new_year_hours(tab, "veil").is_empty()
 
   outages = List.filled_by(11, i => i + 1)
-  expect garden_hours(tab, "outage") == if is_zero { outages } else { [-3] + outages }
-  expect garden_hours(tab, "selected-dry") == [-3].filter(_ => is_zero) + [12]
+  expect new_year_hours(tab, "outage") == if is_zero { outages } else { [-3] + outages }
+  expect new_year_hours(tab, "selected-dry") == [-3].filter(_ => is_zero) + [12]
 }

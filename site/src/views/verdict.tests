@@ -1,10 +1,10 @@
 import test_tabs { css, open_tab }
 import ../app { open_cleared }
-import ../model {
+import ../testing/model {
   PlainHour, millimetres, partition, plain_hours, plain_storms, timed_tips, wet_percent,
 }
 import ../own_log { open_with }
-import ../rules/log_file { gap_log, garden }
+import ../testing/logs { gap_log, new_year_log }
 import ./dial { sweep }
 
 with test_tabs
@@ -57,7 +57,7 @@ test "east winds that are about as wet as the others give no verdict either way"
 }
 
 test "with too few hours, a wider arc is advised only if there's one of hours or of the year" {
-  tab = open_with(garden)
+  tab = open_with(new_year_log)
   for arcs in ["wind=all", "wind=5-13", "wind=calm"] {
     tab.visit("/?record=own&{arcs}")
     expect tab.texts(css(".verdict strong, .verdict .note"))

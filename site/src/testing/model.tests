@@ -1,9 +1,9 @@
 // A slow, plain account of the first record, for page tests to compare the page with. It's worked
 // out from the raw log, and takes nothing from the rules but the names of types.
 import time { Date }
-import ./invent/logger
-import ./rules/lens { Lens }
-import ./rules/readings { Airfield, Entry }
+import ../invent/logger
+import ../rules/lens { Lens }
+import ../rules/readings { Airfield, Entry }
 
 // `since` is the first hour after the line before, which is this one unless there was an outage.
 pub data PlainHour {

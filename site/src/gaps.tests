@@ -5,7 +5,7 @@ import ./app { number_in }
 import ./testing/model
 import ./own_log { choose }
 import ./rules/lens { Lens }
-import ./testing/logs { airfield_header, gap_log, header }
+import ./testing/logs { airfield_header, gap_log, header, line_at, log_of, regular_log }
 import ./views/dial { point }
 import ./views/lenses
 
@@ -96,12 +96,7 @@ fn dashed_line(tab: BrowserTab, dial: Str) -> Map<Int, F64?> {
 }
 
 test "where it never stops raining, the dashed line is at 100% or isn't there" {
-  var text = "{header}\n"
-  for hour in 0..768 {
-    date = Date { year: 2023, month: 6, day: 1 }.plus_days(hour / 24) else panic("no date")
-    text.add("{date} {(hour % 24).zero_pad(2)}:00,{hour / 24 * 45 % 360},10,15,0,{hour}\n")
-  }
-
+  text = regular_log(768, hour => "{hour / 24 * 45 % 360},10,15,0,{hour}")
   tab = open_at(text, "show=chance&wind=all&hours=0-11")
   (rose, season) = (dashed_line(tab, "direction"), dashed_line(tab, "season"))
   expect rose.keys().sorted() == [0, 5, 9, 14, 18, 23, 27, 32]
@@ -148,14 +143,15 @@ type Runs = List<Run> where 1 <= it.size <= 6
 data Logged { wind: Int?, clock: Int, third: Int, is_rain_known: Bool }
 
 fn patchy_log(runs: [Run], is_counter_running: Bool) -> (Text, List<Logged>) {
-  var text = "{airfield_header}\n", lines = List<Logged>()
+  start = Date { year: 2023, month: 12, day: 30 }
+  var written = List<Text>(), lines = List<Logged>()
   var hour = 0, counter = if is_counter_running { 50 } else { 0 }
   for run in runs {
     hour += run.pause.hours
     for i in 0..run.hours {
       if run.is_wet { counter += 1 }
-      date = Date { year: 2023, month: 12, day: 30 }.plus_days(hour / 24) else panic("no date")
-      text.add("{date} {(hour % 24).zero_pad(2)}:00,{run.breeze.cells},15,0,{counter},12,13\n")
+      date = start.plus_days(hour / 24) else panic("no date")
+      written.push(line_at(hour, "{run.breeze.cells},15,0,{counter},12,13", from: start))
       lines.push(Logged {
         wind: run.breeze.slot,
         clock: hour % 24,
@@ -167,7 +163,7 @@ fn patchy_log(runs: [Run], is_counter_running: Bool) -> (Text, List<Logged>) {
     }
   }
 
-  (text, lines)
+  (log_of(written, columns: airfield_header), lines)
 }
 
 // Which dials have an arc: of east winds, of the morning, and of early January.

@@ -2,8 +2,8 @@ import test_tabs { BrowserTab, becomes_true, css, open_tab }
 import time { Date }
 import ./app { open_cleared }
 import ./testing/logs {
-  airfield_header, awkward_new_year_log, new_year_log, header, frequent_log, spoilt_logs,
-  with_notes,
+  line_at, log_of, regular_log, airfield_header, awkward_new_year_log, new_year_log, header,
+  frequent_log, spoilt_logs, with_notes,
 }
 import ./views/dial { sweep }
 import ./views/log_bar { saved }
@@ -105,9 +105,7 @@ test "a column that's ignored needn't be in UTF-8" {
 
 test "the first hour counts in the chance of rain only if its counter is 0" {
   (start, chance) = each((7, "10%"), (0, "9%"))
-  lines =
-    List.filled_by(11, hour => "2023-06-01 {hour.zero_pad(2)}:00,90,9,15,0,{start + hour / 10}")
-  tab = open_with("{header}\n{lines.join("\n")}")
+  tab = open_with(regular_log(11, hour => "90,9,15,0,{start + hour / 10}"))
   expect figures(tab)[..3] == ["11", chance, "0.2 mm"]
   expect tab.texts(css(".dial-hour .hub-value")) == [chance]
   tab.click("Outages and resets")
@@ -221,8 +219,8 @@ test "with no airfield, the highest spell is first, even after a sort by the air
   tab = open_cleared()
   tab.click("Calm, sunny spells")
   if each(false, true) { tab.click("Above the airfield") }
-  lines = [(1, 20), (2, 30), (3, 9)].map(((day, peak)) => "2023-06-0{day} 12:00,,0,{peak},800,0")
-  choose(tab, "{header}\n{lines.join("\n")}")
+  lines = [(0, 20), (1, 30), (2, 9)].map(((day, peak)) => line_at(24 * day + 12, ",0,{peak},800,0"))
+  choose(tab, log_of(lines))
   expect tab.texts(css(".logbook td:nth-child(3)")) == ["30.0 °C", "20.0 °C", "9.0 °C"]
 }
 
@@ -312,18 +310,10 @@ test "two tabs share one log, as each of them opens or forgets it" {
 
 test "ten years of hours open, survive a reload and can be swept, and one more is refused" {
   set_time_limit(240s)
-  var text = "{header}\n", counter = 100
-  for date in Date { year: 2011, month: 1, day: 1 }.through(Date {
-    year: 2020,
-    month: 12,
-    day: 31,
-  }) {
-    for clock in 0..24 {
-      if clock == 12 { counter += 1 }
-      text.add("{date} {clock.zero_pad(2)}:00,90,10,12.5,0,{counter}\n")
-    }
-  }
 
+  // The counter rises at each noon.
+  start = Date { year: 2011, month: 1, day: 1 }
+  text = regular_log(3653 * 24, hour => "90,10,12.5,0,{100 + (hour + 12) / 24}", from: start)
   tab = open_with(text)
   tab.reload()
   expect figures(tab)[0] == "87,672" and has_storms(tab, "3,653", "730.6")
@@ -331,7 +321,7 @@ test "ten years of hours open, survive a reload and can be swept, and one more i
   sweep(tab, "season", [55.0])
   expect tab.address().ends_with("season=5-5") and figures(tab)[..3] == ["1,992", "4%", "16.6 mm"]
 
-  choose(tab, "{text}2021-01-01 00:00,90,10,12.5,0,{counter}\n")
+  choose(tab, "{text}2021-01-01 00:00,90,10,12.5,0,3753\n")
   expect alerts(tab)[0].starts_with("garden.csv wasn’t opened. Line 87,674, column time: ")
 }
 
@@ -455,25 +445,18 @@ test "rain within the first hour, or before a reset within an hour, is counted a
   expect heading(tab).contains("saved.csv") and logbook_and_file(tab) == shown
 }
 
-// A log with lines this many minutes apart. `counter` is given the minutes since the first.
-fn evenly_spaced(start: Date, step: Int, lines: Int, counter: fn(Int) -> Int) -> Text {
-  var text = "{header}\n"
-  for minutes in 0..lines * step by step {
-    date = start.plus_days(minutes / 1440) else panic("the log is too long")
-    clock = "{(minutes / 60 % 24).zero_pad(2)}:{(minutes % 60).zero_pad(2)}"
-    text.add("{date} {clock},90,10,12.5,0,{counter(minutes)}\n")
-  }
-
-  text
-}
-
 test "three years of lines ten minutes apart open, and survive a reload" {
   set_time_limit(240s)
 
-  // The counter rises at each 12:30, which is 690 minutes before midnight.
-  tab = open_with(evenly_spaced(Date { year: 2021, month: 1, day: 1 }, 10, 1095 * 144, minutes => {
-    100 + (minutes + 690) / 1440
-  }))
+  // The counter rises at each 12:30, which is 69 lines before midnight.
+  tab = open_with(
+    regular_log(
+      1095 * 144,
+      at => "90,10,12.5,0,{100 + (at + 69) / 144}",
+      minutes_apart: 10,
+      from: Date { year: 2021, month: 1, day: 1 },
+    )
+  )
 
   expect figures(tab)[0] == "26,280" and has_storms(tab, "1,095", "219.0")
   tab.reload()
@@ -488,7 +471,8 @@ test "three years of lines ten minutes apart open, and survive a reload" {
 
 test "600,000 lines open, not counting a blank one, and one more is refused" {
   set_time_limit(480s)
-  text = evenly_spaced(Date { year: 2020, month: 1, day: 1 }, 1, 600_000, _ => 0)
+  start = Date { year: 2020, month: 1, day: 1 }
+  text = regular_log(600_000, _ => "90,10,12.5,0,0", minutes_apart: 1, from: start)
   tab = open_with("{text} \n")
   expect figures(tab)[0] == "10,000"
   choose(tab, "{text}2021-02-20 16:00,90,10,12.5,0,0\n", name: "longer.csv")

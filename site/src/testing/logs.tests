@@ -1,8 +1,35 @@
-// Sample logs, as the text of their files.
+// Sample logs, and how tests write others. Nothing here uses the page's own way to write a file.
+import time { Date }
 import ../rules/log_file { Column }
 
 pub const header = "time,direction,speed,temperature,sunlight,counter"
 pub const airfield_header = "{header},airfield_speed,airfield_temperature"
+
+const first_of_june = Date { year: 2023, month: 6, day: 1 }
+
+// A line with these cells after its time, which is counted from the midnight that begins `from`.
+pub fn line_at(hour: Int, cells: Str, minute: Int = 0, from: Date = first_of_june) -> Text {
+  date = from.plus_days(hour / 24) else panic("the log is too long")
+  "{date} {(hour % 24).zero_pad(2)}:{minute.zero_pad(2)},{cells}"
+}
+
+pub fn log_of(lines: [Text], columns: Str = header) -> Text { "{columns}\n{lines.join("\n")}\n" }
+
+// A log whose lines are evenly spaced. `cells` is given each line's position, counting from 0.
+pub fn regular_log(
+  count: Size,
+  cells: fn(Int) -> Text,
+  minutes_apart: Int = 60,
+  from: Date = first_of_june,
+  columns: Str = header,
+) -> Text {
+  lines = List.filled_by(count, at => {
+    minutes = at * minutes_apart
+    line_at(minutes / 60, cells(at), minute: minutes % 60, from: from)
+  })
+
+  log_of(lines, columns: columns)
+}
 
 // Eight hours over New Year, with a running counter, a reset, two outages and two calms.
 pub const new_year_log = """
@@ -54,12 +81,7 @@ pub fn awkward_new_year_log() -> Text {
 
 // A line an hour for each note, with a tip in every hour but the first.
 pub fn with_notes(notes: [Str]) -> Text {
-  var text = "{header},notes\n"
-  for hour, note in notes {
-    text.add("2023-06-01 {hour.zero_pad(2)}:00,90,10,15,0,{hour},{note}\n")
-  }
-
-  text
+  regular_log(notes.size, hour => "90,10,15,0,{hour},{notes[hour]}", columns: "{header},notes")
 }
 
 // Changes to those logs, each with the line and the column at which it's refused.

@@ -2,7 +2,7 @@ import test_tabs { BrowserTab, css, open_tab }
 import ../app { number_in, open_cleared }
 import ../testing/model { PlainHour, millimetres, plain_hours, plain_storms, tenths }
 import ../own_log { open_with }
-import ../testing/logs { header, new_year_log }
+import ../testing/logs { header, line_at, log_of, new_year_log }
 
 with test_tabs
 
@@ -340,14 +340,9 @@ fn wind_marks(tab: BrowserTab, hours: Int) -> List<(Int, Text)> {
   })
 }
 
-fn june_at(hour: Int) -> Text {
-  "2023-06-{(1 + hour / 24).zero_pad(2)} {(hour % 24).zero_pad(2)}:00"
-}
-
 test "lines two hours apart each have an arrow, whether their hours are odd or even" {
   first = each(0, 1)
-  lines = List.filled_by(60, i => "{june_at(first + 2 * i)},90,10,15,0,0")
-  tab = open_with("{header}\n{lines.join("\n")}")
+  tab = open_with(log_of(List.filled_by(60, i => line_at(first + 2 * i, "90,10,15,0,0"))))
   expect wind_marks(tab, 72) == List.filled_by(36, i => (first + 2 * i, Text("90")))
 }
 
@@ -364,8 +359,6 @@ test "a line each day at 09:00 has its arrow, or its ring for a calm" {
 test "in a longer close-up, only a line that would crowd the mark before it is skipped" {
   // The rain makes one storm of four days, in which a mark needs three hours.
   hours = [1, 2, 3, 4, 8, 10, 11, 50, 95]
-  tab = open_with(
-    "{header}\n{hours.map(hour => "{june_at(hour)},{hour},10,15,0,{hour}").join("\n")}"
-  )
+  tab = open_with(log_of(hours.map(hour => line_at(hour, "{hour},10,15,0,{hour}"))))
   expect wind_marks(tab, 96) == [1, 4, 8, 11, 50, 95].map(hour => (hour, "{hour}"))
 }

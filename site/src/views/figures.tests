@@ -2,7 +2,7 @@ import test_tabs { css, open_tab }
 import ../app { open_cleared }
 import ../testing/model { millimetres, partition, share, plain_hours, timed_tips, wet_percent }
 import ../own_log { open_with }
-import ../testing/logs { airfield_header }
+import ../testing/logs { airfield_header, regular_log }
 import ./dial { sweep }
 
 with test_tabs
@@ -83,7 +83,6 @@ test "one hour's wind speed has no share of the airfield's" {
 
 test "a share of the airfield's wind needs ten hours" {
   (count, note) = each((9, ""), (10, "50% of the airfield’s"))
-  lines = List.filled_by(count, hour => "2023-06-01 {hour.zero_pad(2)}:00,90,6,15,0,0,12,15")
-  tab = open_with("{airfield_header}\n{lines.join("\n")}")
+  tab = open_with(regular_log(count, _ => "90,6,15,0,0,12,15", columns: airfield_header))
   expect tab.texts(css(".figure"))[3] == "6.0 km/h" and tab.texts(css(".figures .note"))[3] == note
 }

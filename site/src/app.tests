@@ -1,23 +1,9 @@
 import test_tabs { BoundingBox, BrowserTab, css, open_blank_tab, open_tab }
 import ./testing/model { share, plain_hours, timed_tips, wet_percent }
+import ./testing/screen { captions, choices, drawn_value }
+import ./testing/steps { open_cleared }
 
 with test_tabs
-
-pub fn open_cleared() -> BrowserTab { open_tab("/?wind=all") }
-
-pub fn choices(tab: BrowserTab) -> List<Text> { tab.texts(css(".choice")) }
-
-// Reads a petal's value off the drawing, by its length and the label on the outer ring.
-pub fn drawn_value(tab: BrowserTab, dial: Str, slot: Int, band: Int = 0) -> F64 {
-  shape = css(".dial-{dial} .petal[data-slot='{slot}'] .band-{band}")
-  radius = 152.0 * number_in(tab.attribute(shape, "transform") else "")
-  number_in(tab.texts(css(".dial-{dial} .scale"))[1]) * (radius - 38.0) / 114.0
-}
-
-pub fn number_in(text: Str) -> F64 {
-  digits = text.bytes.filter(byte => byte.is_digit() or byte == '.')
-  digits.utf8_lossy().to_float() else panic("there's no number in {text}")
-}
 
 test "each petal of the rose is as long as its chance of rain" {
   (tab, hours) = (open_cleared(), plain_hours())
@@ -107,7 +93,7 @@ test "the longest readout stays under its dial, and moves no dial" {
   tab.resize(each(360, 745, 1000, 1280), 800)
   before = tab.bounding_boxes(css(".dial > svg"))
   tab.press_in("The season dial", "down")
-  expect tab.texts(css(".caption"))[2].starts_with("21 Feb to end of Feb: ")
+  expect captions(tab)[2].starts_with("21 Feb to end of Feb: ")
   expect not tab.overflows_horizontally(css(".caption"))
   after = tab.bounding_boxes(css(".dial > svg"))
   expect after.map(box => box.y - after[0].y) == before.map(box => box.y - before[0].y)
@@ -119,8 +105,7 @@ test "captions that say how few hours they have stay under their dials, and move
   tab.resize(each(360, 745, 1000, 1280), 800)
   before = tab.bounding_boxes(css(".dial > svg"))
   tab.visit("/?show=heat&wind=28-30&hours=9-15&season=0-2")
-  expect tab.texts(css(".caption"))[0]
-    == "Average direction of the high readings: 282° WNW, from only 1 hour"
+  expect captions(tab)[0] == "Average direction of the high readings: 282° WNW, from only 1 hour"
   expect not tab.overflows_horizontally(css(".caption"))
   after = tab.bounding_boxes(css(".dial > svg"))
   expect after.map(box => box.y - after[0].y) == before.map(box => box.y - before[0].y)

@@ -1,21 +1,14 @@
 // What the page shows for a log that has few hours, or long gaps between them.
 import test_tabs { BrowserTab, css, open_tab }
 import time { Date }
-import ./app { number_in }
-import ./testing/model
-import ./own_log { choose }
 import ./rules/lens { Lens }
 import ./testing/logs { airfield_header, gap_log, header, line_at, log_of, regular_log }
-import ./views/dial { point }
+import ./testing/model
+import ./testing/screen { captions, figure_notes, figures, full_scale, value_at }
+import ./testing/steps { open_log, point }
 import ./views/lenses
 
 with test_tabs
-
-fn open_at(text: Str, query: Str) -> BrowserTab {
-  tab = open_tab("/?{query}")
-  choose(tab, text)
-  tab
-}
 
 // Whether just these petals have the ring for too few hours.
 fn has_rings(tab: BrowserTab, dial: Str, slots: [Int]) -> Bool {
@@ -29,27 +22,27 @@ fn slots_where(count: Size, is_wanted: fn(Int) -> Bool) -> List<Int> {
 }
 
 test "ten days of outage have no amount of rain, in the figures, a hub or a petal" {
-  tab = open_at(gap_log, "show=rainfall&wind=all&season=16-16")
-  expect tab.texts(css(".figure")) == ["0", "–", "–", "–", "–", "0"]
-  expect tab.texts(css(".figures .note"))[2] == "of 50.0 mm in all, counting 50.0 mm in outages"
+  tab = open_log(gap_log, query: "show=rainfall&wind=all&season=16-16")
+  expect figures(tab) == ["0", "–", "–", "–", "–", "0"]
+  expect figure_notes(tab)[2] == "of 50.0 mm in all, counting 50.0 mm in outages"
   expect tab.texts(css(".hub-value")) == ["–", "–", "0 mm"]
   expect has_rings(tab, "season", slots_where(36, slot => slot != 15))
   expect tab.has_text(css(".instruments .legend"), "Too few hours")
 
   // It reads out the same whether it's chosen alone or pointed at.
-  expect tab.texts(css(".caption"))[2] == "11 Jun to 20 Jun: 0 hours, too little to tell"
+  expect captions(tab)[2] == "11 Jun to 20 Jun: 0 hours, too little to tell"
   point(tab, "season", 175.0)
-  expect tab.texts(css(".caption"))[2] == "21 Jun to 30 Jun: 0 hours, too little to tell"
+  expect captions(tab)[2] == "21 Jun to 30 Jun: 0 hours, too little to tell"
 }
 
 test "two hours that are known to be dry have 0.0 mm" {
-  tab = open_at(gap_log, "show=rainfall&wind=all&season=15-15")
-  expect tab.texts(css(".figure"))[..3] == ["2", "–", "0.0 mm"]
-  expect tab.texts(css(".caption"))[2] == "1 Jun to 10 Jun: 0.0 mm in 2 hours"
+  tab = open_log(gap_log, query: "show=rainfall&wind=all&season=15-15")
+  expect figures(tab)[..3] == ["2", "–", "0.0 mm"]
+  expect captions(tab)[2] == "1 Jun to 10 Jun: 0.0 mm in 2 hours"
 }
 
 test "a count of hours is still 0 where there are none" {
-  tab = open_at(gap_log, "show=wind&wind=all&season=16-16")
+  tab = open_log(gap_log, query: "show=wind&wind=all&season=16-16")
   expect tab.texts(css(".hub-value")) == ["0 h", "0 h", "3 h"] and tab.count(css(".unknown")) == 0
   expect not tab.has_text(css(".instruments .legend"), "Too few hours")
 }
@@ -59,8 +52,8 @@ test "a log that measured no rain at all has no total under Rainfall" {
     (9, "since this log’s rain is unknown"),
     (0, "of 0.0 mm in all, counting 0.0 mm in outages"),
   )
-  tab = open_at("{header}\n2023-06-01 09:00,90,10,15,0,{counter}", "wind=all")
-  expect tab.texts(css(".figures .note"))[2] == note
+  tab = open_log("{header}\n2023-06-01 09:00,90,10,15,0,{counter}")
+  expect figure_notes(tab)[2] == note
 }
 
 // The petals that the dashed line passes over, each with the value that it has at their middle.
@@ -73,7 +66,7 @@ fn dashed_line(tab: BrowserTab, dial: Str) -> Map<Int, F64?> {
     (10.0, 5.0)
   }
 
-  most = number_in(tab.texts(css(".dial-{dial} .scale"))[1])
+  most = full_scale(tab, dial)
   var found = Map<Int, F64?>()
   for i in 1..=tab.count(css(".dial-{dial} .usual")) {
     points = tab.attribute(css(".dial-{dial} :nth-child({i} of .usual)"), "points") else ""
@@ -88,7 +81,7 @@ fn dashed_line(tab: BrowserTab, dial: Str) -> Map<Int, F64?> {
     for at, (place, radius) in corners {
       expect at == 0 or 0.4 < (place - corners[at - 1].0).floor_mod(360.0 / width) < 1.1
       edit value = found.get_or_insert(place.floor().to_int_clamped(), none)
-      if (place - place.floor()).is_near(0.5, 0.01) { value = most * (radius - 38.0) / 114.0 }
+      if (place - place.floor()).is_near(0.5, 0.01) { value = value_at(radius, most) }
     }
   }
 
@@ -97,7 +90,7 @@ fn dashed_line(tab: BrowserTab, dial: Str) -> Map<Int, F64?> {
 
 test "where it never stops raining, the dashed line is at 100% or isn't there" {
   text = regular_log(768, hour => "{hour / 24 * 45 % 360},10,15,0,{hour}")
-  tab = open_at(text, "show=chance&wind=all&hours=0-11")
+  tab = open_log(text, query: "show=chance&wind=all&hours=0-11")
   (rose, season) = (dashed_line(tab, "direction"), dashed_line(tab, "season"))
   expect rose.keys().sorted() == [0, 5, 9, 14, 18, 23, 27, 32]
   expect season.keys().sorted() == [15, 16, 17, 18]
@@ -112,9 +105,9 @@ test "where it never stops raining, the dashed line is at 100% or isn't there" {
 }
 
 test "the dashed line isn't broken at midnight or New Year" {
-  tab = open_at(
+  tab = open_log(
     "{header}\n2023-12-31 23:00,90,10,15,0,0\n2024-01-01 00:00,90,10,15,0,5",
-    "show=rainfall&wind=9-9",
+    query: "show=rainfall&wind=9-9",
   )
   expect dashed_line(tab, "hour").keys() == [23, 0] and tab.count(css(".dial-hour .usual")) == 1
   expect dashed_line(tab, "season").keys() == [35, 0] and tab.count(css(".dial-season .usual")) == 1
@@ -216,7 +209,7 @@ test "in any log, each part of the page has a value just when it has the hours f
   arcs: Arcs,
 ) {
   (text, lines) = patchy_log(runs, is_counter_running)
-  (tab, picked) = (open_at(text, arcs.query()), arcs.pick(lines))
+  (tab, picked) = (open_log(text, query: arcs.query()), arcs.pick(lines))
   for lens in Lens.all {
     tab.click(lenses.title(lens))
     for (dial, slots) in dials {
@@ -235,12 +228,12 @@ test "in any log, each part of the page has a value just when it has the hours f
   }
 
   [_, chance, rainfall, speed, temperature, _] =
-    tab.texts(css(".figure")).map(figure => figure != "–") else panic("there should be six figures")
+    figures(tab).map(figure => figure != "–") else panic("there should be six figures")
   expect (chance, rainfall) == (are_enough(picked, :chance), are_enough(picked, :rainfall))
   expect speed == (picked.size > 0) and temperature == (picked.size > 0)
 
   // The one share that isn't of the selected hours is the chance of rain in all the others.
   known_in_rest = lines.count(line => line.is_rain_known) - picked.count(line => line.is_rain_known)
-  expect tab.texts(css(".figures .note")).map(note => note.has('%'))
+  expect figure_notes(tab).map(note => note.has('%'))
     == [false, known_in_rest >= 10, false, picked.size >= 10, false, false]
 }

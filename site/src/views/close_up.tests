@@ -1,8 +1,8 @@
 import test_tabs { BrowserTab, css, open_tab }
-import ../app { number_in, open_cleared }
-import ../testing/model { PlainHour, millimetres, plain_hours, plain_storms, tenths }
-import ../own_log { open_with }
 import ../testing/logs { header, line_at, log_of, new_year_log }
+import ../testing/model { PlainHour, millimetres, plain_hours, plain_storms, tenths }
+import ../testing/screen { figures, number_in }
+import ../testing/steps { open_cleared, open_log }
 
 with test_tabs
 
@@ -268,7 +268,7 @@ test "at both ends of every outage, the rain plot greys what's unknown and gives
 }
 
 test "a log's first hour has unknown rain, and the hours outside it are neither dry nor outages" {
-  tab = open_with(new_year_log)
+  tab = open_log(new_year_log)
   expect tab.texts(css(".outside")) == ["no log", "no log"] and tab.count(css("rect.outage")) == 2
   expect tab.count(css(".unknown-rain[x='229.25']")) == 1
   expect (tab.attribute(css(".garden"), "d") else "").words().list().count(word => word == "h0")
@@ -286,7 +286,7 @@ test "a log's first hour has unknown rain, and the hours outside it are neither 
 }
 
 test "no click or step opens a day outside a log" {
-  tab = open_with(new_year_log)
+  tab = open_log(new_year_log)
   click_day(tab, 2019, 100)
   tab.press("left")
   expect title(tab) == "The day of 31 Dec 2019" and tab.is_disabled("The day before")
@@ -306,18 +306,17 @@ test "no click or step opens a day outside a log" {
 
 test "a log of one line opens on its day, at either end of the calendar, and isn't called dry" {
   (time, date) = each(("2000-01-01 00:00", "1 Jan 2000"), ("2099-12-31 23:00", "31 Dec 2099"))
-  tab = open_with("{header}\n{time},,0,0,0,9")
+  tab = open_log("{header}\n{time},,0,0,0,9")
   expect title(tab) == "The day of {date}"
   expect tab.is_disabled("The day before") and tab.is_disabled("The day after")
   expect note(tab)
     == "The rain of the log’s first hour is unknown. The log covers only 1 hour of this day."
   tab.click("Rainfall")
-  expect tab.texts(css(".figure"))[..3] == ["1", "–", "–"]
-    and tab.texts(css(".hub-value")) == ["–", "–", "–"]
+  expect figures(tab)[..3] == ["1", "–", "–"] and tab.texts(css(".hub-value")) == ["–", "–", "–"]
 }
 
 test "on a phone, the close-up has room for months of outage and a counter of seven digits" {
-  tab = open_with("{header}\n2020-01-01 05:00,,0,0,0,9990000\n2020-05-01 01:00,,0,0,0,9991234")
+  tab = open_log("{header}\n2020-01-01 05:00,,0,0,0,9990000\n2020-05-01 01:00,,0,0,0,9991234")
   tab.resize(360, 740)
   expect tab.count(css("line.grid")) == 7 and tab.texts(css(".recovered")) == ["246.8 mm"]
   (panel, label) =
@@ -342,12 +341,12 @@ fn wind_marks(tab: BrowserTab, hours: Int) -> List<(Int, Text)> {
 
 test "lines two hours apart each have an arrow, whether their hours are odd or even" {
   first = each(0, 1)
-  tab = open_with(log_of(List.filled_by(60, i => line_at(first + 2 * i, "90,10,15,0,0"))))
+  tab = open_log(log_of(List.filled_by(60, i => line_at(first + 2 * i, "90,10,15,0,0"))))
   expect wind_marks(tab, 72) == List.filled_by(36, i => (first + 2 * i, Text("90")))
 }
 
 test "a line each day at 09:00 has its arrow, or its ring for a calm" {
-  tab = open_with("""
+  tab = open_log("""
     {header}
     2023-06-01 09:00,90,10,15,0,0
     2023-06-02 09:00,,0,15,0,0
@@ -359,6 +358,6 @@ test "a line each day at 09:00 has its arrow, or its ring for a calm" {
 test "in a longer close-up, only a line that would crowd the mark before it is skipped" {
   // The rain makes one storm of four days, in which a mark needs three hours.
   hours = [1, 2, 3, 4, 8, 10, 11, 50, 95]
-  tab = open_with(log_of(hours.map(hour => line_at(hour, "{hour},10,15,0,{hour}"))))
+  tab = open_log(log_of(hours.map(hour => line_at(hour, "{hour},10,15,0,{hour}"))))
   expect wind_marks(tab, 96) == [1, 4, 8, 11, 50, 95].map(hour => (hour, "{hour}"))
 }

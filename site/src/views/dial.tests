@@ -1,27 +1,11 @@
 import test_tabs { BrowserTab, css, open_tab }
 import time
-import ../app { choices, drawn_value, number_in, open_cleared }
-import ../testing/model { PlainHour, degrees_apart, plain_average, plain_hours, wet_percent }
 import ../rules/lens { Lens }
+import ../testing/model { PlainHour, degrees_apart, plain_average, plain_hours, wet_percent }
+import ../testing/screen { captions, choices, drawn_value, full_scale, number_in, value_at }
+import ../testing/steps { hold, open_cleared, point, sweep }
 
 with test_tabs
-
-pub fn point(tab: BrowserTab, dial: Str, degrees: F64, radius: F64 = 120.0) {
-  (x, y) = (radius * degrees.to_radians().sin(), -radius * degrees.to_radians().cos())
-  tab.point_at(css(".dial-{dial} > svg"), x, y)
-}
-
-// Presses at the first angle and goes through the others, without letting go.
-fn hold(tab: BrowserTab, dial: Str, path: [F64], radius: F64 = 120.0) {
-  point(tab, dial, path[0], radius: radius)
-  tab.pointer_down()
-  for degrees in path[1..] { point(tab, dial, degrees, radius: radius) }
-}
-
-pub fn sweep(tab: BrowserTab, dial: Str, path: [F64], radius: F64 = 120.0) {
-  hold(tab, dial, path, radius: radius)
-  tab.pointer_up()
-}
 
 test "arcs sweep across north, midnight and New Year, either way round" {
   tab = open_cleared()
@@ -120,8 +104,6 @@ test "the keys make, turn, stretch and clear an arc" {
   tab.press_in("The wind rose", "c")
   expect choices(tab) == ["calm only", "all day", "all year"]
 }
-
-fn captions(tab: BrowserTab) -> List<Text> { tab.texts(css(".caption")) }
 
 test "the needles average across north, midnight and New Year" {
   (tab, hours) = (open_cleared(), plain_hours())
@@ -323,8 +305,7 @@ test "a petal is read out in the words of each tab" {
 fn outline_at_midnight(tab: BrowserTab) -> F64 {
   (first, _) = (tab.attribute(css(".dial-hour .usual"), "points") else "").cut(' ')
   (x, y) = first.cut(',')
-  most = number_in(tab.texts(css(".dial-hour .scale"))[1])
-  most * (number_in(x).hypot(number_in(y else "")) - 38.0) / 114.0
+  value_at(number_in(x).hypot(number_in(y else "")), full_scale(tab, "hour"))
 }
 
 test "the dashed outline is the whole record's shape, which for a total is shrunk to fit" {

@@ -1,9 +1,8 @@
 import test_tabs { css, open_tab }
-import ../app { open_cleared }
-import ../testing/model { millimetres, partition, share, plain_hours, timed_tips, wet_percent }
-import ../own_log { open_with }
 import ../testing/logs { airfield_header, regular_log }
-import ./dial { sweep }
+import ../testing/model { millimetres, partition, share, plain_hours, timed_tips, wet_percent }
+import ../testing/screen { captions, figure_notes, figures }
+import ../testing/steps { open_cleared, open_log, sweep }
 
 with test_tabs
 
@@ -19,7 +18,7 @@ test "the figures are those of the selected hours" {
   tips = all.sum(hour => hour.tips)
   excess = suspect.sum(hour => hour.entry.temperature - hour.airfield.temperature)
 
-  expect tab.texts(css(".figure")) == [
+  expect figures(tab) == [
     picked.size.with_commas(),
     "{wet_percent(picked).to_fixed(0)}%",
     millimetres(timed_tips(picked)),
@@ -27,7 +26,7 @@ test "the figures are those of the selected hours" {
     "{mean_text(picked.sum(hour => hour.entry.temperature), 10 * picked.size)} °C",
     "{suspect.size}",
   ]
-  expect tab.texts(css(".figures .note")) == [
+  expect figure_notes(tab) == [
     "of {all.size.with_commas()} logged, and {picked.count(hour => hour.is_calm())} of them calm",
     "against {wet_percent(rest).to_fixed(0)}% in all other hours",
     "of {millimetres(tips)} in all, counting {millimetres(tips - timed_tips(all))} in outages",
@@ -42,8 +41,8 @@ test "a selection with no hours in it shows no made-up figures" {
   sweep(tab, "direction", [20.0])
   sweep(tab, "hour", [5.0])
   sweep(tab, "season", [5.0])
-  expect tab.texts(css(".figure")) == ["0", "–", "–", "–", "–", "0"]
-  expect tab.texts(css(".caption")) == List.filled(3, Text("Nothing to average"))
+  expect figures(tab) == ["0", "–", "–", "–", "–", "0"]
+  expect captions(tab) == List.filled(3, Text("Nothing to average"))
 }
 
 test "the figures follow the rose too, whether it has an arc across north or the calms" {
@@ -54,7 +53,7 @@ test "the figures follow the rose too, whether it has an arc across north or the
     is_wanted and not (4 <= hour.clock < 20)
   })
 
-  expect tab.texts(css(".figure"))[..3] == [
+  expect figures(tab)[..3] == [
     picked.size.with_commas(),
     "{wet_percent(picked).to_fixed(0)}%",
     millimetres(timed_tips(picked)),
@@ -68,21 +67,21 @@ test "a chance of rain needs ten hours" {
     else panic("no hour of the day has {count} readings")
   tab = open_tab("/?wind=9-9&hours={clock}-{clock}&season=0-11")
   chance = "{wet_percent(early.filter(hour => hour.clock == clock)).to_fixed(0)}%"
-  expect tab.texts(css(".figure"))[..2] == ["{count}", if count < 10 { "–" } else { chance }]
+  expect figures(tab)[..2] == ["{count}", if count < 10 { "–" } else { chance }]
 }
 
 test "the reading that ends an outage isn't one of those ten hours" {
   tab = open_tab("/?record=2&wind=19-19&season=10-10")
-  expect tab.texts(css(".figure"))[..2] == ["10", "–"]
+  expect figures(tab)[..2] == ["10", "–"]
 }
 
 test "one hour's wind speed has no share of the airfield's" {
   tab = open_tab("/?record=1&show=shelter&wind=9-9&hours=3-3&season=3-5")
-  expect tab.texts(css(".figure"))[3] == "17.0 km/h" and tab.texts(css(".figures .note"))[3] == ""
+  expect figures(tab)[3] == "17.0 km/h" and figure_notes(tab)[3] == ""
 }
 
 test "a share of the airfield's wind needs ten hours" {
   (count, note) = each((9, ""), (10, "50% of the airfield’s"))
-  tab = open_with(regular_log(count, _ => "90,6,15,0,0,12,15", columns: airfield_header))
-  expect tab.texts(css(".figure"))[3] == "6.0 km/h" and tab.texts(css(".figures .note"))[3] == note
+  tab = open_log(regular_log(count, _ => "90,6,15,0,0,12,15", columns: airfield_header))
+  expect figures(tab)[3] == "6.0 km/h" and figure_notes(tab)[3] == note
 }

@@ -1,9 +1,9 @@
 import test_tabs { BrowserTab, css, open_tab }
-import ../app { open_cleared }
 import ../testing/model {
   PlainHour, date_and_time, tenths, millimetres, plain_hours, plain_storms, timed_tips,
 }
-import ./dial { sweep }
+import ../testing/screen { all_rows, page_shown }
+import ../testing/steps { open_cleared, sweep }
 
 with test_tabs
 
@@ -102,17 +102,6 @@ test "a storm that fell mostly in an outage isn't given the wind of its last few
   expect (cells(tab, 3)[row], cells(tab, 5)[row]) == ("outage 36.4 mm", "unclear")
 }
 
-// Every row of the table, page by page, with its cells joined.
-pub fn all_rows(tab: BrowserTab) -> List<Text> {
-  var rows = List<Text>()
-  loop {
-    columns = tab.count(css(".logbook thead th"))
-    for row in tab.texts(css(".logbook tbody td")).chunks(columns) { rows.push(row.join(" | ")) }
-    if not tab.is_visible("Next page") or tab.is_disabled("Next page") { return rows }
-    tab.click("Next page")
-  }
-}
-
 // The row of a storm that has these wet readings, without its From.
 fn storm_row(storm: [PlainHour], hours: [PlainHour], selected_tips: Int) -> Text {
   (first, last) = (storm[0].entry.hour, storm[storm.size - 1].entry.hour)
@@ -209,10 +198,6 @@ test "a storm that fell in an outage is listed under an arc that has all of the 
   expect unseen > 0
   expect tab.texts(css(".logbook .note"))[0].starts_with("{expected.size} storms")
   expect without_from(all_rows(tab)).sorted() == expected.sorted()
-}
-
-pub fn page_shown(tab: BrowserTab) -> Text {
-  tab.texts(css(".logbook nav [aria-current]")).join("")
 }
 
 test "clearing the season brings the largest storms back into view" {

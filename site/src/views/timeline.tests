@@ -1,7 +1,7 @@
 import test_tabs { BrowserTab, css, open_tab }
-import ../testing/model { plain_hours }
-import ../own_log { open_with }
 import ../testing/logs { new_year_log }
+import ../testing/model { plain_hours }
+import ../testing/steps { open_log }
 
 with test_tabs
 
@@ -95,7 +95,7 @@ fn new_year_hours(tab: BrowserTab, layer: Str) -> List<Int> {
 
 test "a log's years are blank outside its hours, and its first hour is dry only on a counter of 0" {
   is_zero = each(false, true)
-  tab = open_with(if is_zero { new_year_log.replace("5000", "0") } else { new_year_log })
+  tab = open_log(if is_zero { new_year_log.replace("5000", "0") } else { new_year_log })
   tab.press_in("The season dial", "right")
   expect tab.texts(css(".year > span")) == ["2019", "2020"] and tab.is_visible("Outside the log")
   expect new_year_hours(tab, "ground") == List.filled_by(17, i => i - 3)

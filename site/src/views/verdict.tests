@@ -1,11 +1,9 @@
 import test_tabs { css, open_tab }
-import ../app { open_cleared }
+import ../testing/logs { gap_log, new_year_log }
 import ../testing/model {
   PlainHour, millimetres, partition, plain_hours, plain_storms, timed_tips, wet_percent,
 }
-import ../own_log { open_with }
-import ../testing/logs { gap_log, new_year_log }
-import ./dial { sweep }
+import ../testing/steps { open_cleared, open_log, sweep }
 
 with test_tabs
 
@@ -57,7 +55,7 @@ test "east winds that are about as wet as the others give no verdict either way"
 }
 
 test "with too few hours, a wider arc is advised only if there's one of hours or of the year" {
-  tab = open_with(new_year_log)
+  tab = open_log(new_year_log)
   for arcs in ["wind=all", "wind=5-13", "wind=calm"] {
     tab.visit("/?record=own&{arcs}")
     expect tab.texts(css(".verdict strong, .verdict .note"))
@@ -72,7 +70,7 @@ test "with too few hours, a wider arc is advised only if there's one of hours or
 }
 
 test "an arc of the whole day or the whole year counts as none in the verdict's wording" {
-  tab = open_with(gap_log)
+  tab = open_log(gap_log)
   for arcs in ["hours=0-23&season=0-35", "hours=0-23", "season=0-35", "hours=5-4&season=20-19"] {
     tab.visit("/?record=own&wind=all&{arcs}")
     expect tab.texts(css(".verdict strong, .verdict .note"))

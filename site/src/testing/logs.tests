@@ -44,6 +44,10 @@ pub const new_year_log = """
   2020-01-01 13:00,90,2.5,5.0,420,6
   """
 
+// What the page shows for it, under the name garden.csv and with no arcs.
+pub const new_year_heading = "Hourly readings from garden.csv, 31 Dec 2019 to 1 Jan 2020"
+pub const new_year_figures: List<Text> = ["8", "–", "2.2 mm", "7.0 km/h", "2.3 °C", "2"]
+
 // Several lines an hour, whose last lines show all of the rain.
 pub const frequent_log = """
   time,direction,speed,temperature,sunlight,counter

@@ -1,4 +1,4 @@
-import test_tabs { css, open_tab }
+import test_tabs { open_tab }
 import ../testing/logs { airfield_header, regular_log }
 import ../testing/model { millimetres, partition, share, plain_hours, timed_tips, wet_percent }
 import ../testing/screen { captions, figure_notes, figures }

@@ -1,13 +1,16 @@
-import test_tabs { BrowserTab }
+import test_tabs { css }
 import ../testing/logs { airfield_header }
-import ../testing/steps { open_cleared, save_log }
+import ../testing/steps { open_cleared }
 
 with test_tabs
 
-test "a record is saved whole, whatever is selected" {
+test "the page explains the form of a log" {
   tab = open_cleared()
-  tab.click("What brings rain on winter nights?")
-  lines = save_log(tab).lines().map(line => Text(line))
-  expect lines.size == 1 + 25_879 and tab.downloads()[0].name == "invented-garden-1.csv"
-  expect lines[..2] == [Text(airfield_header), "2024-01-01 00:00,254,10,3.2,0,0,12,3.2"]
+  tab.click("What’s in a log?")
+  expect tab.texts(css(".log-form dt")).join(",") == airfield_header
+  expect tab.has_text(
+    css(".log-form"),
+    "more often than hourly. Then each hour’s last line is used",
+  )
+  expect tab.has_text(css(".log-form"), "A quoted cell must close on the line where it opens")
 }

@@ -1,12 +1,12 @@
 // What the page shows for a log that has few hours, or long gaps between them.
-import test_tabs { BrowserTab, css, open_tab }
+import test_tabs { BrowserTab, css }
 import time { Date }
-import ./rules/lens { Lens }
-import ./testing/logs { airfield_header, gap_log, header, line_at, log_of, regular_log }
-import ./testing/model
-import ./testing/screen { captions, figure_notes, figures, full_scale, value_at }
-import ./testing/steps { open_log, point }
-import ./views/lenses
+import ../rules/lens { Lens }
+import ../testing/logs { airfield_header, gap_log, header, line_at, log_of, regular_log }
+import ../testing/model
+import ../testing/screen { captions, figure_notes, figures, full_scale, value_at }
+import ../testing/steps { open_log, point }
+import ../views/lenses
 
 with test_tabs
 

@@ -1,6 +1,6 @@
 import test_tabs { BoundingBox, BrowserTab, css, open_blank_tab, open_tab }
 import ./testing/model { share, plain_hours, timed_tips, wet_percent }
-import ./testing/screen { captions, choices, drawn_value }
+import ./testing/screen { alerts, captions, choices, drawn_value, heading }
 import ./testing/steps { open_cleared }
 
 with test_tabs
@@ -73,6 +73,14 @@ test "another record has other weather, and keeps the selection" {
   expected = wet_percent(plain_hours(seed: 2).filter(hour => hour.is_from(85, 95)))
   expect drawn_value(tab, "direction", 9).is_near(expected, 0.02)
   expect tab.texts(css(".verdict strong")) == ["The hunch is wrong."]
+}
+
+test "the record after the last is the first, and so is one that's out of range" {
+  tab = open_tab("/?record=9999&show=wind&wind=calm&hours=22-2")
+  tab.click("Invent another record")
+  expect tab.address() == "/?record=1&show=wind&wind=calm&hours=22-2&season=all"
+  tab.visit("/?record=10000")
+  expect heading(tab).ends_with("invented garden no. 1") and alerts(tab).is_empty()
 }
 
 test "the page fits a phone, and its dials stay put under a finger" {

@@ -1,7 +1,7 @@
 // How the browser keeps a log, through reloads and among its tabs.
 import test_tabs { becomes_true, css, open_tab }
-import ./testing/logs { new_year_figures, new_year_heading, new_year_log, with_notes }
-import ./testing/screen { alerts, captions, figures, heading }
+import ./testing/logs { new_year_figures, new_year_heading, new_year_log, regular_log, with_notes }
+import ./testing/screen { alerts, captions, figures, has_storms, heading, page_shown }
 import ./testing/steps { choose_file, open_log, point, save_log }
 
 with test_tabs
@@ -103,4 +103,23 @@ test "a log that's opened elsewhere in the middle of a sweep gets that arc" {
   tab.store_file(storage_key, new_year_log.replace("5003", "5001").bytes)
   tab.pointer_up()
   expect becomes_true(5s, () => figures(tab)[..3] == ["1", "–", "0.2 mm"])
+}
+
+// At each noon, the counter rises by the day of the month.
+fn wetter_each_day(days: Size) -> Text {
+  regular_log(24 * days, hour => {
+    noons = (hour + 12) / 24
+    "90,10,15,0,{noons * (noons + 1) / 2}"
+  })
+}
+
+test "a log that another tab opens is a new record, even under the same name" {
+  one = open_log(wetter_each_day(10), name: "a.csv")
+  one.click("Page 2")
+  one.click("1 Jun 2023, 12:00")
+  expect page_shown(one) == "2" and one.texts(css(".close-up h2")) == ["The storm of 1 Jun 2023"]
+
+  _ = open_log(wetter_each_day(12), name: "a.csv")
+  expect becomes_true(5s, () => has_storms(one, "12", "15.6"))
+  expect page_shown(one) == "1" and one.texts(css(".close-up h2")) == ["The storm of 12 Jun 2023"]
 }

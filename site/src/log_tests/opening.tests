@@ -2,6 +2,7 @@
 import test_tabs { css, open_tab }
 import ../testing/logs {
   awkward_new_year_log, header, new_year_figures, new_year_heading, new_year_log, regular_log,
+  two_hour_log,
 }
 import ../testing/screen { all_rows, figure_notes, figures, has_storms, heading, page_shown }
 import ../testing/steps { choose_file, open_cleared, open_log, save_log }
@@ -48,6 +49,22 @@ test "the first hour counts in the chance of rain only if its counter is 0" {
   expect tab.texts(css(".dial-hour .hub-value")) == [chance]
   tab.click("Outages and resets")
   expect tab.is_visible("The logger never failed.")
+}
+
+test "the legends speak of unknown rain only if the first hour's is unknown" {
+  (first_counter, grey) = each((7, "Outage, or rain unknown"), (0, "Outage"))
+  tab = open_log(two_hour_log(first_counter), name: "a.csv")
+  expect tab.texts(css(".timeline .legend li:has(.outage)")) == [grey]
+  expect tab.texts(css(".close-up .legend li:has(.outage)")) == [grey]
+}
+
+test "of two logs that are dropped together, the first is opened, and is saved under its name" {
+  tab = open_cleared()
+  tab.add_file("a.csv", "text/csv", two_hour_log(7))
+  tab.add_file("b.csv", "text/csv", two_hour_log(0))
+  tab.drop_files(css(".timeline"), ["a.csv", "b.csv"])
+  expect heading(tab) == "Hourly readings from a.csv, 1 Jun 2023 to 1 Jun 2023"
+  expect save_log(tab).ends_with(",10\n") and tab.downloads().map(file => file.name) == ["a.csv"]
 }
 
 test "a year cut from a record counts from its first line, and the next log is a new record" {

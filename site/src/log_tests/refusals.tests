@@ -1,6 +1,9 @@
 // What the page says and keeps when a file has a mistake.
 import test_tabs
-import ../testing/logs { new_year_figures, new_year_heading, new_year_log, spoilt_logs, with_notes }
+import ../testing/logs {
+  header, line_at, log_of, new_year_figures, new_year_heading, new_year_log, spoilt_logs,
+  with_notes,
+}
 import ../testing/screen { alerts, all_rows, figures, heading }
 import ../testing/steps { choose_file, open_log }
 
@@ -40,4 +43,36 @@ test "a stray quote is refused with its reason, and a quote within a cell is fin
     and all_rows(tab) == ["1 Jun 2023, 01:00 | 4 h | 0.8 mm | 0.8 mm | E"]
   tab.click("Outages and resets")
   expect tab.is_visible("The logger never failed.")
+}
+
+fn expect_refusal(text: Str, words: Str) {
+  expect alerts(open_log(text, name: "a.csv")) == ["a.csv wasn’t opened. {words}"]
+}
+
+test "a refusal says what's wrong with a line's cells" {
+  thirty = "x".repeat(30)
+  for (cells, words) in [
+    ("90,10,15", "Line 2, column sunlight: the line has 4 cells, and the header has 6."),
+    ("90,10,15,0,0,0", "Line 2: the line has 7 cells, and the header has 6."),
+    (",3,15,0,0", "Line 2, column direction: it may only be empty in a calm, under 3 km/h."),
+    ("90,10,,0,0", "Line 2, column temperature: an empty cell isn’t a number from -90 to 90 °C."),
+    (
+      "90,10,{thirty}x,0,0",
+      "Line 2, column temperature: “{thirty}…” isn’t a number from -90 to 90 °C.",
+    ),
+  ] {
+    expect_refusal(log_of([line_at(9, cells)]), words)
+  }
+}
+
+test "a refusal says that a column is named twice, or that a log is too long" {
+  good = line_at(9, "90,10,15,0,0")
+  expect_refusal(
+    log_of(["{good},10"], columns: "{header},speed"),
+    "Line 1, column speed: the header names it twice.",
+  )
+  expect_refusal(
+    log_of([good, "2033-01-01 00:00,90,10,15,0,0"]),
+    "Line 3, column time: a log has to lie within 10 calendar years, and this one began in 2023.",
+  )
 }

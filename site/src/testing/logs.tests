@@ -72,6 +72,11 @@ pub const gap_log = """
   2023-06-21 00:00,90,10,15,0,250
   """
 
+// Two hours in which the counter rises by three tips.
+pub fn two_hour_log(first_counter: Int) -> Text {
+  log_of([line_at(9, "90,10,15,0,{first_counter}"), line_at(10, "90,10,15,0,{first_counter + 3}")])
+}
+
 // The New Year log with its columns reversed, a note, CRLF and a byte order mark.
 pub fn awkward_new_year_log() -> Text {
   var text = "\u{feff}"

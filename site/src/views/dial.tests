@@ -105,6 +105,26 @@ test "the keys make, turn, stretch and clear an arc" {
   expect choices(tab) == ["calm only", "all day", "all year"]
 }
 
+test "a run of keys is one step for Back" {
+  tab = open_tab("/?wind=all&hours=6-8")
+  for key in ["right", "right", "up"] { tab.press_in("The hour dial", key) }
+  expect choices(tab)[1] == "08:00 to 12:00"
+  tab.back()
+  expect choices(tab)[1] == "06:00 to 09:00"
+}
+
+test "Delete and Backspace clear an arc" {
+  tab = open_tab("/?wind=all&hours=6-8")
+  tab.press_in("The hour dial", each("delete", "backspace"))
+  expect choices(tab)[1] == "all day"
+}
+
+test "a drag inside an arc of the whole circle starts a new arc" {
+  tab = open_tab("/?wind=all&hours=0-23")
+  sweep(tab, "hour", [100.0, 130.0])
+  expect choices(tab)[1] == "06:00 to 09:00"
+}
+
 test "the needles average across north, midnight and New Year" {
   (tab, hours) = (open_cleared(), plain_hours())
   tab.click("Wind")

@@ -237,6 +237,21 @@ test "a table returns to its first page just when its rows are new, and keeps it
   expect page_shown(tab) == "1" and tab.texts(sorted_by) == ["Lasted"]
 }
 
+test "a table loses its sorting and its page when another is looked at" {
+  tab = open_tab("/?record=1&wind=all")
+  tab.click("Began")
+  tab.click("Page 2")
+  tab.click("Page 3")
+  expect page_shown(tab) == "3" and tab.texts(css(".logbook th[aria-sort=ascending]")) == ["Began"]
+
+  tab.click("Outages and resets")
+  expect page_shown(tab) == "1"
+  tab.click("Storms")
+  expect tab.texts(css(".logbook th[aria-sort=descending]")) == ["Rain"]
+  expect (page_shown(tab), cells(tab, 1)[0], cells(tab, 3)[0])
+    == ("1", "10 Mar 2024, 10:00", "41.8 mm")
+}
+
 test "a storm has a badge for a reset in an hour that had no rain" {
   tab = open_tab("/?record=18&wind=all&season=29-29")
   resets = plain_hours(seed: 18).filter(hour => hour.was_reset and hour.tips == 0)

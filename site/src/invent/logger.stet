@@ -1,6 +1,7 @@
 // Invents the station's log: the garden's weather, as a cheap and unreliable logger records it.
 import random { Rng }
-import ../rules/readings { Airfield, Entry, calm_below }
+import ../rules/entries { Airfield, Entry }
+import ../rules/readings { calm_below }
 import ./garden
 import ./weather { Weather }
 

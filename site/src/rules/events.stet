@@ -2,8 +2,10 @@
 // calendar.
 import fields { Fields }
 import ./average { Angle }
+import ./counter { CounterStart, falls_in, tips_after_first_line }
+import ./entries { Entry }
 import ./petals
-import ./readings { CounterStart, Entry, Reading, falls_in, read_hours, tips_after_first_line }
+import ./readings { Reading, read_hours }
 import ./selection { Selection }
 import ./spans { Span, outage_before, readings_in, spans_where }
 import ./storms { Storm, find_storms }

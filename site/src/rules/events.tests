@@ -1,5 +1,6 @@
 import ./dials { Dial }
-import ./readings { Airfield, Entry, counted, read_log }
+import ./entries { Airfield, Entry }
+import ./readings { counted, read_log }
 import ./storms { find_storms }
 
 // A storm whose wind swings right round, one that's reset, and one that falls in an outage.

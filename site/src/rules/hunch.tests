@@ -1,4 +1,5 @@
-import ./readings { Entry, read_log }
+import ./entries { Entry }
+import ./readings { read_log }
 
 fn verdict_for(east_wet: Int, east_hours: Int, other_wet: Int, other_hours: Int) -> Verdict {
   east = Chance { wet: east_wet, hours: east_hours }

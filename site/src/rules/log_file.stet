@@ -2,7 +2,8 @@
 import csv
 import ./calendar { Time, date_at }
 import ./cells
-import ./readings { Airfield, Entry, calm_below }
+import ./entries { Airfield, Entry }
+import ./readings { calm_below }
 
 // A log that's been thinned, with its file's name.
 pub data NamedLog { name: Text, entries: List<Entry> }

@@ -1,5 +1,7 @@
 import ../invent/logger
-import ../testing/logs { airfield_header, awkward_new_year_log, header, new_year_log, spoilt_logs, with_notes }
+import ../testing/logs {
+  airfield_header, awkward_new_year_log, header, new_year_log, spoilt_logs, with_notes,
+}
 import ./average { Angle }
 import ./readings { read_hours, read_log }
 import ./thinning { thin }

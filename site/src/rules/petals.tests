@@ -1,4 +1,5 @@
-import ./readings { Airfield, Entry, read_log }
+import ./entries { Airfield, Entry }
+import ./readings { read_log }
 
 fn blowing(speed: Size) -> Airfield { Airfield { speed } }
 

@@ -1,32 +1,14 @@
-// What the station logs, and what can fairly be read from it.
+// What can fairly be read from the station's log.
 import ./average { Angle }
-import ./calendar { Hour, Minute, Time }
+import ./calendar { Hour }
+import ./counter { CounterStart, counter_before, falls_in, tips_after_first_line, tips_between }
+import ./entries { Airfield, Entry }
 
 // The vane needs this many km/h to turn. In less, it points wherever it was left.
 pub const calm_below = 3
 
 // Sunlight of this many W/m² warms the thermometer's shield, unless there's wind to cool it.
 pub const sunny_from = 400
-
-// The airfield down the road is in the open, so it shows what the garden does to the readings.
-pub data Airfield { speed: Size = 0, temperature: Int = 0 }
-
-// One line of the log, which belongs to the hour that it's in. The hours of an outage have no line.
-pub data Entry {
-  hour: Hour,
-  minute: Minute = 0,
-  vane: Angle = 0,
-  speed: Size = 0,       // In km/h.
-  temperature: Int = 0,  // In tenths of a degree.
-  sunlight: Size = 0,    // In W/m².
-  counter: Size = 0,     // The rain bucket's tips since the counter was last at zero.
-  airfield: Airfield? = none,
-}
-
-pub fn Entry.time(self) -> Time { @hour * 60 + @minute }
-
-// An invented station's counter is at zero when its log begins, and a real one is already running.
-pub type CounterStart = at_zero | running
 
 pub type Reading {
   pub readonly hour: Hour,
@@ -77,31 +59,6 @@ pub fn Reading.timed_tips(self) -> Size? {
   if @missed == 0 and @has_baseline { @tips } else { none }
 }
 
-// A counter that has fallen must have been reset, so all that it now shows is new.
-pub fn tips_between(before: Size, after: Size) -> Int {
-  claim result >= 0
-  claim result == if after >= before { after - before } else { after }
-
-  if after < before { after } else { after - before }
-}
-
-// Wherever in the hour a reset comes, no rain is counted that didn't fall.
-pub proof fn a_reset_invents_no_rain(
-  counter: Size,
-  tips_before_reset: Size,
-  tips_after_reset: Size,
-) {
-  claim 0 <= tips_between(counter, tips_after_reset) <= tips_before_reset + tips_after_reset
-}
-
-// A running counter's tips are counted from what its first line shows.
-spec fn counter_before(log: [Entry], start: CounterStart, at: Int) -> Size {
-  require 0 <= at <= log.size
-
-  if at > 0 { return log[at - 1].counter }
-  if start == :running and log.size > 0 { log[0].counter } else { 0 }
-}
-
 // The hour of the line before. A record begins with its first line, so no outage comes before that.
 spec fn hour_before(log: [Entry], at: Int) -> Int {
   require 0 <= at < log.size
@@ -117,15 +74,6 @@ spec fn is_as_logged(reading: Reading, entry: Entry) -> Bool {
     and reading.sunlight == entry.sunlight
     and reading.counter == entry.counter
     and reading.airfield == entry.airfield
-}
-
-// Each later line records its counter's rise, or all that it shows after a fall.
-pub spec fn tips_after_first_line(log: [Entry]) -> Int {
-  range_list(0, log.size).sum(at => {
-    if not (1 <= at < log.size) { return 0 }
-    rise = log[at].counter - log[at - 1].counter
-    if rise >= 0 { rise } else { log[at].counter }
-  })
 }
 
 // Gives a reading for each line of a log that's in order of time.
@@ -168,12 +116,6 @@ pub fn read_log(log: [Entry], start: CounterStart = :at_zero) -> List<Reading> {
   }
 
   readings
-}
-
-pub spec fn falls_in(log: [Entry], hour: Hour) -> Bool {
-  any at in 1..log.size {
-    log[at].hour == hour and log[at].counter < log[at - 1].counter
-  }
 }
 
 // Gives a reading for each hour that has a line.

@@ -1,4 +1,5 @@
-import ./readings { Entry, read_log }
+import ./entries { Entry }
+import ./readings { read_log }
 
 // A reading at this hour of the calendar, which begins on 1 January 2000.
 fn reading_at(hour: Size, vane: Int = 0, speed: Size = 10) -> Reading {

@@ -1,4 +1,5 @@
-import ./readings { Entry, counted, read_log }
+import ./entries { Entry }
+import ./readings { counted, read_log }
 
 fn totals(counters: [(Size, Size)]) -> List<Int> {
   find_storms(counted(counters)).map(storm => storm.tips)

@@ -1,4 +1,5 @@
-import ./readings { Airfield, Entry, read_log }
+import ./entries { Airfield, Entry }
+import ./readings { read_log }
 
 test "a split keeps the selected hours, the rest and the outages' rain apart" {
   readings = read_log([

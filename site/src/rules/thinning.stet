@@ -1,5 +1,6 @@
 // Which lines are kept from a log that has several an hour.
-import ./readings { Entry, tips_after_first_line, tips_between }
+import ./counter { tips_after_first_line, tips_between }
+import ./entries { Entry }
 
 // What a spreadsheet would keep: each hour's last line, timed at the hour's start.
 spec fn last_lines(lines: [Entry]) -> [Entry] {

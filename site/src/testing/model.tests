@@ -2,8 +2,8 @@
 // out from the raw log, and takes nothing from the rules but the names of types.
 import time { Date }
 import ../invent/logger
+import ../rules/entries { Airfield, Entry }
 import ../rules/lens { Lens }
-import ../rules/readings { Airfield, Entry }
 
 // `since` is the first hour after the line before, which is this one unless there was an outage.
 pub data PlainHour {

@@ -1,11 +1,12 @@
+import ../testing/logs { counted }
 import ./dials { Dial }
 import ./entries { Airfield, Entry }
-import ./readings { counted, read_log }
+import ./readings { read_hours }
 import ./storms { find_storms }
 
 // A storm whose wind swings right round, one that's reset, and one that falls in an outage.
 fn listed(selection: Selection) -> List<StormEvent> {
-  readings = read_log([
+  readings = read_hours([
     Entry { hour: 0, vane: 90, speed: 9, counter: 4 },
     Entry { hour: 1, vane: 270, speed: 9, counter: 8 },
     Entry { hour: 19, counter: 8 },
@@ -68,7 +69,7 @@ test "a selection never changes where a storm came from" {
 
 // A storm that has this many tips with an east wind, then in a calm, and then in an outage.
 fn wind_of_storm(easterly: Size, calm: Size, unseen: Size) -> Angle? {
-  readings = read_log([
+  readings = read_hours([
     Entry { hour: 0, vane: 90, speed: 9, counter: easterly },
     Entry { hour: 1, vane: 90, speed: 2, counter: easterly + calm },
     Entry { hour: 5, vane: 90, speed: 9, counter: easterly + calm + unseen },
@@ -85,7 +86,7 @@ test wind_of_storm {
 }
 
 test "a hot spell lasts while it's both calm and sunny" {
-  readings = read_log([
+  readings = read_hours([
     Entry { hour: 10, sunlight: 500, temperature: 240, airfield: Airfield { temperature: 210 } },
     Entry { hour: 11, sunlight: 500, temperature: 250, airfield: Airfield { temperature: 230 } },
     Entry { hour: 12, sunlight: 500, temperature: 260, speed: 3 },
@@ -105,7 +106,7 @@ test "each outage and reset is one fault" {
 
 test "a running counter's first line is no storm, no fault and no part of a chance of rain" {
   readings =
-    read_log([Entry { hour: 50, counter: 7 }, Entry { hour: 51, counter: 7 }], start: :running)
+    read_hours([Entry { hour: 50, counter: 7 }, Entry { hour: 51, counter: 7 }], start: :running)
   expect find_storms(readings).is_empty() and faults(readings).is_empty()
   expect petals.total(readings, Selection {}, :chance).base == 1
   expect readings.filter_map(spans.unknown_rain) == [Span { first: 50, hours: 1 }]

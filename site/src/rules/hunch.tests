@@ -1,5 +1,5 @@
 import ./entries { Entry }
-import ./readings { read_log }
+import ./readings { read_hours }
 
 fn verdict_for(east_wet: Int, east_hours: Int, other_wet: Int, other_hours: Int) -> Verdict {
   east = Chance { wet: east_wet, hours: east_hours }
@@ -34,7 +34,7 @@ test verdict_on_storms {
 // The first storm swings from east to west and back. The second falls in a calm and an outage,
 // and has an east wind only in a lull and once the outage is over.
 fn storms_by_side(selection: Selection) -> (Int, Int) {
-  readings = read_log([
+  readings = read_hours([
     Entry { hour: 0, vane: 45, speed: 9, counter: 1 },
     Entry { hour: 1, vane: 135, speed: 9, counter: 2 },
     Entry { hour: 2, vane: 134, speed: 9, counter: 3 },

@@ -3,7 +3,7 @@ import ../testing/logs {
   airfield_header, awkward_new_year_log, header, new_year_log, spoilt_logs, with_notes,
 }
 import ./average { Angle }
-import ./readings { read_hours, read_log }
+import ./readings { read_hours }
 import ./thinning { thin }
 
 fn mistake_in(text: Str) -> Mistake? {
@@ -147,7 +147,7 @@ test "a damaged file is refused, or else gives a log that can be read" (
     return
   }
 
-  expect read_log(log, start: :running).size == log.size
+  expect read_hours(log, start: :running).size == Set.of(log.map(entry => entry.hour)).size
 }
 
 type Speed = Int where 0 <= it <= 500
@@ -176,7 +176,7 @@ test "any log is the same once it's been saved and opened, but for a calm's vane
   opened = read(write(log))
   expect opened
     == log.map(entry => Entry { ..entry, vane: if entry.speed < 3 { 0 } else { entry.vane } })
-  expect read_log(opened, start: :running) == read_log(log, start: :running)
+  expect read_hours(opened, start: :running) == read_hours(log, start: :running)
 }
 
 test "a log with several lines an hour has the same readings once it's been saved and opened" (
@@ -197,7 +197,7 @@ test "a log with several lines an hour has the same readings once it's been save
 test "an invented record loses only its first hour's rain when it's saved and opened" {
   (seed, lost) = each((1, 0), (25, 3))
   log = logger.invent_log(seed)
-  (shown, opened) = (read_log(log), read_log(read(write(log)), start: :running))
+  (shown, opened) = (read_hours(log), read_hours(read(write(log)), start: :running))
   expect opened[1..] == shown[1..] and (shown[0].tips, opened[0].tips) == (lost, 0)
   expect (opened[0] == shown[0]) == (lost == 0)
 }

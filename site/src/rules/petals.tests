@@ -1,11 +1,11 @@
 import ./entries { Airfield, Entry }
-import ./readings { read_log }
+import ./readings { read_hours }
 
 fn blowing(speed: Size) -> Airfield { Airfield { speed } }
 
 // The first hours of 2000. There's an outage at 04:00 and 05:00, and a reset at 07:00.
 fn sample_readings() -> List<Reading> {
-  read_log([
+  read_hours([
     Entry { hour: 0, vane: 358, speed: 10, counter: 2, airfield: blowing(20) },
     Entry { hour: 1, vane: 2, speed: 12, counter: 7, airfield: blowing(20), temperature: 9 },
     Entry { hour: 2, vane: 2, speed: 0, counter: 8, airfield: blowing(2), temperature: 30 },
@@ -57,14 +57,14 @@ test "the needle leaves out calms, and gives up when the rain comes from both si
 
 test "the needles average across midnight and New Year" {
   new_year = 366 * 24
-  readings = read_log([Entry { hour: new_year - 25 }, Entry { hour: new_year + 25 }])
+  readings = read_hours([Entry { hour: new_year - 25 }, Entry { hour: new_year + 25 }])
   expect needle(readings, Selection {}, :hour, :wind).angle() == 0
   expect needle(readings, Selection {}, :season, :wind).angle() == 0
 }
 
 test "with no airfield, a warm and windy hour counts for nothing on Shelter or False heat" {
   lens = each(Lens.shelter, :heat)
-  readings = read_log([Entry { hour: 0, speed: 20, temperature: 250 }])
+  readings = read_hours([Entry { hour: 0, speed: 20, temperature: 250 }])
   expect total(readings, Selection {}, lens) == Petal {}
   expect needle(readings, Selection {}, :direction, lens).weight == 0
 }

@@ -1,7 +1,4 @@
-// Reads a log that has these hours and counter values.
-pub fn counted(counters: [(Size, Size)]) -> List<Reading> {
-  read_log(counters.map(((hour, counter)) => Entry { hour, counter }))
-}
+import ../testing/logs { counted }
 
 test "rain is the rise in the counter" {
   expect counted([(0, 2), (1, 2), (2, 7)]).map(reading => reading.tips) == [2, 0, 5]
@@ -22,12 +19,12 @@ test "rain in an outage is kept, but isn't given to the hour when the station ca
 
 test "the vane is ignored in a calm" {
   readings =
-    read_log([Entry { hour: 0, vane: 90, speed: 2 }, Entry { hour: 1, vane: 90, speed: 3 }])
+    read_hours([Entry { hour: 0, vane: 90, speed: 2 }, Entry { hour: 1, vane: 90, speed: 3 }])
   expect readings.map(reading => reading.direction) == [none, some(90)]
 }
 
 fn is_suspect_at(speed: Size, sunlight: Size) -> Bool {
-  read_log([Entry { hour: 0, speed, sunlight }])[0].is_suspect()
+  read_hours([Entry { hour: 0, speed, sunlight }])[0].is_suspect()
 }
 
 test is_suspect_at {
@@ -37,12 +34,12 @@ test is_suspect_at {
   0, 0   => false
 }
 
-test "an empty log has no readings" { expect read_log([]).is_empty() }
+test "an empty log has no readings" { expect read_hours([]).is_empty() }
 
 // The rain of two hours, from a counter that was already running.
 fn running_tips(first: Size, second: Size) -> List<Size?> {
   log = [Entry { hour: 50, counter: first }, Entry { hour: 51, counter: second }]
-  read_log(log, start: :running).map(reading => reading.timed_tips())
+  read_hours(log, start: :running).map(reading => reading.timed_tips())
 }
 
 test running_tips {

@@ -1,9 +1,9 @@
 import ./entries { Entry }
-import ./readings { read_log }
+import ./readings { read_hours }
 
 // A reading at this hour of the calendar, which begins on 1 January 2000.
 fn reading_at(hour: Size, vane: Int = 0, speed: Size = 10) -> Reading {
-  read_log([Entry { hour, vane, speed }])[0]
+  read_hours([Entry { hour, vane, speed }])[0]
 }
 
 test "an arc over north has the bearings on both sides of it" {

@@ -1,4 +1,4 @@
-import ./readings { counted }
+import ../testing/logs { counted }
 
 fn span(first: Int, hours: Int) -> Span { Span { first, hours } }
 

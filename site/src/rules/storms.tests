@@ -1,5 +1,6 @@
+import ../testing/logs { counted }
 import ./entries { Entry }
-import ./readings { counted, read_log }
+import ./readings { read_hours }
 
 fn totals(counters: [(Size, Size)]) -> List<Int> {
   find_storms(counted(counters)).map(storm => storm.tips)
@@ -13,7 +14,7 @@ fn hourly(tips: [Size]) -> List<Reading> {
     log.push(Entry { hour, counter })
   }
 
-  read_log(log)
+  read_hours(log)
 }
 
 test "five dry hours are a lull, and six end the storm" {

@@ -1,8 +1,8 @@
 import ./entries { Airfield, Entry }
-import ./readings { read_log }
+import ./readings { read_hours }
 
 test "a split keeps the selected hours, the rest and the outages' rain apart" {
-  readings = read_log([
+  readings = read_hours([
     Entry { hour: 0, speed: 0, counter: 2, temperature: 100 },
     Entry { hour: 1, speed: 9, counter: 7, temperature: 110 },
     Entry { hour: 2, speed: 1, counter: 7, temperature: 120 },

@@ -1,6 +1,8 @@
 // Sample logs, and how tests write others. Nothing here uses the page's own way to write a file.
 import time { Date }
+import ../rules/entries { Entry }
 import ../rules/log_file { Column }
+import ../rules/readings { Reading, read_hours }
 
 pub const header = "time,direction,speed,temperature,sunlight,counter"
 pub const airfield_header = "{header},airfield_speed,airfield_temperature"
@@ -29,6 +31,11 @@ pub fn regular_log(
   })
 
   log_of(lines, columns: columns)
+}
+
+// Reads a log that has these hours and counter values.
+pub fn counted(counters: [(Size, Size)]) -> List<Reading> {
+  read_hours(counters.map(((hour, counter)) => Entry { hour, counter }))
 }
 
 // Eight hours over New Year, with a running counter, a reset, two outages and two calms.

@@ -36,7 +36,7 @@ spec fn tips_selected(storm: Storm, readings: [Reading], selection: Selection) -
 
 // Whether the vane saw most of a storm's rain, which it can't do in a calm or an outage.
 spec fn is_mostly_seen(during: [Reading]) -> Bool {
-  seen = during.sum(hour => if hour.speed >= 3 and hour.missed == 0 { hour.tips } else { 0 })
+  seen = during.sum(hour => if hour.speed >= 3 and hour.rain == :timed { hour.tips } else { 0 })
   2 * seen > during.sum(hour => hour.tips)
 }
 
@@ -85,7 +85,7 @@ fn storm_event(readings: [Reading], storm: Storm, selection: Selection) -> Storm
       0
     }),
     wind: wind_of(during),
-    has_outage: during.any(reading => reading.missed > 0),
+    has_outage: during.any(reading => reading.follows_outage()),
     has_reset: during.any(reading => reading.was_reset),
   }
 }
@@ -229,7 +229,7 @@ pub fn faults(readings: [Reading]) -> List<Fault> { readings.filter_map(fault_be
 
 fn fault_before(reading: Reading) -> Fault? {
   claim (result is none) == (reading.missed == 0 and not reading.was_reset)
-  claim reading.has_baseline or result is none
+  claim if reading.rain == :uncounted { result is none }
 
   if outage_before(reading) is some(Span { first, hours }) {
     kind: FaultKind = if reading.was_reset { :outage_and_reset } else { :outage }

@@ -36,7 +36,7 @@ pub data Evidence { east: Chance, others: Chance, east_storms: Int, other_storms
 // with one of the others.
 spec fn is_wet_on_side(reading: Reading, selection: Selection, is_east: Bool) -> Bool {
   from = reading.direction else return false
-  reading.missed == 0
+  reading.rain == :timed
     and reading.tips > 0
     and selection.without(:direction).has(reading)
     and (45 <= from < 135) == is_east
@@ -78,9 +78,8 @@ pub fn weigh(readings: [Reading], storms: [Storm], selection: Selection) -> Evid
 // How many storms have a wet hour that's selected.
 fn count_storms(readings: [Reading], storms: [Storm], selection: Selection) -> Int {
   storms.count(storm => {
-    readings[storm.first..storm.last + 1].any(reading => {
-      reading.timed_tips() is some(tips) and tips > 0 and selection.has(reading)
-    })
+    during = readings[storm.first..storm.last + 1]
+    during.any(reading => reading.is_known_wet() and selection.has(reading))
   })
 }
 

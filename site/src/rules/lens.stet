@@ -30,11 +30,10 @@ pub fn Lens.hours_needed(self) -> Int {
   }
 }
 
-// Whether a reading tells a tab anything. Just after an outage, or with no baseline, the hour's
-// own rain is unknown.
+// Whether a reading tells a tab anything.
 pub spec fn Lens.can_measure(self, reading: Reading) -> Bool {
   match self {
-    :chance | :rainfall => reading.missed == 0 and reading.has_baseline
+    :chance | :rainfall => reading.rain == :timed
     :wind => true
     :shelter | :heat => reading.airfield is not none
   }
@@ -43,8 +42,8 @@ pub spec fn Lens.can_measure(self, reading: Reading) -> Bool {
 // What a reading counts for on each tab.
 pub spec fn Lens.amount_in(self, reading: Reading) -> Size {
   match self {
-    :chance => if reading.missed == 0 and reading.tips > 0 { 1 } else { 0 }
-    :rainfall => if reading.missed == 0 { reading.tips } else { 0 }
+    :chance => if reading.rain == :timed and reading.tips > 0 { 1 } else { 0 }
+    :rainfall => if reading.rain == :timed { reading.tips } else { 0 }
     :wind => 1
     :shelter => if reading.airfield is none { 0 } else { reading.speed }
     :heat => {
@@ -57,7 +56,7 @@ pub spec fn Lens.amount_in(self, reading: Reading) -> Size {
 // What that's a share of.
 pub spec fn Lens.base_in(self, reading: Reading) -> Size {
   match self {
-    :chance => if reading.missed == 0 and reading.has_baseline { 1 } else { 0 }
+    :chance => if reading.rain == :timed { 1 } else { 0 }
     :rainfall | :wind => 0
     :shelter => reading.airfield?.speed else 0
     :heat => if reading.airfield is none { 0 } else { 1 }
@@ -68,18 +67,14 @@ pub fn Lens.sample(self, reading: Reading) -> Sample {
   claim result.amount == @amount_in(reading) and result.base == @base_in(reading)
   claim result.hours == if @can_measure(reading) { 1 } else { 0 }
 
-  // Rain from an outage is never credited to the wind or the hour that came after it.
-  claim if reading.missed > 0 and self is :chance | :rainfall {
-    result == Sample { amount: 0, hours: 0 }
-  }
-
-  // What a log lacks counts for nothing, not even as an hour of no rain or of no difference.
+  // What a log lacks counts for nothing, not even as an hour of no rain or of no difference. So
+  // rain from an outage is never credited to the wind or the hour that came after it.
   claim if not @can_measure(reading) { result == Sample { amount: 0, base: 0, hours: 0 } }
 
   match self {
     :chance => {
       tips = reading.timed_tips() else return unmeasured
-      Sample { amount: min(tips, 1), base: 1, band: rain_band(tips) }
+      Sample { amount: if reading.is_known_wet() { 1 } else { 0 }, base: 1, band: rain_band(tips) }
     }
     :rainfall => {
       tips = reading.timed_tips() else return unmeasured

@@ -28,7 +28,8 @@ spec fn is_as_logged(reading: Reading, entry: Entry) -> Bool {
 spec fn has_rain_of(reading: Reading, steps: [Step]) -> Bool {
   reading.tips == steps.sum(step => if step.hour == reading.hour { step.tips } else { 0 })
     and reading.was_reset == steps.any(step => step.hour == reading.hour and step.was_reset)
-    and reading.has_baseline == steps.any(step => step.hour == reading.hour and step.has_baseline)
+    and (reading.rain != :uncounted)
+      == steps.any(step => step.hour == reading.hour and step.has_baseline)
 }
 
 // Gives a reading for each hour that has a line, from a log that's in order of time.
@@ -77,7 +78,7 @@ pub fn read_hours(log: [Entry], start: CounterStart = :at_zero) -> List<Reading>
     if steps_of(log, start) returns steps {
       result.size == log.size and every at, reading in result {
         is_as_logged(reading, log[at])
-          and (reading.tips, reading.was_reset, reading.has_baseline)
+          and (reading.tips, reading.was_reset, reading.rain != :uncounted)
             == (steps[at].tips, steps[at].was_reset, steps[at].has_baseline)
       }
     }
@@ -123,17 +124,24 @@ fn Reading.of_line(entry: Entry, step: Step, next_hour: Size) -> Reading {
     or (entry.hour == next_hour and step.tips == 0 and not step.was_reset)
   require entry.hour >= next_hour
 
+  missed = entry.hour - next_hour
   Reading {
     hour: entry.hour,
-    missed: entry.hour - next_hour,
+    missed,
     direction: if entry.speed < calm_below { none } else { entry.vane },
     speed: entry.speed,
     temperature: entry.temperature,
     sunlight: entry.sunlight,
     counter: entry.counter,
     tips: step.tips,
+    rain: if not step.has_baseline {
+      :uncounted
+    } else if missed > 0 {
+      :from_outage
+    } else {
+      :timed
+    },
     was_reset: step.was_reset,
-    has_baseline: step.has_baseline,
     airfield: entry.airfield,
   }
 }
@@ -143,5 +151,5 @@ fn Reading.with_later_line(self, entry: Entry, step: Step) -> Reading {
   proved require entry.hour == @hour and step.has_baseline
 
   both = Step { ..step, tips: @tips + step.tips, was_reset: @was_reset or step.was_reset }
-  Reading.of_line(entry, both, @hour - @missed)
+  Reading.of_line(entry, both, @earliest_hour())
 }

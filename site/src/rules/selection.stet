@@ -120,7 +120,7 @@ fn Selection.has_time(self, hour: Hour) -> Bool {
 // Whether a reading's rain is selected, in whichever hour since the reading before it fell, and
 // whatever the wind was doing while nothing was logged.
 pub spec fn Selection.is_sure_of_rain(self, reading: Reading) -> Bool {
-  if reading.missed == 0 { return @has(reading) }
+  if reading.rain != :from_outage { return @has(reading) }
   @wind == :any_wind and every hour: Hour {
     if reading.hour - reading.missed <= hour <= reading.hour {
       is_hour_wanted(@hours, hour) and is_date_wanted(@season, hour)
@@ -132,9 +132,9 @@ pub fn Selection.has_rain_of(self, reading: Reading) -> Bool {
   claim result == @is_sure_of_rain(reading)
   claim if @leaves_nothing_out() { result }
 
-  if reading.missed == 0 { return @has(reading) }
+  if not reading.follows_outage() { return @has(reading) }
   if @wind != :any_wind { return false }
-  for hour in reading.hour - reading.missed..=reading.hour {
+  for hour in reading.earliest_hour()..=reading.hour {
     if not @has_time(hour) { return false }
   }
 

@@ -50,21 +50,20 @@ pub fn spans_where(readings: [Reading], is_wanted: fn(Reading) -> Bool) -> List<
 
 // The outage that ended with this reading.
 pub fn outage_before(reading: Reading) -> Span? {
-  if reading.missed == 0 { return none }
-  Span { first: reading.hour - reading.missed, hours: reading.missed }
+  if not reading.follows_outage() { return none }
+  Span { first: reading.earliest_hour(), hours: reading.missed }
 }
 
-// The hours in which a reading's tips may have fallen, if it ends an outage. Its own hour's rain is
-// as unknown as theirs, so that's one more than the outage's length. With no baseline, it's just
-// the reading's own hour.
+// The hours whose rain is unknown, if this reading's isn't timed. They are those of any outage
+// before it, and its own.
 pub fn unknown_rain(reading: Reading) -> Span? {
-  claim (result is none) == (reading.missed == 0 and reading.has_baseline)
+  claim (result is none) == (reading.rain == :timed)
   claim if result is some(span) {
     span.first == reading.hour - reading.missed and span.end() == reading.hour + 1
   }
 
-  if reading.timed_tips() is not none { return none }
-  Span { first: reading.hour - reading.missed, hours: reading.missed + 1 }
+  if reading.rain == :timed { return none }
+  Span { first: reading.earliest_hour(), hours: reading.missed + 1 }
 }
 
 pub fn readings_in(readings: [Reading], span: Span) -> [Reading] {

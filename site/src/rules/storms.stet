@@ -7,12 +7,9 @@ pub const dry_gap = 6
 // `first` and `last` are the positions of the storm's first and last wet readings.
 pub data Storm { first: Size, last: Size, tips: Int }
 
-// The first hour in which a reading's rain could have fallen. Rain that turns up after an outage
-// is taken to span all of it.
-fn earliest_hour(reading: Reading) -> Int { reading.hour - reading.missed }
-
+// Rain that turns up after an outage is taken to span all of it.
 fn are_apart(earlier: Reading, later: Reading) -> Bool {
-  earliest_hour(later) - earlier.hour > dry_gap
+  later.earliest_hour() - earlier.hour > dry_gap
 }
 
 // A storm begins and ends with rain, and its total is all the tips from one end to the other.
@@ -71,7 +68,7 @@ pub fn find_storms(readings: [Reading]) -> List<Storm> {
   storms
 }
 
-pub fn Storm.first_hour(self, readings: [Reading]) -> Int { earliest_hour(readings[@first]) }
+pub fn Storm.first_hour(self, readings: [Reading]) -> Int { readings[@first].earliest_hour() }
 
 // How long it lasted, with any lulls.
 pub fn Storm.hours(self, readings: [Reading]) -> Int {

@@ -3,12 +3,12 @@ import ./lens { fewest_hours }
 import ./readings { Reading }
 import ./selection { Selection }
 
-// Everything here is a count or a sum. `gauged_hours` are those whose own rain is known. The
-// sums that need an airfield are none until a reading adds to them.
+// Everything here is a count or a sum. `timed_hours` are those whose own rain is known, and
+// `tips` is their rain. The sums that need an airfield are none until a reading adds to them.
 pub data Summary {
   hours: Int = 0,
   calm_hours: Int = 0,
-  gauged_hours: Int = 0,
+  timed_hours: Int = 0,
   wet_hours: Int = 0,
   tips: Int = 0,
   speed: Int = 0,
@@ -26,11 +26,11 @@ fn Summary.add(edit self, reading: Reading) {
   @temperature += reading.temperature
   if reading.is_calm() { @calm_hours += 1 }
   if reading.timed_tips() is some(tips) {
-    @gauged_hours += 1
-    @wet_hours += min(tips, 1)
+    @timed_hours += 1
     @tips += tips
   }
 
+  if reading.is_known_wet() { @wet_hours += 1 }
   if reading.is_suspect() {
     @suspect_hours += 1
     @suspect_temperature += reading.temperature
@@ -45,20 +45,18 @@ pub fn split(readings: [Reading], selection: Selection) -> Split {
   claim result.selected.hours == readings.count(reading => selection.has(reading))
   claim result.selected.hours + result.rest.hours == readings.size
   claim result.selected.tips
-    == readings.sum(reading => if selection.has(reading) and reading.missed == 0 {
+    == readings.sum(reading => if selection.has(reading) and reading.rain == :timed {
       reading.tips
     } else {
       0
     })
 
-  claim result.selected.gauged_hours == readings.count(
-    reading => selection.has(reading) and reading.missed == 0 and reading.has_baseline
-  )
-  claim result.rest.gauged_hours == readings.count(
-    reading => not selection.has(reading) and reading.missed == 0 and reading.has_baseline
-  )
+  claim result.selected.timed_hours
+    == readings.count(reading => selection.has(reading) and reading.rain == :timed)
+  claim result.rest.timed_hours
+    == readings.count(reading => not selection.has(reading) and reading.rain == :timed)
   claim result.outage_tips
-    == readings.sum(reading => if reading.missed > 0 { reading.tips } else { 0 })
+    == readings.sum(reading => if reading.rain == :from_outage { reading.tips } else { 0 })
   claim result.selected.suspect_hours == readings.count(
     reading => selection.has(reading) and reading.speed < 3 and reading.sunlight >= 400
   )
@@ -75,7 +73,7 @@ pub fn split(readings: [Reading], selection: Selection) -> Split {
   var parts = Split {}
   for reading in readings {
     if selection.has(reading) { parts.selected.add(reading) } else { parts.rest.add(reading) }
-    if reading.missed > 0 { parts.outage_tips += reading.tips }
+    parts.outage_tips += reading.outage_tips()
   }
 
   parts
@@ -97,9 +95,9 @@ pub fn percent(part: Int, whole: Int, hours: Int) -> Int? {
 }
 
 pub fn Summary.wet_percent(self) -> Int? {
-  claim (result is none) == (@gauged_hours < 10)
+  claim (result is none) == (@timed_hours < 10)
 
-  percent(@wet_hours, @gauged_hours, @gauged_hours)
+  percent(@wet_hours, @timed_hours, @timed_hours)
 }
 
 // The garden's wind as a share of the airfield's, which a log has in every hour or in none.

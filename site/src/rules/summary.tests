@@ -17,7 +17,7 @@ test "a split keeps the selected hours, the rest and the outages' rain apart" {
   ])
   Split { selected: calm, rest, outage_tips } = split(readings, Selection { wind: :calm })
   expect (calm.tips, rest.tips, outage_tips) == (2, 5, 30)
-  expect (calm.hours, calm.calm_hours, calm.wet_hours, calm.gauged_hours) == (3, 3, 1, 2)
+  expect (calm.hours, calm.calm_hours, calm.wet_hours, calm.timed_hours) == (3, 3, 1, 2)
   expect (calm.suspect_hours, calm.suspect_excess) == (1, some(30))
   expect (mean(calm.temperature, calm.hours), calm.trusted_temperature()) == (some(160), some(110))
 }

@@ -19,7 +19,7 @@ fn account(current: Focus) -> Text {
   during = readings_in(station.readings, current.span)
   if during.is_empty() { return "Nothing was logged, since the station was out." }
   tips = during.sum(reading => reading.tips)
-  unseen = during.sum(reading => if reading.missed > 0 { reading.tips } else { 0 })
+  unseen = during.sum(reading => reading.outage_tips())
   suspect = during.count(reading => reading.is_suspect())
 
   var text = "The bucket recorded {words.count(tips, "tip")}, or {words.millimetres(tips)}."
@@ -28,7 +28,7 @@ fn account(current: Focus) -> Text {
     text.add(" Of that, {words.millimetres(unseen)} fell in an outage.")
   }
 
-  if not during[0].has_baseline {
+  if during[0].rain == :uncounted {
     unknown = "The rain of the log’s first hour is unknown."
     text = if during.size == 1 { unknown } else { "{text} {unknown}" }
   }
@@ -61,11 +61,10 @@ fn readout(hour: Int) -> Text {
   }
 
   airfield = reading.airfield.map(open => " (airfield {words.tenths(open.temperature)})") else ""
-  since = if reading.missed > 0 { " since the outage began" } else { "" }
-  rain = if reading.has_baseline {
-    "{words.millimetres(reading.tips)}{since}"
-  } else {
-    "rain unknown"
+  rain = match reading.rain {
+    :timed => words.millimetres(reading.tips)
+    :from_outage => "{words.millimetres(reading.tips)} since the outage began"
+    :uncounted => "rain unknown"
   }
 
   "{when}: {wind}, {words.tenths(reading.temperature)} °C{airfield}, {rain}"
@@ -166,7 +165,7 @@ pub view CloseUp() {
         <li><i class="key-garden"></i>"Garden"</li>
         if station.has_airfield { <li><i class="key-usual"></i>"Airfield"</li> }
         <li><i class="suspect"></i>"Calm and sunny"</li>
-        <li><i class="outage"></i>{words.grey_hours(@shown)}</li>
+        <li><i class="outage"></i>{words.unknown_rain_label(@shown)}</li>
         <li><i class="key-reset"></i>"Counter reset"</li>
       </ul>
     </div>

@@ -9,7 +9,7 @@ fn chance_of_rain(hours: Summary) -> Text { words.percent(hours.wet_percent()) }
 
 // Without an hour whose rain is known, a selection mustn't pass for dry.
 fn rainfall(hours: Summary) -> Text {
-  if hours.gauged_hours == 0 { "–" } else { words.millimetres(hours.tips) }
+  if hours.timed_hours == 0 { "–" } else { words.millimetres(hours.tips) }
 }
 
 pub view Figures() {
@@ -30,7 +30,7 @@ pub view Figures() {
       }
     </Figure>
     <Figure name="Rainfall" value={rainfall(@selected)}>
-      if station.readings.any(reading => reading.has_baseline) {
+      if station.readings.any(reading => reading.rain != :uncounted) {
         "of {words.millimetres(@all_tips)} in all, counting {words.millimetres(@parts.outage_tips)} in outages"
       } else {
         "since this log’s rain is unknown"

@@ -62,7 +62,7 @@ pub view Timeline() {
         }
         <li><i class="rain-2"></i>"Rain"</li>
         <li><i class="suspect"></i>"Calm and sunny"</li>
-        <li><i class="outage"></i>{words.grey_hours(station.readings)}</li>
+        <li><i class="outage"></i>{words.unknown_rain_label(station.readings)}</li>
         if @has_blanks { <li><i class="blank"></i>"Outside the log"</li> }
         <li><i class="key-reset"></i>"Counter reset"</li>
       </ul>
@@ -118,16 +118,10 @@ view Year(number: Int) {
   </div>
 }
 
-fn is_wet(reading: Reading, band: Int) -> Bool {
-  reading.timed_tips() is some(tips) and tips > 0 and rain_band(tips) == band
-}
-
 view Weather(readings: List<Reading>, year: Span) {
   for band in 1..=3 {
-    <path
-      class="rain-{band}"
-      d={cells(spans_where(readings, reading => is_wet(reading, band)), year)}
-    />
+    wet = spans_where(readings, hour => hour.is_known_wet() and rain_band(hour.tips) == band)
+    <path class="rain-{band}" d={cells(wet, year)}/>
   }
   <path class="suspect" d={cells(spans_where(readings, reading => reading.is_suspect()), year)}/>
 }

@@ -33,11 +33,11 @@ fn line(readings: [Reading], days: Span, row: Row, value: fn(Reading) -> Int?) -
   var path = ""
   for i, reading in readings {
     measured = value(reading) else continue
-    pen = if i == 0 or reading.missed > 0 { "M" } else { "L" }
+    pen = if i == 0 or reading.follows_outage() { "M" } else { "L" }
     path.add("{pen}{middle_of(reading.hour, days)} {row.y(measured)} ")
 
     // A reading that's joined to no other is a dot.
-    if pen == "M" and readings.get(i + 1)?.missed != 0 { path.add("h0 ") }
+    if pen == "M" and readings.get(i + 1)?.follows_outage() != false { path.add("h0 ") }
   }
 
   path
@@ -118,7 +118,7 @@ pub view Temperatures(readings: List<Reading>, days: Span) {
 }
 
 pub view RainBars(readings: List<Reading>, days: Span) {
-  live wet = readings.filter(reading => (reading.timed_tips() else 0) > 0)
+  live wet = readings.filter(reading => reading.is_known_wet())
   live most = max((@wet.map(reading => reading.tips).max() else 0).ceil_div(5), 2)
   live row = Row { top: rain_top, bottom: rain_bottom, low: 0, high: 5 * @most }
 
@@ -134,8 +134,8 @@ pub view RainBars(readings: List<Reading>, days: Span) {
   }
 }
 
-// The rain plot's part of a reading that ends an outage or has no baseline. Its hour is grey in
-// this row alone, since its wind and temperature are known. Its tips have no hour, and so no bar.
+// The rain plot's part of a reading whose rain isn't timed. Its hour is grey in this row alone,
+// since its wind and temperature are known. Its tips have no hour, and so no bar.
 pub view UnknownRain(reading: Reading, days: Span) {
   span = unknown_rain(reading) else return
 

@@ -74,9 +74,9 @@ fn last_day(slot: Int) -> Text {
   if number == 2 { "end of Feb" } else { "{time.days_in_month(2025, number)} {month(number)}" }
 }
 
-// What a legend calls the hours whose rain is unknown.
-pub fn grey_hours(readings: [Reading]) -> Text {
-  if readings.first()?.has_baseline == false { "Outage, or rain unknown" } else { "Outage" }
+// What a legend calls the hours whose rain is unknown. Only a record's first can be uncounted.
+pub fn unknown_rain_label(readings: [Reading]) -> Text {
+  if readings.first()?.rain == :uncounted { "Outage, or rain unknown" } else { "Outage" }
 }
 
 // What a selection asks of one dial.

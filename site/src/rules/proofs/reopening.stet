@@ -16,8 +16,8 @@ pub proof fn reopening_changes_no_reading(log: [Entry], start: CounterStart, at:
         and if 0 <= at < shown.size {
           if at == 0 and start == :at_zero and log[0].counter > 0 {
             opened[0].tips == shown[0].tips - log[0].counter
-              and opened[0].has_baseline == (log.get(1)?.hour == log[0].hour)
-              and shown[0] == Reading { ..opened[0], tips: shown[0].tips, has_baseline: true }
+              and (opened[0].rain == :timed) == (log.get(1)?.hour == log[0].hour)
+              and shown[0] == Reading { ..opened[0], tips: shown[0].tips, rain: :timed }
           } else {
             opened[at] == shown[at]
           }
@@ -97,13 +97,13 @@ proof fn only_the_first_step_tells(one: Reading, steps: [Step], other: Reading, 
   require one.hour == other.hour, has_rain_of(one, steps), has_rain_of(other, others)
   claim one.was_reset == other.was_reset
   claim if one.hour != steps[0].hour or steps[0] == others[0] {
-    one.tips == other.tips and one.has_baseline == other.has_baseline
+    one.tips == other.tips and (one.rain == :uncounted) == (other.rain == :uncounted)
   } else {
     one.tips - other.tips == steps[0].tips - others[0].tips
-      and one.has_baseline
+      and (one.rain != :uncounted)
         == (steps[0].has_baseline
           or any at in 1..steps.size { steps[at].hour == one.hour and steps[at].has_baseline })
-      and other.has_baseline
+      and (other.rain != :uncounted)
         == (others[0].has_baseline
           or any at in 1..steps.size { others[at].hour == one.hour and others[at].has_baseline })
   }

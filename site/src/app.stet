@@ -105,7 +105,7 @@ view Legend(lens: Lens) {
       for (band, name) in lenses.bands(lens) key band {
         <li><i class="band-{band}"></i>{name}</li>
       }
-      if lens.hours_needed() > 0 { <li><i class="key-unknown"></i>"Too few hours"</li> }
+      if not lens.has_enough(0) { <li><i class="key-unknown"></i>"Too few hours"</li> }
       <li><i class="key-needle"></i>"Average"</li>
       <li>
         <i class="key-usual"></i>

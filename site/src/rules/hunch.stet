@@ -20,7 +20,7 @@ pub fn Quarter.arc(self) -> Arc { Dial.direction.arc(@first, @last) }
 claim every slot in 0..36 { Quarter.all.count(quarter => quarter.arc().has(slot)) == 1 }
 
 // Rain comes in runs of hours, so it takes a good many before a difference means much.
-const fewest_hours = 50
+const fewest_hours_a_side = 50
 const fewest_wet_hours = 20
 
 // One storm can have that many, so the wetter side also needs this many storms.
@@ -137,7 +137,8 @@ pub fn Evidence.verdict(self) -> Verdict {
     @east.wet * @others.hours < @others.wet * @east.hours
   }
 
-  if min(@east.hours, @others.hours) < fewest_hours or @east.wet + @others.wet < fewest_wet_hours {
+  if min(@east.hours, @others.hours) < fewest_hours_a_side
+      or @east.wet + @others.wet < fewest_wet_hours {
     return :too_few_hours
   }
 

@@ -10,8 +10,8 @@ pub type Band = Int where 0 <= it < band_count
 // The thermometer counts as high from this many tenths of a degree above the airfield's.
 const high_from = 10
 
-// A share of fewer hours than this is mostly luck, so it isn't drawn. An average of fewer says so.
-pub const fewest_hours = 10
+// A share of fewer hours than this is mostly luck, so it isn't given. An average of fewer says so.
+pub const fewest_trusted_hours = 10
 
 // What one reading adds to a petal. For a lens that shows a share, `base` is what it's a share of.
 pub data Sample { amount: Size, base: Size = 0, band: Band = 0, hours: Size = 1 }
@@ -21,10 +21,11 @@ const unmeasured = Sample { amount: 0, hours: 0 }
 pub fn Lens.is_share(self) -> Bool { self is :chance | :shelter | :heat }
 pub fn Lens.needs_airfield(self) -> Bool { self is :shelter | :heat }
 
-// How many measured hours it takes to say anything. Only a count of hours can do with none.
-pub fn Lens.hours_needed(self) -> Int {
-  match self {
-    :chance | :shelter | :heat => fewest_hours
+// Whether this many measured hours are enough to say anything, on a dial or in a figure. An amount
+// of rain needs one, or it would pass for dry. Only a count of hours can do with none.
+pub fn Lens.has_enough(self, hours: Int) -> Bool {
+  hours >= match self {
+    :chance | :shelter | :heat => fewest_trusted_hours
     :rainfall => 1
     :wind => 0
   }

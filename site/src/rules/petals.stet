@@ -32,7 +32,7 @@ pub fn Petal.value(self, lens: Lens, lowest: Band = 0) -> F64? {
     :wind => false
   }
 
-  if @hours < lens.hours_needed() { return none }
+  if not lens.has_enough(@hours) { return none }
   amount = F64(@bands[lowest..].sum())
   if not lens.is_share() { return amount }
   if @base == 0 { none } else { 100.0 * amount / F64(@base) }

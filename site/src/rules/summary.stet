@@ -1,5 +1,5 @@
 // The figures for a group of readings.
-import ./lens { fewest_hours }
+import ./lens { Lens }
 import ./readings { Reading }
 import ./selection { Selection }
 
@@ -87,24 +87,29 @@ pub fn mean(total: Int, count: Int) -> Int? {
   if count <= 0 { none } else { (2 * total + count).floor_div(2 * count) }
 }
 
-// A share that rests on this many hours. As on the dials, a few aren't enough.
-pub fn percent(part: Int, whole: Int, hours: Int) -> Int? {
-  claim (result is none) == (hours < 10 or whole <= 0)
+// The percentage of these hours that were wet.
+pub fn chance_of_rain(wet_hours: Int, timed_hours: Int) -> Int? {
+  claim (result is none) == (timed_hours < 10)
 
-  if hours < fewest_hours { none } else { mean(100 * part, whole) }
+  if Lens.chance.has_enough(timed_hours) { mean(100 * wet_hours, timed_hours) } else { none }
 }
 
 pub fn Summary.wet_percent(self) -> Int? {
   claim (result is none) == (@timed_hours < 10)
 
-  percent(@wet_hours, @timed_hours, @timed_hours)
+  chance_of_rain(@wet_hours, @timed_hours)
+}
+
+// The amount of rain, in tips.
+pub fn Summary.rainfall(self) -> Int? {
+  if Lens.rainfall.has_enough(@timed_hours) { @tips } else { none }
 }
 
 // The garden's wind as a share of the airfield's, which a log has in every hour or in none.
 pub fn Summary.airfield_percent(self) -> Int? {
   claim (result is none) == (@hours < 10 or (@airfield_speed else 0) <= 0)
 
-  percent(@speed, try @airfield_speed, @hours)
+  if Lens.shelter.has_enough(@hours) { mean(100 * @speed, try @airfield_speed) } else { none }
 }
 
 // The mean temperature in tenths of a degree, leaving out the hours that probably read high.

@@ -2,7 +2,7 @@
 import icons { Icon }
 import ../rules/average { Average }
 import ../rules/dials { Dial }
-import ../rules/lens { fewest_hours }
+import ../rules/lens { fewest_trusted_hours }
 import ../rules/petals { Petal }
 import ../rules/selection { Selection }
 import ../station
@@ -132,12 +132,14 @@ pub view DialPanel(dial: Dial) {
   </section>
 }
 
-// The petal that's chosen by itself, if it has anything to read out. On Rainfall, one with no
-// hours says so, or it could be taken for dry.
+// The petal that's chosen by itself, if it has anything to read out.
 fn lone_petal(dial: Dial, shown: [Petal]) -> Int? {
   arc = try station.selection.arc(dial)
-  has_readout = shown[arc.first].hours > 0 or station.lens == :rainfall
-  if arc.length == 1 and has_readout { arc.first } else { none }
+  if arc.length == 1 and lenses.has_readout(station.lens, shown[arc.first]) {
+    arc.first
+  } else {
+    none
+  }
 }
 
 // Says what one petal reads, or else where the needle points. Keys and fingers can't hover, so they
@@ -154,7 +156,7 @@ view Caption(dial: Dial, shown: List<Petal>, average: Average, hovered: Int?) {
     } else if average.angle() is some(angle) {
       "Average {quantity(dial)} of {lenses.subject(station.lens)}: "
       <b>{words.angle_name(dial, angle)}</b>
-      if average.count < fewest_hours { ", from only {words.count(average.count, "hour")}" }
+      if average.count < fewest_trusted_hours { ", from only {words.count(average.count, "hour")}" }
     } else if dial == :direction and station.selection.wind == :calm {
       "Calm hours have no direction"
     } else if average.weight == 0 {

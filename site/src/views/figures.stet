@@ -6,11 +6,7 @@ import ./words
 fn degrees(tenths: Int?) -> Text { "{words.tenths(tenths else return "–")} °C" }
 
 fn chance_of_rain(hours: Summary) -> Text { words.percent(hours.wet_percent()) }
-
-// Without an hour whose rain is known, a selection mustn't pass for dry.
-fn rainfall(hours: Summary) -> Text {
-  if hours.timed_hours == 0 { "–" } else { words.millimetres(hours.tips) }
-}
+fn rainfall(hours: Summary) -> Text { words.millimetres(hours.rainfall() else return "–") }
 
 pub view Figures() {
   live parts = summary.split(station.readings, station.selection)

@@ -57,6 +57,12 @@ pub fn reading(lens: Lens, petal: Petal) -> Text {
   with_unit(lens, measure(lens, petal) else return "–")
 }
 
+// Whether a petal that's chosen alone is read out. An empty one is only if the lens gives totals
+// and can't give its own, which would otherwise be taken for zero.
+pub fn has_readout(lens: Lens, petal: Petal) -> Bool {
+  petal.hours > 0 or not (lens.is_share() or lens.has_enough(petal.hours))
+}
+
 pub fn describe(lens: Lens, petal: Petal) -> Text {
   hours = words.count(petal.hours, "hour")
   if measure(lens, petal) is none { return "{hours}, too little to tell" }

@@ -14,7 +14,7 @@ table headline(verdict: Verdict) -> Str {
 }
 
 fn share(chance: Chance) -> Text {
-  words.percent(summary.percent(chance.wet, chance.hours, chance.hours))
+  words.percent(summary.chance_of_rain(chance.wet, chance.hours))
 }
 
 pub view HunchVerdict() {

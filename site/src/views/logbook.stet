@@ -1,5 +1,6 @@
 // The tables of storms, of hours that probably read high, and of the logger's faults.
-import extra/data_table { Query, column }
+import fields { Fields }
+import extra/data_table { Column, Query, column }
 import extra/data_table/pagination { Pagination }
 import widgets/tabs
 import ../focus { Focus, Subject }
@@ -9,13 +10,12 @@ import ../rules/storms { dry_gap }
 import ../station
 import ./words
 
-table Book   | title: Str {
-  storms     | "Storms"
-  hot_spells | "Calm, sunny spells"
-  faults     | "Outages and resets"
+// The faults are the whole record's, so a new selection leaves their rows and their page alone.
+table Book   | title: Str           | follows_selection: Bool {
+  storms     | "Storms"             | true
+  hot_spells | "Calm, sunny spells" | true
+  faults     | "Outages and resets" | false
 }
-
-const first_page = Query { page_size: 8 }
 
 pub view Logbook() {
   var book = Book.storms
@@ -32,23 +32,52 @@ pub view Logbook() {
     </tabs.Tabs>
     <tabs.Panel id="book">
       match @book {
-        :storms => <Storms/>
-        :hot_spells => <HotSpells/>
-        :faults => <Faults/>
+        :storms => <StormTable/>
+        :hot_spells => <HotSpellTable/>
+        :faults => <FaultTable/>
       }
     </tabs.Panel>
   </section>
 }
 
-view Storms() {
-  var query = first_page
+// A book's rows, a page at a time. No two of them begin in the same hour.
+view BookTable<T: Fields + Owned + Copy>(
+  book: Book,
+  rows: List<T>,
+  began: fn(T) -> Int,
+  columns: List<Column>,
+  default_sort: Str,
+  empty: Str,
+  cell: view(T, Text),
+) {
+  var query = Query { page_size: 8 }
 
   task return_to_first_page {
-    restart on station.record, station.selection
+    restart on station.record, if book.follows_selection { some(station.selection) } else { none }
 
     @query = @query.with_page(1)
   }
 
+  live table = data_table.table(
+    rows,
+    row => "{began(row)}",
+    columns,
+    @query,
+    default_sort: default_sort,
+    on.query: @query = value,
+  )
+
+  <data_table.Table table={@table} label={book.title} empty={empty} cards={false} cell={cell}/>
+  if @table.page_count > 1 {
+    <Pagination
+      page={@table.page_number}
+      page_count={@table.page_count}
+      on.change={@query = @query.with_page(value)}
+    />
+  }
+}
+
+view StormTable() {
   live rows = station.selected_storms
   live columns = [
     column("began", "Began"),
@@ -57,25 +86,19 @@ view Storms() {
     column("selected_tips", "Selected"),
     column("wind", "From"),
   ]
-  live table = data_table.table(
-    @rows,
-    row => "{row.began}",
-    @columns,
-    @query,
-    default_sort: "-tips",
-    on.query: @query = value,
-  )
   live tips = @rows.sum(row => row.tips)
 
   <p class="note">
     "{words.count(@rows.size, "storm")} in or partly in the selection, with {words.count(@tips, "tip")} of the bucket "
     "or {words.millimetres(@tips)} in all. A storm ends after {dry_gap} dry hours."
   </p>
-  <data_table.Table
-    table={@table}
-    label="Storms"
+  <BookTable
+    book={:storms}
+    rows={@rows}
+    began={row => row.began}
+    columns={@columns}
+    default_sort="-tips"
     empty="No rain is known to have fallen in the selected hours."
-    cards={false}
   >
     view cell(row, field) {
       match field {
@@ -93,8 +116,7 @@ view Storms() {
         }
       }
     }
-  </data_table.Table>
-  <Pager page={@table.page_number} count={@table.page_count} query={edit @query}/>
+  </BookTable>
 }
 
 view Caveat(storm: StormEvent) {
@@ -102,15 +124,7 @@ view Caveat(storm: StormEvent) {
   if storm.has_reset { <span class="badge danger">"reset"</span> " " }
 }
 
-view HotSpells() {
-  var query = first_page
-
-  task return_to_first_page {
-    restart on station.record, station.selection
-
-    @query = @query.with_page(1)
-  }
-
+view HotSpellTable() {
   live rows = events.hot_spells(station.readings, station.selection)
   live columns = [
     column("began", "Began"),
@@ -118,14 +132,6 @@ view HotSpells() {
     column("peak", "Highest reading"),
     column("excess", "Above the airfield"),
   ].filter(shown => station.has_airfield or shown.field != "excess")
-  live table = data_table.table(
-    @rows,
-    row => "{row.began}",
-    @columns,
-    @query,
-    default_sort: if station.has_airfield { "-excess" } else { "-peak" },
-    on.query: @query = value,
-  )
   live if_empty = if station.selection.arc(:direction) is none {
     "None of the selected hours was calm and sunny."
   } else {
@@ -135,7 +141,14 @@ view HotSpells() {
   <p class="note">
     "With sun on its shield and no wind to cool it, the thermometer probably reads high."
   </p>
-  <data_table.Table table={@table} label="Calm, sunny spells" empty={@if_empty} cards={false}>
+  <BookTable
+    book={:hot_spells}
+    rows={@rows}
+    began={row => row.began}
+    columns={@columns}
+    default_sort={if station.has_airfield { "-excess" } else { "-peak" }}
+    empty={@if_empty}
+  >
     view cell(row, field) {
       match field {
         "began" => <Began subject={:hot_spell} first={row.began} hours={row.hours}/>
@@ -144,8 +157,7 @@ view HotSpells() {
         else => if row.excess is some(excess) { "{words.tenths(excess)} °C" }
       }
     }
-  </data_table.Table>
-  <Pager page={@table.page_number} count={@table.page_count} query={edit @query}/>
+  </BookTable>
 }
 
 pub table fault_name(kind: FaultKind) -> Str {
@@ -154,15 +166,7 @@ pub table fault_name(kind: FaultKind) -> Str {
   :outage_and_reset => "Outage and reset"
 }
 
-view Faults() {
-  var query = first_page
-
-  task return_to_first_page {
-    restart on station.record
-
-    @query = @query.with_page(1)
-  }
-
+view FaultTable() {
   live rows = events.faults(station.readings)
   live columns = [
     column("began", "Began"),
@@ -170,23 +174,17 @@ view Faults() {
     column("hours", "Lasted"),
     column("tips", "Rain recovered"),
   ]
-  live table = data_table.table(
-    @rows,
-    row => "{row.began}",
-    @columns,
-    @query,
-    default_sort: "began",
-    on.query: @query = value,
-  )
 
   <p class="note">
     "For the whole record. Rain from an outage counts in its storm, but on no dial."
   </p>
-  <data_table.Table
-    table={@table}
-    label="Outages and resets"
+  <BookTable
+    book={:faults}
+    rows={@rows}
+    began={row => row.began}
+    columns={@columns}
+    default_sort="began"
     empty="The logger never failed."
-    cards={false}
   >
     view cell(row, field) {
       match field {
@@ -196,8 +194,7 @@ view Faults() {
         else => "{words.millimetres(row.tips)}"
       }
     }
-  </data_table.Table>
-  <Pager page={@table.page_number} count={@table.page_count} query={edit @query}/>
+  </BookTable>
 }
 
 // A row's first cell, which opens it in the close-up.
@@ -211,10 +208,4 @@ view Began(subject: Subject, first: Int, hours: Int) {
   >
     "{words.date(first)}, {words.clock(first)}"
   </button>
-}
-
-view Pager(page: Size, count: Size, edit query: Query) {
-  if count > 1 {
-    <Pagination page={page} page_count={count} on.change={@query = @query.with_page(value)}/>
-  }
 }

@@ -112,7 +112,7 @@ view Year(number: Int) {
       }
       <Weather readings={@readings} year={@year}/>
       <path class="veil" d={cells(@left_out, @year)}/>
-      <Faults year={@year}/>
+      <FaultMarks year={@year}/>
       <Marker days={focus.days} year={@year}/>
     </svg>
   </div>
@@ -126,7 +126,7 @@ view Weather(readings: List<Reading>, year: Span) {
   <path class="suspect" d={cells(spans_where(readings, reading => reading.is_suspect()), year)}/>
 }
 
-view Faults(year: Span) {
+view FaultMarks(year: Span) {
   <path class="outage" d={cells(station.readings.filter_map(unknown_rain), year)}/>
   for reading in readings_in(station.readings, year).filter(reading => reading.was_reset)
       key reading.hour {

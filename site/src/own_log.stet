@@ -1,8 +1,8 @@
 // The person's own log, which the browser keeps as the file that was opened.
 import storage
-import ./rules/log_file { Mistake, NamedLog }
+import ./rules/log_file { Mistake }
 import ./rules/thinning { thin }
-import ./station
+import ./station { NamedLog }
 
 const storage_key = "own-log"
 

@@ -3,9 +3,10 @@ import router
 import ./invent/logger
 import ./link { Look, RecordNumber, Source }
 import ./own_log
+import ./rules/entries { Entry }
 import ./rules/events
 import ./rules/lens { Lens }
-import ./rules/log_file { NamedLog }
+import ./rules/log_file
 import ./rules/readings { read_hours }
 import ./rules/selection { Selection }
 import ./rules/spans { extent_of }
@@ -15,6 +16,9 @@ import ./views/shapes { Point }
 
 // The address is the only place where the choices are kept.
 live look = link.read(name => router.query(name))
+
+// A record's lines, with the name of the file that they came from or would be saved as.
+pub data NamedLog { name: Text, entries: List<Entry> }
 
 pub type Record = invented(RecordNumber) | own(opening: Int)
 

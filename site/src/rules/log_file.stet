@@ -1,28 +1,12 @@
 // A log as a CSV file.
 import csv
 import ./calendar { Time, date_at }
-import ./cells
+import ./columns { Column }
 import ./entries { Airfield, Entry }
 import ./readings { calm_below }
 
-// A log that's been thinned, with its file's name.
-pub data NamedLog { name: Text, entries: List<Entry> }
-
-pub table Column       | holds: Str {
-  time                 | "a time from 2000 to 2099, such as 2019-12-31 23:50"
-  direction            | "a number from 0 to 360°"
-  speed                | "a number from 0 to 500 km/h"
-  temperature          | "a number from -90 to 90 °C"
-  sunlight             | "a number from 0 to 2,000 W/m²"
-  counter              | "a whole number of tips from 0 to 9,999,999"
-  airfield_speed       | "a number from 0 to 500 km/h"
-  airfield_temperature | "a number from -90 to 90 °C"
-}
-
-fn Column.is_airfield(self) -> Bool { self is :airfield_speed | :airfield_temperature }
-
-const most_years = 10
-const most_lines = 600_000
+pub const most_years = 10
+pub const most_lines = 600_000
 
 // `line` counts every line of the file from 1, even the blank ones.
 pub data Mistake { line: Int, column: Column? = none, reason: Text }
@@ -41,21 +25,6 @@ pub fn write(log: [Entry]) -> Text {
 
   file.take_text()
 }
-
-fn Column.write(self, entry: Entry) -> Text {
-  match self {
-    :time => cells.write_time(entry.time())
-    :direction => if entry.speed < calm_below { "" } else { "{entry.vane}" }
-    :speed => "{entry.speed}"
-    :temperature => cells.write_tenths(entry.temperature)
-    :sunlight => "{entry.sunlight}"
-    :counter => "{entry.counter}"
-    :airfield_speed => "{airfield_of(entry).speed}"
-    :airfield_temperature => cells.write_tenths(airfield_of(entry).temperature)
-  }
-}
-
-fn airfield_of(entry: Entry) -> Airfield { entry.airfield else panic("the log has no airfield") }
 
 spec fn is_within_limits(entry: Entry) -> Bool {
   entry.speed <= 500
@@ -193,7 +162,7 @@ fn read_entry(row: [Text], line: Int, header: Header, earlier: [Entry]) -> Entry
     }
 
     value = column.read(cell)
-      else fail Mistake { line, column, reason: "{quoted(cell)} isn’t {column.holds}" }
+      else fail Mistake { line, column, reason: "{quoted(cell)} isn’t {column.holds()}" }
     match column {
       :time => {
         if why_out_of_place(value, earlier) is some(reason) {
@@ -214,22 +183,6 @@ fn read_entry(row: [Text], line: Int, header: Header, earlier: [Entry]) -> Entry
 
   if header.places.has(:airfield_speed) { entry.airfield = airfield }
   entry
-}
-
-// A cell's value in an Entry's units, if it's within its column's limits once it's been rounded.
-fn Column.read(self, cell: Str) -> Int? {
-  match self {
-    :time => try cells.read_time(cell)
-    :direction => within(try cells.read_whole(cell), 0, 360)
-    :speed | :airfield_speed => within(try cells.read_whole(cell), 0, 500)
-    :temperature | :airfield_temperature => within(try cells.read_tenths(cell), -900, 900)
-    :sunlight => within(try cells.read_whole(cell), 0, 2000)
-    :counter => within(try cell.to_int(), 0, 9_999_999)
-  }
-}
-
-fn within(value: Int, low: Int, high: Int) -> Int? {
-  if low <= value <= high { value } else { none }
 }
 
 // A speed that can't be read is a mistake of its own, and not the direction's.

@@ -1,7 +1,7 @@
 // Sample logs, and how tests write others. Nothing here uses the page's own way to write a file.
 import time { Date }
+import ../rules/columns { Column }
 import ../rules/entries { Entry }
-import ../rules/log_file { Column }
 import ../rules/readings { Reading, read_hours }
 
 pub const header = "time,direction,speed,temperature,sunlight,counter"

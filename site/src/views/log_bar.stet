@@ -3,8 +3,10 @@ import icons { Icon }
 import uploads
 import widgets/menus
 import ../own_log
-import ../rules/log_file { Column }
+import ../rules/columns { Column }
+import ../rules/log_file { most_lines, most_years }
 import ../station
+import ./words
 
 fn warning() -> Text? {
   if own_log.keeping == :unkept {
@@ -65,14 +67,15 @@ view FormHelp() {
   <menus.Popover class="ghost small" popup_label="The form of a log" popup_class="log-form">
     view label() { <Icon name={icons.info}/>"What’s in a log?" }
     <p>
-      "A log is a CSV file with up to 600,000 lines of readings, within ten calendar years. It never leaves this browser. "
+      "A log is a CSV file with up to {most_lines.with_commas()} lines of readings, "
+      "within {words.spelled(most_years)} calendar years. It never leaves this browser. "
       "Its header names these columns, in any order, and any others are ignored. "
       "A quoted cell must close on the line where it opens, even in an ignored column, so a note can’t take two lines."
     </p>
     <dl>
       for column in Column.all {
         <dt><code>{column.name}</code></dt>
-        <dd>{column.holds}</dd>
+        <dd>{column.holds()}</dd>
       }
     </dl>
     <p>

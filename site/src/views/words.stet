@@ -23,6 +23,12 @@ pub fn count(number: Int, noun: Str) -> Text {
   "{number.with_commas()} {noun}{if number == 1 { "" } else { "s" }}"
 }
 
+const small_numbers: List<Text> =
+  "zero one two three four five six seven eight nine ten".split(' ').map(name => Text(name))
+
+// A small number as a word, and any other in digits.
+pub fn spelled(number: Int) -> Text { small_numbers.get(number) else number.with_commas() }
+
 pub fn percent(number: Int?) -> Text { "{number else return "–"}%" }
 
 pub fn tenths(number: Int) -> Text {
@@ -116,4 +122,5 @@ test angle_name {
 }
 
 expect [0, 7, 5001].map(millimetres) == ["0.0 mm", "1.4 mm", "1,000.2 mm"]
+expect [1, 10, 11].map(spelled) == ["one", "ten", "11"]
 expect tenths(-4) == "−0.4"

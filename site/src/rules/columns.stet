@@ -56,6 +56,20 @@ fn within(value: Int, low: Int, high: Int) -> Int? {
   if low <= value <= high { value } else { none }
 }
 
+// Puts a value that `read` gave into its place in an entry.
+pub fn Column.store(self, value: Int, edit entry: Entry) {
+  match self {
+    :time => (entry.hour, entry.minute) = (value / 60, value % 60)
+    :direction => entry.vane = value % 360
+    :speed => entry.speed = value
+    :temperature => entry.temperature = value
+    :sunlight => entry.sunlight = value
+    :counter => entry.counter = value
+    :airfield_speed => entry.airfield = Airfield { ..airfield_of(entry), speed: value }
+    :airfield_temperature => entry.airfield = Airfield { ..airfield_of(entry), temperature: value }
+  }
+}
+
 pub fn Column.write(self, entry: Entry) -> Text {
   match self {
     :time => cells.write_time(entry.time())

@@ -15,6 +15,8 @@ pub data Mistake { line: Int, column: Column? = none, reason: Text }
 type Header { places: Map<Column, Int>, width: Int }
   claim @places.has(:time)
 
+fn Header.has_airfield(self) -> Bool { @places.has(:airfield_speed) }
+
 // A log has an airfield in all of its lines, or in none.
 pub fn write(log: [Entry]) -> Text {
   has_airfield = log.all(entry => entry.airfield is not none)
@@ -55,9 +57,7 @@ pub fn read(text: Str) -> List<Entry> fails Mistake {
   if not next_row(edit rows) { fail Mistake { line: 1, reason: "the file is empty" } }
   (header, header_line) = (read_header(rows.row, rows.line), rows.line)
   while next_row(edit rows) {
-    invariant every entry in log {
-      (entry.airfield is not none) == header.places.has(:airfield_speed)
-    }
+    invariant every entry in log { (entry.airfield is not none) == header.has_airfield() }
 
     if log.size == most_lines {
       fail Mistake {
@@ -66,7 +66,7 @@ pub fn read(text: Str) -> List<Entry> fails Mistake {
       }
     }
 
-    log.push(read_entry(rows.row, rows.line, header, log))
+    log.push(read_line(rows.row, rows.line, header, log))
   }
 
   if log.is_empty() {
@@ -89,7 +89,10 @@ fn has_line_break(row: [Text]) -> Bool {
 fn next_row(edit rows: csv.Reader) -> Bool {
   loop {
     has_row = rows.next() catch error {
-      // An open quote may run on to an error some lines down. The row has what was read till then.
+      // An open quote may run on to another error some lines down. Telling that takes the part of
+      // the row that was read till then, which the csv reader keeps but doesn't promise to. If it
+      // stopped, the file would still be refused, but for the reader's reason. The test of a quoted
+      // cell that doesn't close would then fail.
       is_open = error.kind == :unclosed_quote or has_line_break(rows.row)
       fail Mistake {
         line: rows.line,
@@ -129,65 +132,65 @@ fn read_header(names: [Text], line: Int) -> Header {
   Header { places, width: names.size }
 }
 
-fn read_entry(row: [Text], line: Int, header: Header, earlier: [Entry]) -> Entry {
+// Checks a line's cells from left to right, so that the first mistake is the one that's reported.
+fn read_line(row: [Text], line: Int, header: Header, earlier: [Entry]) -> Entry {
   claim if succeeds {
     is_within_limits(result) and may_follow(result.time(), earlier)
   }
 
-  claim if succeeds {
-    (result.airfield is not none) == header.places.has(:airfield_speed)
-  }
+  claim if succeeds { (result.airfield is not none) == header.has_airfield() }
 
-  // After a cell that's been dropped or split, the rest would be read as the wrong columns.
-  if row.size != header.width {
-    fail Mistake {
-      line,
-      column: header.places.keys().first_where(column => header.places[column] >= row.size),
-      reason: "the line has {row.size.with_noun("cell", "cells")}, and the header has {header.width}",
-    }
-  }
-
-  var entry = Entry { hour: 0 }, airfield = Airfield {}
+  check_width(row, line, header)
+  var entry = Entry { hour: 0, airfield: if header.has_airfield() { Airfield {} } else { none } }
   for column, place in header.places {
     invariant _rest.has(:time) or may_follow(entry.time(), earlier)
 
-    cell = row[place].trim()
-    if column == :direction and cell.is_empty() {
-      if not is_windy(row[header.places[:speed]].trim()) { continue }
-      fail Mistake {
-        line,
-        column,
-        reason: "it may only be empty in a calm, under {calm_below} km/h",
-      }
+    cell = Cell { line, column, text: row[place].trim() }
+    value = match column {
+      :time => cell.read_time(earlier)
+      :direction => cell.read_direction(row[header.places[:speed]])
+      else => cell.read()
     }
 
-    value = column.read(cell)
-      else fail Mistake { line, column, reason: "{quoted(cell)} isn’t {column.holds()}" }
-    match column {
-      :time => {
-        if why_out_of_place(value, earlier) is some(reason) {
-          fail Mistake { line, column, reason }
-        }
-
-        (entry.hour, entry.minute) = (value / 60, value % 60)
-      }
-      :direction => entry.vane = value % 360
-      :speed => entry.speed = value
-      :temperature => entry.temperature = value
-      :sunlight => entry.sunlight = value
-      :counter => entry.counter = value
-      :airfield_speed => airfield.speed = value
-      :airfield_temperature => airfield.temperature = value
-    }
+    column.store(value, edit entry)
   }
 
-  if header.places.has(:airfield_speed) { entry.airfield = airfield }
   entry
 }
 
-// A speed that can't be read is a mistake of its own, and not the direction's.
-fn is_windy(cell: Str) -> Bool {
-  Column.speed.read(cell) is some(speed) and speed >= calm_below
+// After a cell that's been dropped or split, the rest would be read as the wrong columns.
+fn check_width(row: [Text], line: Int, header: Header) {
+  if row.size == header.width { return }
+  fail Mistake {
+    line,
+    column: header.places.keys().first_where(column => header.places[column] >= row.size),
+    reason: "the line has {row.size.with_noun("cell", "cells")}, and the header has {header.width}",
+  }
+}
+
+type Cell { line: Int, column: Column, text: Str }
+
+fn Cell.mistake(self, reason: Str) -> Mistake { Mistake { line: @line, column: @column, reason } }
+
+fn Cell.read(self) -> Int {
+  @column.read(@text) else fail @mistake("{quoted(@text)} isn’t {@column.holds()}")
+}
+
+fn quoted(cell: Str) -> Text {
+  if cell.is_empty() { return "an empty cell" }
+  start = cell.first_bytes(30)
+  "“{start}{if start == cell { "" } else { "…" }}”"
+}
+
+// A calm may have no direction. A speed that can't be read is a mistake of its own, and not the
+// direction's.
+fn Cell.read_direction(self, speed_cell: Str) -> Int {
+  if not @text.is_empty() { return @read() }
+  if Column.speed.read(speed_cell.trim()) is some(speed) and speed >= calm_below {
+    fail @mistake("it may only be empty in a calm, under {calm_below} km/h")
+  }
+
+  0
 }
 
 spec fn may_follow(time: Time, earlier: [Entry]) -> Bool {
@@ -195,17 +198,16 @@ spec fn may_follow(time: Time, earlier: [Entry]) -> Bool {
   last.time() < time and date_at(time / 60).year <= date_at(earlier[0].hour).year + 9
 }
 
-fn why_out_of_place(time: Time, earlier: [Entry]) -> Text? {
-  claim (result is none) == may_follow(time, earlier)
+fn Cell.read_time(self, earlier: [Entry]) -> Time {
+  claim if @column.read(@text) returns some(time) { succeeds == may_follow(time, earlier) }
+  claim if succeeds { may_follow(result, earlier) }
 
-  if time <= (try earlier.last()).time() { return "it isn’t later than the line before" }
+  time: Time = @read()
+  last = earlier.last() else return time
+  if time <= last.time() { fail @mistake("it isn’t later than the line before") }
   first_year = date_at(earlier[0].hour).year
-  if date_at(time / 60).year - first_year < most_years { return none }
-  "a log has to lie within {most_years} calendar years, and this one began in {first_year}"
-}
-
-fn quoted(cell: Str) -> Text {
-  if cell.is_empty() { return "an empty cell" }
-  start = cell.first_bytes(30)
-  "“{start}{if start == cell { "" } else { "…" }}”"
+  if date_at(time / 60).year - first_year < most_years { return time }
+  fail @mistake(
+    "a log has to lie within {most_years} calendar years, and this one began in {first_year}"
+  )
 }

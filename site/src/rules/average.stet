@@ -39,12 +39,6 @@ pub fn Average.add(edit self, angle: Angle, weight: Size = 1) {
   if weight > 0 { @count += 1 }
 }
 
-// How well the angles agree, from 0 if they cancel out to 1 if they're all the same.
-pub fn Average.agreement(self) -> F64 {
-  if @weight == 0 { return 0.0 }
-  F64(@across).hypot(F64(@up)) / F64(@weight * arrow_length)
-}
-
 // Whether the arrows get more than half as far as they would if they all agreed.
 fn Average.is_confident(self) -> Bool {
   // A few million tips are enough for these squares to outgrow an Int.

@@ -40,7 +40,7 @@ test "a weight counts as that many angles" {
   average.add(0, weight: 3)
   average.add(90, weight: 4)
   expect average.angle() == 53
-  expect average.agreement().is_near(5.0 / 7.0, 1e-9)
+  expect (average.across, average.up, average.weight) == (4 * arrow_length, 3 * arrow_length, 7)
 }
 
 type Weight = Int where 0 <= it <= 100

@@ -30,7 +30,7 @@ pub fn Grip.new(dial: Dial, pointer: Int, place: Point, current: Arc?) -> Grip {
   }
 
   // Turning a whole circle would do nothing.
-  if arc.has(slot) and arc.length < arc.slots {
+  if arc.has(slot) and not arc.is_whole() {
     Grip { ..sweep, drag: Drag.carry(arc, slot) }
   } else {
     sweep

@@ -107,6 +107,4 @@ proof fn only_the_first_step_tells(one: Reading, steps: [Step], other: Reading, 
         == (others[0].has_baseline
           or any at in 1..steps.size { others[at].hour == one.hour and others[at].has_baseline })
   }
-
-  prove steps == [steps[0]] + steps[1..] and others == [others[0]] + steps[1..]
 }
